@@ -1,0 +1,141 @@
+// A part's outline: how it's read from a file, and what the search needs to know of its shape.
+import ./vector { Vec2 }
+
+// The geometry multiplies lengths together, and beyond these the products don't fit in a float.
+const max_coordinate = 1e100
+const min_area = 1e-200
+
+// A polygon whose area is under this fraction of its size squared is a line, apart from rounding.
+const min_thickness = 1e-12
+
+pub data Edge {
+  number: Int,  // Edge n starts at the file's nth corner.
+  start: Vec2,
+  end: Vec2,
+  normal: Vec2,  // This has length 1, and points into the part.
+}
+
+// A polygon that has an area, and doesn't touch or cross itself.
+pub type Outline {
+  pub readonly edges: List<Edge>,
+  pub readonly centre: Vec2,  // The centre of area.
+  pub readonly radius: F64,   // The distance from the centre to the farthest corner.
+}
+
+pub type Defect =
+  | not_a_corner(line: Int)
+  | out_of_range(line: Int)
+  | too_few_corners
+  | no_area
+  | edges_meet(first: Int, second: Int)
+
+pub fn Defect.message(self) -> Text {
+  match self {
+    :not_a_corner(line) => "line {line}: expected two numbers, x and y"
+    :out_of_range(line) => "line {line}: a coordinate must be from -1e100 to 1e100"
+    :too_few_corners => "an outline needs at least three corners"
+    :no_area => "the outline encloses no area"
+    :edges_meet(first, second) => "edges {first} and {second} touch or cross"
+  }
+}
+
+// Reads a corner from each line, as "x y" or "x,y". A # starts a comment.
+pub fn parse(text: Str) -> Outline {
+  var corners = List<Vec2>()
+  for index, line in text.trim_prefix("\u{feff}").lines() {
+    (content, _) = line.cut('#')
+    if not content.is_blank() { corners.push(parse_corner(content, index + 1)) }
+  }
+
+  from_corners(corners)
+}
+
+fn parse_corner(content: Str, line: Int) -> Vec2 {
+  fields = if content.has(',') { content.split(',').list() } else { content.words().list() }
+  [first, second] = fields else fail Defect.not_a_corner(line)
+  x = first.trim().to_float() else fail Defect.not_a_corner(line)
+  y = second.trim().to_float() else fail Defect.not_a_corner(line)
+  if not (x.abs() <= max_coordinate and y.abs() <= max_coordinate) {
+    fail Defect.out_of_range(line)
+  }
+
+  Vec2 { x, y }
+}
+
+// The corners may go round in either direction.
+fn from_corners(corners: [Vec2]) -> Outline {
+  var edges = List<Edge>()
+  for index, start in corners {
+    end = corners[(index + 1) % corners.size]
+
+    // A repeated corner makes no edge. Many programs repeat the first one at the end.
+    if (end - start).length() > 0.0 {
+      edges.push(Edge { number: index + 1, start, end, normal: (end - start).left().unit() })
+    }
+  }
+
+  if edges.size < 3 { fail Defect.too_few_corners }
+  check_no_edges_meet(edges)
+
+  // Measuring from a corner keeps the precision of a part that's drawn far from the origin.
+  origin = edges[0].start
+  area = edges.sum(edge => edge.swept_area(origin))
+  size = farthest_corner(edges, origin)
+  if area.abs() < min_area or area.abs() < min_thickness * size * size { fail Defect.no_area }
+
+  var moment = Vec2 { x: 0.0, y: 0.0 }
+  for edit edge in edges {
+    moment += ((edge.start - origin) + (edge.end - origin)) * edge.swept_area(origin)
+    if area < 0.0 { edge.normal = -edge.normal }
+  }
+
+  centre = origin + moment / (3.0 * area)
+  Outline { centre, radius: farthest_corner(edges, centre), edges }
+}
+
+// Returns the area of the triangle that this edge makes with `origin`, negative if it's clockwise.
+fn Edge.swept_area(self, origin: Vec2) -> F64 { (@start - origin).cross(@end - origin) / 2.0 }
+
+fn farthest_corner(edges: [Edge], from: Vec2) -> F64 {
+  var farthest = 0.0
+  for edge in edges { farthest = max(farthest, (edge.start - from).length()) }
+  farthest
+}
+
+// An outline that crosses itself has no one inside, so some of its normals would point outward.
+// This sweeps from left to right, and compares only edges that overlap from side to side.
+fn check_no_edges_meet(edges: [Edge]) {
+  order = List.filled_by(edges.size, index => index).sorted_by(index => edges[index].low().x)
+  for position, one in order {
+    for other in order[position + 1..] {
+      if edges[other].low().x > edges[one].high().x { break }
+      (first, second) = (min(one, other), max(one, other))
+      are_neighbours = second - first == 1 or second - first == edges.size - 1
+      if not are_neighbours and edges[first].meets(edges[second]) {
+        fail Defect.edges_meet(edges[first].number, edges[second].number)
+      }
+    }
+  }
+}
+
+// These are the corners of the edge's bounding box.
+fn Edge.low(self) -> Vec2 { Vec2 { x: min(@start.x, @end.x), y: min(@start.y, @end.y) } }
+fn Edge.high(self) -> Vec2 { Vec2 { x: max(@start.x, @end.x), y: max(@start.y, @end.y) } }
+
+fn Edge.meets(self, other: Edge) -> Bool {
+  @starts_before_end_of(other)
+    and other.starts_before_end_of(self)
+    and @line_meets(other)
+    and other.line_meets(self)
+}
+
+fn Edge.starts_before_end_of(self, other: Edge) -> Bool {
+  @low().x <= other.high().x and @low().y <= other.high().y
+}
+
+// Returns true if the endless line through this edge touches `other`.
+fn Edge.line_meets(self, other: Edge) -> Bool {
+  along = @end - @start
+  (start_side, end_side) = (along.cross(other.start - @start), along.cross(other.end - @start))
+  min(start_side, end_side) <= 0.0 <= max(start_side, end_side)
+}

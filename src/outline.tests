@@ -1,0 +1,92 @@
+import tasks
+
+const bracket = "0 0\n60 0\n60 20\n20 20\n20 60\n0 60\n"
+
+fn point(x: F64, y: F64) -> Vec2 { Vec2 { x, y } }
+
+test "the centre is that of the area, and not of the corners" {
+  shape = parse(bracket)
+  expect shape.centre == point(22.0, 22.0)
+  expect shape.radius == point(38.0, 22.0).length()
+}
+
+test "normals point into the part, whichever way the corners go round" {
+  shape = parse(each("0 0\n4 0\n4 2\n0 2", "0 0\n0 2\n4 2\n4 0"))
+  for edge in shape.edges {
+    expect edge.normal == (point(2.0, 1.0) - edge.start.toward(edge.end, 0.5)).unit()
+  }
+}
+
+test "a part far from the origin keeps its precision" {
+  shape = parse("1e9 1e9\n1000000004 1e9\n1000000004 1000000002\n1e9 1000000002")
+  expect shape.centre == point(1000000002.0, 1000000001.0)
+}
+
+test "comments, commas, blank lines, CR LF and a byte-order mark are accepted" {
+  shape = parse("\u{feff}# a wedge\r\n0,0\r\n\r\n 6 ,\t0 # the tip\r\n-0.0\t3e0\r\n")
+  expect shape.edges.map(edge => edge.start) == [point(0.0, 0.0), point(6.0, 0.0), point(0.0, 3.0)]
+}
+
+test "a repeated corner makes no edge, and the others keep their numbers" {
+  expect parse("0 0\n4 0\n4 0\n0 3\n0 0").edges.map(edge => edge.number) == [1, 3, 4]
+}
+
+test "a corner may lie on a straight side" {
+  expect parse("0 0\n1 0\n2 0\n3 0\n0 3").edges.size == 5
+}
+
+test "a bad line is refused by its number" {
+  expect parse("0 0\n\n" + each("1", "1 2 3", "a b", "1,", "1,5 2,5")) fails :not_a_corner(3)
+  expect parse("0 0\n" + each("1e101 0", "0 -1e101")) fails :out_of_range(2)
+  expect parse("0 0\n" + each("nan 0", "0 inf", "1e999 0")) fails :not_a_corner(2)
+}
+
+test "what isn't a simple polygon is refused" {
+  expect parse(each("", "1 1", "0 0\n1 1\n0 0", "1 1\n1 1\n1 1")) fails :too_few_corners
+  expect parse(each("0 0\n1 1\n2 2", "0.1 0.3\n0.2 0.6\n0.7 2.1")) fails :no_area
+  expect parse("0 0\n1e-110 0\n0 1e-110") fails :no_area
+  expect parse("0 0\n4 4\n4 0\n0 4") fails :edges_meet(1, 3)
+  expect parse("0 0\n4 0\n4 4\n2 0\n0 4") fails :edges_meet(1, 4)
+  expect parse("0 0\n8 0\n4 0\n4 4") fails :edges_meet(1, 3)
+}
+
+type Small = Int where 0 <= it <= 4
+
+// On a grid this small, two edges that meet do so at a fraction k / n along the first, with n
+// <= 32.
+fn share_a_point(a: (Int, Int), b: (Int, Int), c: (Int, Int), d: (Int, Int)) -> Bool {
+  for n in 1..=32 {
+    for k in 0..=n {
+      (x, y) = (a.0 * n + (b.0 - a.0) * k, a.1 * n + (b.1 - a.1) * k)
+      to_c = (c.0 * n - x, c.1 * n - y)
+      to_d = (d.0 * n - x, d.1 * n - y)
+      if to_c.0 * to_d.1 == to_c.1 * to_d.0 and to_c.0 * to_d.0 + to_c.1 * to_d.1 <= 0 {
+        return true
+      }
+    }
+  }
+
+  false
+}
+
+test "edges are said to meet exactly when they do" (drawn: [(Small, Small); 5]) {
+  corners: List<(Int, Int)> = drawn.map(((x, y)) => (Int(x), Int(y)))
+  if Set.of(corners).size < 5 { return }
+  expected = [0, 1, 2, 3, 4].any(i => {
+    share_a_point(corners[i], corners[(i + 1) % 5], corners[(i + 2) % 5], corners[(i + 3) % 5])
+  })
+
+  text = corners.map(((x, y)) => "{x} {y}").join("\n")
+  if expected { expect parse(text) fails :edges_meet(_, _) } else { _ = parse(text) }
+}
+
+test "a damaged file is read or refused" (position: u16, new_byte: u8?) {
+  var input = copy bracket.bytes
+  index = Int(position) % input.size
+  if new_byte is some(byte) { input[index] = byte } else { input.truncate(index) }
+  _ = tasks.isolated(limits: tasks.Limits { cpu: :total(1s), memory: 1 << 28 }, () => {
+    shape = parse(input.utf8_lossy()) catch _ { return true }
+    expect shape.radius > 0.0 and shape.radius.is_finite()
+    true
+  })
+}
