@@ -1,0 +1,99 @@
+// The rule that accepts a pair of contacts, and how an accepted pair is scored.
+import ./outline { Edge, Outline }
+import ./vector { Vec2 }
+
+pub type Width = F64 where it >= 0.0 and it.is_finite(), "must be 0 or more"
+pub type Friction = F64 where it >= 0.0 and it.is_finite(), "must be 0 or more"
+
+pub data Gripper { min_width: Width, max_width: Width, friction: Friction }
+
+// Returns the friction cone's half-angle, in radians.
+pub fn Gripper.half_angle(self) -> F64 { @friction.atan() }
+
+pub data Contact { edge: Int, point: Vec2, normal: Vec2 }
+
+// Returns the contact that's `fraction` of the way along an edge.
+pub fn Contact.on(edge: Edge, fraction: F64) -> Contact {
+  Contact { edge: edge.number, point: edge.start.toward(edge.end, fraction), normal: edge.normal }
+}
+
+// A pair of contacts that its gripper can hold. Only `accept` makes one.
+pub type Grasp {
+  pub readonly gripper: Gripper,
+  pub readonly first: Contact,
+  pub readonly second: Contact,
+  pub readonly width: F64,
+  pub readonly tilt: F64,     // The larger angle from the jaw line to a normal, in radians.
+  pub readonly offset: F64,   // How far the middle of the grip is from the centre of the part.
+  pub readonly quality: F64,  // This is 1 for a centred, square grip, and 0 at worst.
+}
+  claim can_hold(@gripper, @first, @second)
+  claim @width == distance(@first.point, @second.point)
+  // The cell is never asked to open the jaws further than they go, or to close them further.
+  claim @gripper.min_width <= @width <= @gripper.max_width
+  // The jaws never close on a single point, which would have no jaw line.
+  claim @first.point != @second.point
+
+// The spec's rule. It's written out in coordinates so that it shares no code with `accept`.
+spec fn can_hold(gripper: Gripper, first: Contact, second: Contact) -> Bool {
+  is_in_cone(first, second.point, gripper.friction)
+    and is_in_cone(second, first.point, gripper.friction)
+    and gripper.min_width <= distance(first.point, second.point) <= gripper.max_width
+}
+
+// An angle is at most the arctangent of the coefficient when it's acute, and its tangent is at most
+// the coefficient.
+spec fn is_in_cone(contact: Contact, opposite: Vec2, friction: F64) -> Bool {
+  x = opposite.x - contact.point.x
+  y = opposite.y - contact.point.y
+  pressing = contact.normal.x * x + contact.normal.y * y
+  sliding = contact.normal.x * y - contact.normal.y * x
+  pressing > 0.0 and sliding.abs() <= friction * pressing
+}
+
+spec fn distance(from: Vec2, to: Vec2) -> F64 {
+  ((to.x - from.x) * (to.x - from.x) + (to.y - from.y) * (to.y - from.y)).sqrt()
+}
+
+// Scores a pair of contacts on a part, or returns none if the gripper can't hold it by them.
+pub fn accept(gripper: Gripper, shape: Outline, first: Contact, second: Contact) -> Grasp? {
+  claim (result is not none) == can_hold(gripper, first, second)
+  claim if result is some(grasp) {
+    identical(grasp.gripper, gripper)
+      and identical(grasp.first, first)
+      and identical(grasp.second, second)
+  }
+
+  forward = second.point - first.point
+  backward = first.point - second.point
+  width = forward.length()
+  if not (gripper.min_width <= width <= gripper.max_width) { return none }
+  if not (gripper.sticks(first.normal, forward) and gripper.sticks(second.normal, backward)) {
+    return none
+  }
+
+  tilt = max(first.normal.angle_to(forward), second.normal.angle_to(backward))
+  offset = (first.point.toward(second.point, 0.5) - shape.centre).length()
+  Grasp {
+    gripper,
+    first,
+    second,
+    width,
+    tilt,
+    offset,
+    quality: quality(gripper, shape, tilt, offset),
+  }
+}
+
+// Returns true if a pad that pushes along `push` doesn't slide on an edge with this inward normal.
+fn Gripper.sticks(self, normal: Vec2, push: Vec2) -> Bool {
+  normal.dot(push) > 0.0 and normal.cross(push).abs() <= @friction * normal.dot(push)
+}
+
+// Returns the mean of how centred and how square a grip is. A grip at the rim of the part isn't
+// centred at all, and one that's about to slip isn't square at all.
+pub fn quality(gripper: Gripper, shape: Outline, tilt: F64, offset: F64) -> F64 {
+  centred = 1.0 - offset / shape.radius
+  square = if gripper.friction == 0.0 { 1.0 } else { 1.0 - tilt / gripper.half_angle() }
+  (centred + square) / 2.0
+}

@@ -1,0 +1,68 @@
+import ./outline
+
+const plate = outline.parse("0 0\n80 0\n80 60\n0 60")
+
+fn gripper_of(min_width: Width, max_width: Width, friction: Friction) -> Gripper {
+  Gripper { min_width, max_width, friction }
+}
+
+// Grips the plate at these x coordinates on its bottom and top edges.
+fn across_plate(gripper: Gripper, bottom: F64, top: F64) -> Grasp? {
+  first = Contact.on(plate.edges[0], bottom / 80.0)
+  accept(gripper, plate, first, Contact.on(plate.edges[2], 1.0 - top / 80.0))
+}
+
+test "a centred, square grip is perfect, even with no friction" {
+  found = across_plate(gripper_of(0.0, 100.0, each(0.0, 0.5)), 40.0, 40.0) else panic("refused")
+  expect (found.width, found.tilt, found.offset, found.quality) == (60.0, 0.0, 0.0, 1.0)
+}
+
+test "a grip loses quality by its offset and by its tilt" {
+  gripper = gripper_of(0.0, 100.0, 1.0)
+  expect across_plate(gripper, 20.0, 20.0)?.quality == 0.8
+  expect across_plate(gripper, 10.0, 70.0)?.quality == 0.5
+}
+
+test "the opening range includes both of its ends" {
+  expect across_plate(gripper_of(60.0, 60.0, 0.5), 40.0, 40.0) is not none
+  expect across_plate(gripper_of(0.0, 59.999999, 0.5), 40.0, 40.0) is none
+  expect across_plate(gripper_of(60.000001, 99.0, 0.5), 40.0, 40.0) is none
+}
+
+test "the friction cone includes its edge, on either side" {
+  (bottom, top) = each((20.0, 50.0), (50.0, 20.0))
+  expect across_plate(gripper_of(0.0, 100.0, 0.5), bottom, top) is not none
+  expect across_plate(gripper_of(0.0, 100.0, 0.499999), bottom, top) is none
+}
+
+test "one normal in the cone isn't enough" {
+  wedge = outline.parse("0 0\n40 0\n0 40")
+  (flat, slope) = (Contact.on(wedge.edges[0], 0.5), Contact.on(wedge.edges[1], 0.5))
+  expect accept(gripper_of(0.0, 100.0, 0.9), wedge, flat, slope) is none
+  expect accept(gripper_of(0.0, 100.0, 0.9), wedge, slope, flat) is none
+  expect accept(gripper_of(0.0, 100.0, 1.1), wedge, flat, slope) is not none
+}
+
+test "the jaws can't squeeze the walls of a slot, or a single point" {
+  fork = outline.parse("0 0\n30 0\n30 30\n20 30\n20 10\n10 10\n10 30\n0 30")
+  gripper = gripper_of(0.0, 100.0, each(0.0, 0.5, 1e300))
+  (right, left) = (Contact.on(fork.edges[3], 0.5), Contact.on(fork.edges[5], 0.5))
+  expect accept(gripper, fork, right, left) is none
+  expect accept(gripper, fork, Contact.on(fork.edges[0], 1.0), Contact.on(fork.edges[1], 0.0))
+    is none
+}
+
+type Step = Int where 0 <= it <= 80
+type Percent = Int where 0 <= it <= 150
+
+test "the cone's half-angle is the arctangent of the coefficient" (
+  bottom: Step,
+  top: Step,
+  percent: Percent,
+) {
+  friction = F64(percent) / 100.0
+  angle = F64((top - bottom).abs()).atan2(60.0)
+  if angle.is_near(friction.atan(), 1e-9) { return }
+  found = across_plate(gripper_of(0.0, 101.0, friction), F64(bottom), F64(top))
+  expect (found is not none) == (angle < friction.atan())
+}
