@@ -1,5 +1,5 @@
 // The rule that accepts a pair of contacts, and how an accepted pair is scored.
-import ./outline { Edge, Outline }
+import ./outline { Outline }
 import ./vector { Vec2 }
 
 pub type Width = F64 where it >= 0.0 and it.is_finite(), "must be 0 or more"
@@ -11,11 +11,6 @@ pub data Gripper { min_width: Width, max_width: Width, friction: Friction }
 pub fn Gripper.half_angle(self) -> F64 { @friction.atan() }
 
 pub data Contact { edge: Int, point: Vec2, normal: Vec2 }
-
-// Returns the contact that's `fraction` of the way along an edge.
-pub fn Contact.on(edge: Edge, fraction: F64) -> Contact {
-  Contact { edge: edge.number, point: edge.start.toward(edge.end, fraction), normal: edge.normal }
-}
 
 // A pair of contacts that its gripper can hold. Only `accept` makes one.
 pub type Grasp {

@@ -6,6 +6,11 @@ fn gripper_of(min_width: Width, max_width: Width, friction: Friction) -> Gripper
   Gripper { min_width, max_width, friction }
 }
 
+// Returns the contact that's `fraction` of the way along an edge.
+fn Contact.on(edge: outline.Edge, fraction: F64) -> Contact {
+  Contact { edge: edge.number, point: edge.start.toward(edge.end, fraction), normal: edge.normal }
+}
+
 // Grips the plate at these x coordinates on its bottom and top edges.
 fn across_plate(gripper: Gripper, bottom: F64, top: F64) -> Grasp? {
   first = Contact.on(plate.edges[0], bottom / 80.0)

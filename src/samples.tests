@@ -1,0 +1,30 @@
+// Parts and grippers for the tests to share.
+import math { tau }
+import random
+import ./grasp { Gripper }
+import ./outline { Outline }
+
+// Returns a polygon of 4 to `max_corners` corners, often concave, that's about 100 across.
+pub fn random_outline(edit rng: random.Rng, max_corners: Int) -> Outline {
+  count = 4 + rng.below(max_corners - 3)
+  (stretch, roughness) = (0.2 + rng.float(), rng.float() * 45.0)
+  winding = if rng.below(2) == 0 { 1.0 } else { -1.0 }
+  var text = ""
+  for index in 0..count {
+    angle = winding * tau * (F64(index) + rng.float() * 0.9) / F64(count)
+    reach = 50.0 - rng.float() * roughness
+    text.add("{200.0 + reach * angle.cos() * stretch} {reach * angle.sin() - 70.0}\n")
+  }
+
+  outline.parse(text)
+}
+
+pub fn random_gripper(edit rng: random.Rng) -> Gripper {
+  min_width = if rng.below(4) == 0 { 0.0 } else { rng.float() * 60.0 }
+  max_width = min_width + rng.float() * rng.float() * 80.0
+  Gripper {
+    min_width,
+    max_width,
+    friction: rng.float() * if rng.below(4) == 0 { 5.0 } else { 1.0 },
+  }
+}

@@ -1,0 +1,184 @@
+// Finds the best contacts on one pair of edges.
+//
+// Once the jaw line's direction is chosen, the best place for it has a closed form. So the search
+// is over one angle: the line's *turn* away from the direction that's squarest to both edges.
+// All of this only proposes contacts, and `grasp.accept` decides.
+import ./grasp { Contact, Grasp, Gripper }
+import ./outline { Edge, Outline }
+import ./vector { Vec2 }
+
+// A span of turns gets this many samples, and one more for each `sample_spacing` radians.
+const min_samples = 6
+const sample_spacing = 0.01
+
+// Each two of these halve the range of turns that holds a peak.
+const climbing_steps = 60
+
+type Pair {
+  gripper: Gripper,
+  shape: read Outline,
+  first: Edge,
+  second: Edge,
+  axis: Vec2,  // The direction that's squarest to both edges.
+}
+
+// Returns the best grip with one jaw on each of these edges, or none if there isn't one.
+pub fn best_on_edges(gripper: Gripper, shape: Outline, first: Edge, second: Edge) -> Grasp? {
+  // No jaw line is nearer than this to both normals, and each turn adds to it.
+  least_tilt = first.normal.angle_to(-second.normal) / 2.0
+  max_turn = gripper.half_angle() - least_tilt
+  pair = Pair { gripper, shape, first, second, axis: (first.normal - second.normal).unit() }
+
+  var best = pair.best_at(0.0)
+  if max_turn <= 0.0 { return best }
+  turns = pair.critical_turns(max_turn)
+  for index in 1..turns.size {
+    found = pair.best_between(turns[index - 1], turns[index])
+    if is_better(found, best) { best = found }
+  }
+
+  best
+}
+
+fn is_better(found: Grasp?, best: Grasp?) -> Bool {
+  challenger = found else return false
+  holder = best else return true
+  challenger.quality > holder.quality
+}
+
+// Returns, in order, the turns at which grips can start or stop being possible. Between two of
+// them, either every turn has a grip or none has, so even a very narrow range is never missed.
+fn Pair.critical_turns(self, max_turn: F64) -> List<F64> {
+  var lines = List<Vec2>()
+  for corner in [@first.start, @first.end] {
+    lines.extend([@second.start - corner, @second.end - corner])
+    lines.append(@lines_at_opening_limits(corner, @second))
+  }
+
+  for corner in [@second.start, @second.end] {
+    for line in @lines_at_opening_limits(corner, @first) { lines.push(-line) }
+  }
+
+  var turns = lines.map(line => @axis.cross(line).atan2(@axis.dot(line)))
+  turns.retain(turn => turn.abs() < max_turn)
+  turns.extend([-max_turn, 0.0, max_turn])
+  turns.sort_by(turn => turn)
+  turns.dedup()
+  turns
+}
+
+// Returns the ways to reach an edge's line from a corner with the jaws fully open or fully closed.
+fn Pair.lines_at_opening_limits(self, corner: Vec2, edge: Edge) -> List<Vec2> {
+  gap = (edge.start - corner).dot(edge.normal)
+  var lines = List<Vec2>()
+  for width in [@gripper.min_width, @gripper.max_width] {
+    if width < gap.abs() { continue }
+    sideways = edge.normal.left() * (width * width - gap * gap).sqrt()
+    lines.extend([edge.normal * gap + sideways, edge.normal * gap - sideways])
+  }
+
+  lines
+}
+
+// Samples the turns from `low` to `high`, and climbs each peak that the samples show.
+fn Pair.best_between(self, low: F64, high: F64) -> Grasp? {
+  // At the very ends, rounding decides whether there's a grip, so the samples start just inside.
+  count = min_samples + (((high - low) / sample_spacing).to_int() else panic("turns are finite"))
+  spacing = (high - low) * (1.0 - 2e-6) / F64(count - 1)
+  turns = List.filled_by(count, index => low + (high - low) * 1e-6 + spacing * F64(index))
+  grips = turns.map(turn => @best_at(turn))
+
+  var best: Grasp? = none
+  for index, turn in turns {
+    if not is_better(grips[index], if index == 0 { none } else { grips[index - 1] }) { continue }
+    if index + 1 < count and is_better(grips[index + 1], grips[index]) { continue }
+    found = @climb(turn, max(low, turn - spacing), min(high, turn + spacing))
+    if is_better(found, best) { best = found }
+  }
+
+  best
+}
+
+// Closes in on a peak that's between the turns `low` and `high`, starting from one between them.
+fn Pair.climb(self, start: F64, low: F64, high: F64) -> Grasp? {
+  var best = @best_at(start), peak = start, near = low, far = high
+  for _ in 0..climbing_steps {
+    if (near - peak).abs() > (far - peak).abs() { swap(edit near, edit far) }
+    turn = (peak + far) / 2.0
+    found = @best_at(turn)
+    if is_better(found, best) { (best, near, peak) = (found, peak, turn) } else { far = turn }
+  }
+
+  best
+}
+
+// Returns the most centred grip whose jaw line has this turn.
+fn Pair.best_at(self, turn: F64) -> Grasp? {
+  direction = @axis * turn.cos() + @axis.left() * turn.sin()
+  across = direction.left()
+  on_first = Shadow.of(@first, @shape.centre, across)
+  on_second = Shadow.of(@second, @shape.centre, across)
+
+  // A line in this direction meets both edges if its level is from `low` to `high`. As it slides
+  // from one to the other, its middle and its width change evenly.
+  low = max(on_first.low(), on_second.low())
+  high = min(on_first.high(), on_second.high())
+  if not (low <= high) { return none }
+  at_low = Chord { first: on_first.point_at(low), second: on_second.point_at(low) }
+  at_high = Chord { first: on_first.point_at(high), second: on_second.point_at(high) }
+
+  centred = nearest_fraction(at_low.middle(), at_high.middle(), @shape.centre)
+  if @accept(at_low.toward(at_high, centred)) is some(found) { return found }
+
+  // That may be too wide or too narrow, so slide to the nearest place that isn't.
+  (low_width, high_width) = (at_low.width(direction), at_high.width(direction))
+  if low_width == high_width { return none }
+  width = @nearest_opening(low_width + (high_width - low_width) * centred)
+  @accept(at_low.toward(at_high, ((width - low_width) / (high_width - low_width)).clamp(0.0, 1.0)))
+}
+
+// This stays a hair inside the opening range, so that rounding can't put the contacts outside it.
+fn Pair.nearest_opening(self, width: F64) -> F64 {
+  hair = 1e-9 * @shape.radius + 1e-14 * @shape.centre.length()
+  margin = min(hair, (@gripper.max_width - @gripper.min_width) / 2.0)
+  min(max(width, @gripper.min_width + margin), @gripper.max_width - margin)
+}
+
+fn Pair.accept(self, chord: Chord) -> Grasp? {
+  first = Contact { edge: @first.number, point: chord.first, normal: @first.normal }
+  second = Contact { edge: @second.number, point: chord.second, normal: @second.normal }
+  grasp.accept(@gripper, @shape, first, second)
+}
+
+// Returns how far along the way from `start` to `end` is nearest to `target`, from 0 to 1.
+fn nearest_fraction(start: Vec2, end: Vec2, target: Vec2) -> F64 {
+  way = end - start
+  if way.dot(way) == 0.0 { 0.0 } else { ((target - start).dot(way) / way.dot(way)).clamp(0.0, 1.0) }
+}
+
+// An edge as it's seen along a jaw line. A *level* is a distance across that line.
+type Shadow { edge: Edge, start: F64, end: F64 }
+
+fn Shadow.of(edge: Edge, origin: Vec2, across: Vec2) -> Shadow {
+  Shadow { edge, start: (edge.start - origin).dot(across), end: (edge.end - origin).dot(across) }
+}
+
+fn Shadow.low(self) -> F64 { min(@start, @end) }
+fn Shadow.high(self) -> F64 { max(@start, @end) }
+
+fn Shadow.point_at(self, level: F64) -> Vec2 {
+  @edge.start.toward(@edge.end, (level - @start) / (@end - @start))
+}
+
+// A point on each of the two edges.
+data Chord { first: Vec2, second: Vec2 }
+
+fn Chord.middle(self) -> Vec2 { @first.toward(@second, 0.5) }
+fn Chord.width(self, direction: Vec2) -> F64 { (@second - @first).dot(direction) }
+
+fn Chord.toward(self, other: Chord, fraction: F64) -> Chord {
+  Chord {
+    first: @first.toward(other.first, fraction),
+    second: @second.toward(other.second, fraction),
+  }
+}

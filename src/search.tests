@@ -1,0 +1,136 @@
+import random
+import ./outline
+import ./samples
+
+fn best_of(text: Str, first: Int, second: Int, gripper: Gripper) -> Grasp? {
+  shape = outline.parse(text)
+  best_on_edges(gripper, shape, shape.edges[first - 1], shape.edges[second - 1])
+}
+
+fn is_at(contact: Contact, x: F64, y: F64) -> Bool {
+  (contact.point - Vec2 { x, y }).length() < 1e-6
+}
+
+const roomy = Gripper { min_width: 1.0, max_width: 100.0, friction: 0.5 }
+const wedge = "0 -10\n90 0\n0 10"  // Its centre is at x = 30.
+
+test "a plate is gripped across its centre, even if it only just fits" {
+  gripper = each(roomy, Gripper { min_width: 20.0, max_width: 20.0, friction: 0.0 })
+  found = best_of("0 0\n80 0\n80 20\n0 20", 1, 3, gripper) else panic("no grip")
+  expect (found.first.point, found.second.point)
+    == (Vec2 { x: 40.0, y: 0.0 }, Vec2 { x: 40.0, y: 20.0 })
+  expect found.quality == 1.0
+}
+
+test "a wedge is gripped as near its centre as the opening range allows" {
+  (min_width, max_width, x) = each((1.0, 100.0, 30.0), (1.0, 10.0, 45.0), (16.0, 100.0, 18.0))
+  found =
+    best_of(wedge, 1, 2, Gripper { min_width, max_width, friction: 0.2 }) else panic("no grip")
+  expect is_at(found.first, x, x / 9.0 - 10.0) and is_at(found.second, x, 10.0 - x / 9.0)
+}
+
+test "a wedge slips out of pads with too little friction" {
+  expect best_of(wedge, 1, 2, Gripper { ..roomy, friction: 0.111 }) is none
+  expect best_of(wedge, 1, 2, Gripper { ..roomy, friction: 0.112 }) is not none
+}
+
+test "edges that don't face each other are gripped at a slant, however few slants work" {
+  leaning = "0 0\n10 0\n25 20\n15 20"
+  found = best_of(leaning, 1, 3, Gripper { ..roomy, friction: 0.2500001 }) else panic("no grip")
+  expect is_at(found.first, 10.0, 0.0) and is_at(found.second, 15.0, 20.0)
+  expect best_of(leaning, 1, 3, Gripper { ..roomy, friction: 0.2499999 }) is none
+}
+
+test "a strip that's too thin to grip squarely is gripped at a slant" {
+  gripper = Gripper { min_width: 5.0, max_width: 5.0000001, friction: 1.0 }
+  found = best_of("0 0\n80 0\n80 4\n0 4", 1, 3, gripper) else panic("no grip")
+  expect found.tilt.is_near(F64(0.75).atan(), 1e-6) and found.offset < 1e-6
+}
+
+test "extreme grippers and sizes give an answer" {
+  size = each(1e-90, 1.0, 1e100)
+  gripper = Gripper { min_width: 0.0, max_width: F64.max_value(), friction: each(1e-300, 1e300) }
+  shape = outline.parse("0 0\n{size / 2.0} 0\n{size} 0\n{size} {size}\n0 {size}")
+  expect best_on_edges(gripper, shape, shape.edges[0], shape.edges[1]) is none
+  expect best_on_edges(gripper, shape, shape.edges[2], shape.edges[4])?.quality == 1.0
+}
+
+// The spec and the README's score, in angles. It returns none for contacts that aren't accepted.
+// `slack` loosens the limits, to allow for this arithmetic rounding differently.
+fn model_quality(gripper: Gripper, shape: Outline, ends: [(Edge, Vec2); 2], slack: F64) -> F64? {
+  (p, q) = (ends[0].1, ends[1].1)
+  width = (q.x - p.x).hypot(q.y - p.y)
+  if width == 0.0 or width < gripper.min_width - slack or width > gripper.max_width + slack {
+    return none
+  }
+
+  var tilt = 0.0
+  for index, (edge, from) in ends {
+    to = ends[1 - index].1
+    cosine = (edge.normal.x * (to.x - from.x) + edge.normal.y * (to.y - from.y)) / width
+    tilt = max(tilt, min(cosine, 1.0).acos())
+  }
+
+  if tilt > gripper.friction.atan() + slack { return none }
+  offset = ((p.x + q.x) / 2.0 - shape.centre.x).hypot((p.y + q.y) / 2.0 - shape.centre.y)
+  1.0 - offset / shape.radius / 2.0 - tilt / gripper.friction.atan() / 2.0
+}
+
+// Tries a grid of contacts on the two edges, and then finer grids around the best so far.
+fn model_best(gripper: Gripper, shape: Outline, first: Edge, second: Edge) -> F64? {
+  var best: F64? = none, around = (0.5, 0.5)
+  for reach in [0.5, 0.1, 0.02, 0.004, 0.0008] {
+    (s0, t0) = around
+    for i in -12..=12 {
+      for j in -12..=12 {
+        (s, t) = (s0 + reach * F64(i) / 12.0, t0 + reach * F64(j) / 12.0)
+        if not (0.0 <= s <= 1.0 and 0.0 <= t <= 1.0) { continue }
+        p = first.start * (1.0 - s) + first.end * s
+        q = second.start * (1.0 - t) + second.end * t
+        if (q - p).length() < 1e-6 { continue }  // Rounding would choose this line's direction.
+        value = model_quality(gripper, shape, [(first, p), (second, q)], 0.0) else continue
+        if value > (best else -1.0) { (best, around) = (value, (s, t)) }
+      }
+    }
+
+    if best is none { break }
+  }
+
+  best
+}
+
+fn is_on(contact: Contact, edge: Edge) -> Bool {
+  (along, to_point) = (edge.end - edge.start, contact.point - edge.start)
+  contact.edge == edge.number
+    and along.unit().cross(to_point).abs() < 1e-9
+    and -1e-9 < along.unit().dot(to_point) < along.length() + 1e-9
+}
+
+fn check_against_model(seed: Int) {
+  var rng = random.new(seed)
+  shape = samples.random_outline(edit rng, 7)
+  gripper = samples.random_gripper(edit rng)
+  for index, first in shape.edges {
+    for second in shape.edges[index + 1..] {
+      expected = model_best(gripper, shape, first, second)
+      found = best_on_edges(gripper, shape, first, second) else {
+        expect expected is none
+        continue
+      }
+
+      expect is_on(found.first, first) and is_on(found.second, second)
+      ends = [(first, found.first.point), (second, found.second.point)]
+      actual = model_quality(gripper, shape, ends, 1e-7) else panic("the model refuses the grip")
+      expect found.quality.is_near(actual, 1e-6)
+      if expected is some(value) { expect found.quality > value - 1e-6 }
+    }
+  }
+}
+
+test "the grip is on its edges, and trying a grid of contacts finds none better" (seed: Int) {
+  check_against_model(seed)
+}
+
+test "with very sticky pads, the higher of two peaks is found" {
+  check_against_model(each(88035, 93615, 96847, 114751, 134844, 149658))
+}
