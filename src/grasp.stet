@@ -1,5 +1,6 @@
 // The rule that accepts a pair of contacts, and how an accepted pair is scored.
 import ./outline { Outline }
+import ./score { Score }
 import ./vector { Vec2 }
 
 pub type Width = F64 where it >= 0.0 and it.is_finite(), "must be 0 or more"
@@ -21,8 +22,10 @@ pub type Grasp {
   pub readonly tilt: F64,     // The larger angle from the jaw line to a normal, in radians.
   pub readonly offset: F64,   // How far the middle of the grip is from the centre of the part.
   pub readonly quality: F64,  // This is 1 for a centred, square grip, and 0 at worst.
+  pub readonly score: Score,
 }
   claim can_hold(@gripper, @first, @second)
+  claim @score.first_edge == @first.edge and @score.second_edge == @second.edge
   claim @width == distance(@first.point, @second.point)
   // The cell is never asked to open the jaws further than they go, or to close them further.
   claim @gripper.min_width <= @width <= @gripper.max_width
@@ -69,16 +72,12 @@ pub fn accept(gripper: Gripper, shape: Outline, first: Contact, second: Contact)
 
   tilt = max(first.normal.angle_to(forward), second.normal.angle_to(backward))
   offset = (first.point.toward(second.point, 0.5) - shape.centre).length()
-  Grasp {
-    gripper,
-    first,
-    second,
-    width,
-    tilt,
-    offset,
-    quality: quality(gripper, shape, tilt, offset),
-  }
+  quality = quality_of(gripper, shape, tilt, offset)
+  score = Score.of(quality, first.edge, second.edge)
+  Grasp { gripper, first, second, width, tilt, offset, quality, score }
 }
+
+pub fn Grasp.edges(self) -> (Int, Int) { (@first.edge, @second.edge) }
 
 // Returns true if a pad that pushes along `push` doesn't slide on an edge with this inward normal.
 fn Gripper.sticks(self, normal: Vec2, push: Vec2) -> Bool {
@@ -87,7 +86,7 @@ fn Gripper.sticks(self, normal: Vec2, push: Vec2) -> Bool {
 
 // Returns the mean of how centred and how square a grip is. A grip at the rim of the part isn't
 // centred at all, and one that's about to slip isn't square at all.
-pub fn quality(gripper: Gripper, shape: Outline, tilt: F64, offset: F64) -> F64 {
+pub fn quality_of(gripper: Gripper, shape: Outline, tilt: F64, offset: F64) -> F64 {
   centred = 1.0 - offset / shape.radius
   square = if gripper.friction == 0.0 { 1.0 } else { 1.0 - tilt / gripper.half_angle() }
   (centred + square) / 2.0
