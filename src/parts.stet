@@ -1,0 +1,39 @@
+// Reads a folder of outlines.
+import cores
+import io
+import ./outline { Outline }
+
+pub data Part { name: Text, content: Content }
+
+// An unusable file holds the reason, for the user.
+pub type Content = usable(Outline) | unusable(Text)
+
+// Returns a part for each file in the folder that isn't hidden, sorted by name. It only fails if
+// the folder can't be listed, since a file that can't be used still belongs in the table.
+pub fn load(folder: Path) -> List<Part> {
+  names = io.list_names(folder).filter(name => not name.starts_with("."))
+  cores.map(names, name => load_part(folder, name)).filter_map(part => part)
+}
+
+// Returns none for a subfolder.
+fn load_part(folder: Path, name: Str) -> Part? {
+  content = read_content("{folder}/{name}") catch e {
+    match e {
+      io.Error(failure) => Content.unusable("{failure.reason}")
+      outline.Defect(defect) => Content.unusable(defect.message())
+    }
+  }
+
+  Part { name, content: try content }
+}
+
+fn read_content(file: Path) -> Content? {
+  stat = io.stat(file) else fail io.error(file, :missing)
+  if stat.kind is :folder { return none }
+
+  // Reading a named pipe could wait forever.
+  if stat.kind is not :file { fail io.error(file, :not_file) }
+
+  // Only a comment can hold anything but ASCII, and its encoding doesn't matter.
+  :usable(outline.parse(io.read(file).utf8_lossy()))
+}

@@ -1,0 +1,34 @@
+import system { FakeDisk }
+
+fn disk_with_parts() -> FakeDisk {
+  var disk = FakeDisk.new()
+  disk.files["parts/wedge.txt"] = "0 0\n4 0\n0 3".bytes
+  disk.files["parts/wedge.csv"] = concat(["0,0\n4,0\n4,1\n0,3 # in Latin-1: ", [0xd8]])
+  disk.files["parts/empty"] = []
+  disk.files["parts/photo.png"] = [0x89, 0x50]
+  disk.files["parts/.gitkeep"] = []
+  disk.files["parts/retired/plate.txt"] = "0 0\n4 0\n0 3".bytes
+  disk
+}
+
+with Fs, Disk, FileInfo, FileControl = disk_with_parts()
+
+fn describe(part: Part) -> Text {
+  match part.content {
+    :usable(shape) => "{part.name}: {shape.edges.size} edges"
+    :unusable(reason) => "{part.name}: {reason}"
+  }
+}
+
+test "each file is a part, even if it's unusable, but hidden files and subfolders aren't" {
+  expect load("parts").map(describe) == [
+    "empty: an outline needs at least three corners",
+    "photo.png: line 1: expected two numbers, x and y",
+    "wedge.csv: 4 edges",
+    "wedge.txt: 3 edges",
+  ]
+}
+
+test "a missing folder is a failure, and not an empty table" {
+  expect load("elsewhere") fails io.Error { reason: :missing, .. }
+}
