@@ -1,4 +1,4 @@
-// Finds the best contacts on one pair of edges.
+// Finds the best contacts on pairs of edges.
 //
 // Once the jaw line's direction is chosen, the best place for it has a closed form. So the search
 // is over one angle: the line's *turn* away from the direction that's squarest to both edges.
@@ -20,6 +20,20 @@ type Pair {
   first: Edge,
   second: Edge,
   axis: Vec2,  // The direction that's squarest to both edges.
+}
+
+// Returns the best grip on the pairs that an edge with an index in `from..to` makes with a later
+// one.
+pub fn best_from(gripper: Gripper, shape: Outline, from: Size, to: Size) -> Grasp? {
+  var best: Grasp? = none
+  for index in from..to {
+    for second in shape.edges[index + 1..] {
+      found = best_on_edges(gripper, shape, shape.edges[index], second) else continue
+      if best is not some(held) or found.score.beats(held.score) { best = found }
+    }
+  }
+
+  best
 }
 
 // Returns the best grip with one jaw on each of these edges, or none if there isn't one.

@@ -1,0 +1,55 @@
+import math { tau }
+import random
+import ./outline { Outline }
+import ./samples
+
+// Tries every pair in order, with no tasks and no table.
+fn plain_best(gripper: Gripper, part: Part) -> Grasp? {
+  :usable(shape) = part.content else return none
+  var grips = List<Grasp>()
+  for index, first in shape.edges {
+    for second in shape.edges[index + 1..] {
+      if search.best_on_edges(gripper, shape, first, second) is some(found) { grips.push(found) }
+    }
+  }
+
+  grips.min_by(found => (-found.score.millionths, found.first.edge, found.second.edge))
+}
+
+fn part_of(shape: Outline) -> Part { Part { name: "part", content: :usable(shape) } }
+
+// Every edge of a regular polygon has a perfect grip with the opposite one, so its jobs all tie.
+fn disc(sides: Int) -> Part {
+  angles = List.filled_by(sides, index => tau * F64(index) / F64(sides))
+  part_of(outline.parse(angles.map(a => "{20.0 * a.cos()} {20.0 * a.sin()}").join("\n")))
+}
+
+test "each part gets what trying its pairs one by one gives" (seed: Int) {
+  var rng = random.new(seed), all_parts = List<Part>()
+  gripper = samples.random_gripper(edit rng)
+  for _ in 0..rng.below(4) {
+    all_parts.push(part_of(samples.random_outline(edit rng, 16)))
+    if rng.below(3) == 0 {
+      all_parts.push(Part { name: "bad", content: :unusable("damaged") })
+    }
+  }
+
+  expect best_grasps(gripper, all_parts) == all_parts.map(part => plain_best(gripper, part))
+}
+
+test "every edge is in exactly one job" {
+  sides = each(3, edges_per_job - 1, edges_per_job, edges_per_job + 1, 2 * edges_per_job + 5)
+  covered = plan_jobs([disc(sides)]).flat_map(job => {
+    List.filled_by(job.to - job.from, offset => job.from + offset)
+  })
+
+  expect covered == List.filled_by(sides, index => index)
+}
+
+test "the table is the same in whatever order the evaluators finish" {
+  gripper = Gripper { min_width: 1.0, max_width: 50.0, friction: 0.01 }
+  all_parts = [disc(4), disc(2 * edges_per_job + 6), disc(3), disc(6)]
+  var entries = List<Grasp?>()
+  simulate(() => { entries = best_grasps(gripper, all_parts) })
+  expect entries.map(entry => entry?.edges()) == [(1, 3), (1, edges_per_job + 4), none, (1, 4)]
+}
