@@ -8,8 +8,8 @@ pub data Part { name: Text, content: Content }
 // An unusable file holds the reason, for the user.
 pub type Content = usable(Outline) | unusable(Text)
 
-// Returns a part for each file in the folder that isn't hidden, sorted by name. It only fails if
-// the folder can't be listed, since a file that can't be used still belongs in the table.
+// Returns a part for each file in the folder that isn't hidden, sorted by name. A file that can't
+// be used is still a part. But this fails if the disk does, since that says nothing about the part.
 pub fn load(folder: Path) -> List<Part> {
   names = io.list_names(folder).filter(name => not name.starts_with("."))
   cores.map(names, name => load_part(folder, name)).filter_map(part => part)
@@ -19,7 +19,10 @@ pub fn load(folder: Path) -> List<Part> {
 fn load_part(folder: Path, name: Str) -> Part? {
   content = read_content("{folder}/{name}") catch e {
     match e {
-      io.Error(failure) => Content.unusable("{failure.reason}")
+      io.Error(failure) if failure.reason is :missing | :denied | :not_file => {
+        Content.unusable("{failure.reason}")
+      }
+      io.Error(failure) => fail failure
       outline.Defect(defect) => Content.unusable(defect.message())
     }
   }
