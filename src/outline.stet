@@ -15,12 +15,18 @@ pub data Edge {
   normal: Vec2,  // This has length 1, and points into the part.
 }
 
+pub fn Edge.middle(self) -> Vec2 { @start.toward(@end, 0.5) }
+pub fn Edge.length(self) -> F64 { (@end - @start).length() }
+
 // A polygon that has an area, and doesn't touch or cross itself.
 pub type Outline {
   pub readonly edges: List<Edge>,
   pub readonly centre: Vec2,  // The centre of area.
   pub readonly radius: F64,   // The distance from the centre to the farthest corner.
 }
+
+// Returns a length that's too small to matter on this part, but more than its points round by.
+pub fn Outline.hair(self) -> F64 { 1e-9 * @radius + 1e-14 * @centre.length() }
 
 pub type Defect =
   | not_a_corner(line: Int)

@@ -1,4 +1,4 @@
-// Finds the best contacts on pairs of edges.
+// Finds the best contacts on one pair of edges.
 //
 // Once the jaw line's direction is chosen, the best place for it has a closed form. So the search
 // is over one angle: the line's *turn* away from the direction that's squarest to both edges.
@@ -22,25 +22,9 @@ type Pair {
   axis: Vec2,  // The direction that's squarest to both edges.
 }
 
-// Returns the best grip on the pairs that an edge with an index in `from..to` makes with a later
-// one.
-pub fn best_from(gripper: Gripper, shape: Outline, from: Size, to: Size) -> Grasp? {
-  var best: Grasp? = none
-  for index in from..to {
-    for second in shape.edges[index + 1..] {
-      found = best_on_edges(gripper, shape, shape.edges[index], second) else continue
-      if best is not some(held) or found.score.beats(held.score) { best = found }
-    }
-  }
-
-  best
-}
-
 // Returns the best grip with one jaw on each of these edges, or none if there isn't one.
 pub fn best_on_edges(gripper: Gripper, shape: Outline, first: Edge, second: Edge) -> Grasp? {
-  // No jaw line is nearer than this to both normals, and each turn adds to it.
-  least_tilt = first.normal.angle_to(-second.normal) / 2.0
-  max_turn = gripper.half_angle() - least_tilt
+  max_turn = gripper.half_angle() - least_tilt(first, second)
   pair = Pair { gripper, shape, first, second, axis: (first.normal - second.normal).unit() }
 
   var best = pair.best_at(0.0)
@@ -53,6 +37,9 @@ pub fn best_on_edges(gripper: Gripper, shape: Outline, first: Edge, second: Edge
 
   best
 }
+
+// Returns the tilt of the squarest jaw line. A turn either way adds its own angle to that.
+pub fn least_tilt(first: Edge, second: Edge) -> F64 { first.normal.angle_to(-second.normal) / 2.0 }
 
 fn is_better(found: Grasp?, best: Grasp?) -> Bool {
   challenger = found else return false
@@ -153,8 +140,7 @@ fn Pair.best_at(self, turn: F64) -> Grasp? {
 
 // This stays a hair inside the opening range, so that rounding can't put the contacts outside it.
 fn Pair.nearest_opening(self, width: F64) -> F64 {
-  hair = 1e-9 * @shape.radius + 1e-14 * @shape.centre.length()
-  margin = min(hair, (@gripper.max_width - @gripper.min_width) / 2.0)
+  margin = min(@shape.hair(), (@gripper.max_width - @gripper.min_width) / 2.0)
   min(max(width, @gripper.min_width + margin), @gripper.max_width - margin)
 }
 

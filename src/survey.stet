@@ -6,7 +6,7 @@ import server/mailbox
 import ./best_table { BestTable }
 import ./grasp { Grasp, Gripper }
 import ./parts { Part }
-import ./search
+import ./shortlist
 
 // A large outline is split into jobs, so that it doesn't keep one core busy while others are idle.
 const edges_per_job = 64
@@ -63,7 +63,7 @@ fn own_table(part_count: Size) -> BestTable {
 
 fn evaluate(gripper: Gripper, all_parts: [Part], job: Job) {
   :usable(shape) = all_parts[job.part].content else panic("only a usable part has jobs")
-  best = cores.compute(() => search.best_from(gripper, shape, job.from, job.to))
+  best = cores.compute(() => shortlist.best_from(gripper, shape, job.from, job.to))
     else fail NoAnswer {}
   if best is some(found) { mailbox.call(Reports, Report { part: job.part, found }) }
 }

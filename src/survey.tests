@@ -2,6 +2,7 @@ import math { tau }
 import random
 import ./outline { Outline }
 import ./samples
+import ./search
 
 // Tries every pair in order, with no tasks and no table.
 fn plain_best(gripper: Gripper, part: Part) -> Grasp? {

@@ -1,0 +1,60 @@
+// Picks the pairs of edges that are worth searching. A finely drawn curve has millions of pairs,
+// and a quick estimate shows that nearly all of them can't beat a grip that's already been found.
+import ./grasp { Grasp, Gripper }
+import ./outline { Edge, Outline }
+import ./score { Score }
+import ./search
+
+// This is far more than rounding can change an angle by, in radians.
+const angle_slack = 1e-9
+
+// Returns the best grip on the pairs that an edge with an index in `from..to` makes with a later
+// one.
+pub fn best_from(gripper: Gripper, shape: Outline, from: Size, to: Size) -> Grasp? {
+  var best: Grasp? = none
+  for index in from..to {
+    first = shape.edges[index]
+    var hopefuls = List<(Score, Edge)>()
+    for second in shape.edges[index + 1..] {
+      hope = ceiling(gripper, shape, first, second) else continue
+      if would_replace(hope, best) { hopefuls.push((hope, second)) }
+    }
+
+    // Trying the most promising first rules out the most.
+    hopefuls.sort_by_int(((hope, _)) => -hope.millionths)
+    for (hope, second) in hopefuls {
+      if not would_replace(hope, best) { continue }
+      found = search.best_on_edges(gripper, shape, first, second) else continue
+      if would_replace(found.score, best) { best = found }
+    }
+  }
+
+  best
+}
+
+fn would_replace(score: Score, best: Grasp?) -> Bool {
+  best is not some(held) or score.beats(held.score)
+}
+
+// Returns a score that no grip on these edges can beat, or none if they can't have a grip.
+fn ceiling(gripper: Gripper, shape: Outline, first: Edge, second: Edge) -> Score? {
+  // Each contact is within half its edge's length of that edge's middle. So the vector from one
+  // contact to the other is within `play` of `line`.
+  (from, to) = (first.middle(), second.middle())
+  line = to - from
+  play = (first.length() + second.length()) / 2.0 + shape.hair()
+  distance = line.length()
+  if distance - play > gripper.max_width or distance + play < gripper.min_width { return none }
+
+  var tilt = search.least_tilt(first, second)
+  if tilt - angle_slack > gripper.half_angle() { return none }
+  if play < distance {
+    line_tilt = max(first.normal.angle_to(line), second.normal.angle_to(-line))
+    tilt = max(tilt, line_tilt - (play / distance).asin())
+  }
+
+  tilt = max(tilt - angle_slack, 0.0)
+  if tilt > gripper.half_angle() { return none }
+  offset = max((from.toward(to, 0.5) - shape.centre).length() - play / 2.0, 0.0)
+  Score.of(grasp.quality_of(gripper, shape, tilt, offset), first.number, second.number)
+}

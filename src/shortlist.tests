@@ -1,0 +1,20 @@
+import random
+import ./samples
+
+test "no grip beats its pair's ceiling" (seed: Int) {
+  var rng = random.new(seed)
+  shape = samples.random_outline(edit rng, 30)
+  gripper = samples.random_gripper(edit rng)
+  for index, first in shape.edges {
+    for second in shape.edges[index + 1..] {
+      found = search.best_on_edges(gripper, shape, first, second) else continue
+      expect ceiling(gripper, shape, first, second) is some(hope) and not found.score.beats(hope)
+    }
+  }
+}
+
+test "a grip that's exactly at the gripper's limits isn't ruled out" {
+  plate = outline.parse("0 0\n80 0\n80 20\n0 20")
+  gripper = Gripper { min_width: 20.0, max_width: 20.0, friction: 0.0 }
+  expect best_from(gripper, plate, 0, 4)?.edges() == (1, 3)
+}
