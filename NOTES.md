@@ -9,6 +9,9 @@
   above. A contact may be at the very end of an edge, or inside a narrow slot.
 - **May the gripper hold a part from inside, by opening?** Taken as no. It only squeezes.
 - **Is a damaged file an outline?** Taken as yes. It's in the table as ungraspable, with the reason.
+- **Should the limits have a tolerance?** Taken as no, since that's the safer choice. They include
+  their ends, but a grip that's over one by a rounding error is refused. So a part that's exactly as
+  wide as a limit, or a slanted one with a friction of 0, may get a worse grip or none.
 
 ## Rules that must always hold
 1. No grip in the table slips: both edge normals lie within the friction cone of the jaw line.
@@ -18,3 +21,17 @@
 5. Every outline in the folder is in the table once, as a grasp or as ungraspable.
 6. A part that can be gripped gets its best grip, and isn't called ungraspable.
 7. The cell never loads half a table.
+
+## Other rules
+- Scores are compared after rounding to six places. Nothing else in the table is rounded.
+- A part's name is its whole file name, and the table is sorted by name.
+- Subfolders, and names that start with a dot, aren't outlines. An empty folder gives an empty table.
+- A file that's forbidden, a pipe, or a link that's broken or leads out of the folder is unusable.
+  Any other failure to read a file stops the run, so a failing disk doesn't spoil a good table.
+- A corner that repeats the one before it, or a last one that repeats the first, makes no edge.
+- A coordinate must be within 1e100 of 0, and the area at least 1e-200, for the arithmetic to work.
+  An outline that's a trillion times longer than it's thick counts as having no area.
+- The openings and the friction can't be negative. With no friction, any accepted grip is fully square.
+- The two contacts are never the same point, but with `--min-opening 0` they may be at a sharp tip,
+  a hair apart.
+- `--out` can't be inside the folder of outlines.

@@ -1,0 +1,4 @@
+0 0
+80 0
+80 20
+0 20
