@@ -7,6 +7,10 @@ import ./outline { Outline }
 // Returns a polygon of 4 to `max_corners` corners, often concave, that's about 100 across.
 pub fn random_outline(edit rng: random.Rng, max_corners: Int) -> Outline {
   count = 4 + rng.below(max_corners - 3)
+  outline_with_corners(edit rng, count)
+}
+
+pub fn outline_with_corners(edit rng: random.Rng, count: Int) -> Outline {
   (stretch, roughness) = (0.2 + rng.float(), rng.float() * 45.0)
   winding = if rng.below(2) == 0 { 1.0 } else { -1.0 }
   var text = ""

@@ -38,6 +38,44 @@ test "each part gets what trying its pairs one by one gives" (seed: Int) {
   expect best_grasps(gripper, all_parts) == all_parts.map(part => plain_best(gripper, part))
 }
 
+// A wide fan with a narrow handle, whose sides are the edges `side` and `side + 2`, counting round.
+fn fan(corner_count: Int, side: Int) -> Part {
+  var corners: List<Text> = ["-2 0", "-2 -50", "2 -50", "2 0"]
+  for index in 0..corner_count - 4 {
+    angle = tau / 2.0 * F64(index) / F64(corner_count - 5)
+    corners.push("{100.0 * angle.cos()} {100.0 * angle.sin()}")
+  }
+
+  start = (1 - side).floor_mod(corner_count)
+  part_of(outline.parse((corners[start..] + corners[..start]).join("\n")))
+}
+
+test "a part's only grip is found, whichever of its edges it's on" {
+  gripper = Gripper { min_width: 1.0, max_width: 10.0, friction: 0.1 }
+  count = 2 * edges_per_job + 5
+  entries = best_grasps(gripper, List.filled_by(count, index => fan(count, index + 1)))
+  for index, entry in entries {
+    (one, other) = (index + 1, (index + 2) % count + 1)
+    expect entry?.edges() == (min(one, other), max(one, other))
+  }
+}
+
+test "the last job's grip replaces the worse ones from earlier jobs" {
+  gripper = Gripper { min_width: 1.0, max_width: 10.0, friction: 2.0 }
+  count = 2 * edges_per_job + 5
+  part = fan(count, count - 3)
+  :usable(shape) = part.content else panic("a fan is usable")
+  expect shortlist.best_from(gripper, shape, 0, edges_per_job) is not none
+  expect best_grasps(gripper, [part])[0]?.edges() == (count - 3, count - 1)
+}
+
+test "an outline of several jobs gets what trying its pairs one by one gives" (seed: Int) {
+  var rng = random.new(seed)
+  gripper = Gripper { ..samples.random_gripper(edit rng), friction: rng.float() * 0.1 }
+  part = part_of(samples.outline_with_corners(edit rng, 2 * edges_per_job + 1 + rng.below(20)))
+  expect best_grasps(gripper, [part]) == [plain_best(gripper, part)]
+}
+
 test "every edge is in exactly one job" {
   sides = each(3, edges_per_job - 1, edges_per_job, edges_per_job + 1, 2 * edges_per_job + 5)
   covered = plan_jobs([disc(sides)]).flat_map(job => {
@@ -49,8 +87,9 @@ test "every edge is in exactly one job" {
 
 test "the table is the same in whatever order the evaluators finish" {
   gripper = Gripper { min_width: 1.0, max_width: 50.0, friction: 0.01 }
-  all_parts = [disc(4), disc(2 * edges_per_job + 6), disc(3), disc(6)]
+  all_parts = [disc(4), disc(2 * edges_per_job + 6), disc(3), disc(6), fan(140, 130)]
   var entries = List<Grasp?>()
   simulate(() => { entries = best_grasps(gripper, all_parts) })
-  expect entries.map(entry => entry?.edges()) == [(1, 3), (1, edges_per_job + 4), none, (1, 4)]
+  expect entries.map(entry => entry?.edges())
+    == [(1, 3), (1, edges_per_job + 4), none, (1, 4), (130, 132)]
 }

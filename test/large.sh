@@ -1,6 +1,7 @@
 #!/bin/sh
-# Runs the built program on a large folder: 3,000 parts, and a disc of 10,000 corners on which
-# thousands of pairs are equally good. The table must be whole, and the same on any number of cores.
+# Runs the built program on a large folder: 3,000 parts, a disc of 10,000 corners on which thousands
+# of pairs are equally good, and a fan whose only grip is on its handle, after 5,000 other edges.
+# The table must be whole, and the same on any number of cores.
 set -eu
 
 mkdir parts
@@ -19,6 +20,9 @@ awk 'BEGIN {
   }
   for (i = 0; i < 10000; i++)
     printf "%.17g %.17g\n", 20 * cos(tau * i / 10000), 20 * sin(tau * i / 10000) > "parts/disc"
+  for (i = 0; i < 5000; i++)
+    printf "%.17g %.17g\n", 100 * cos(tau * i / 9998), 100 * sin(tau * i / 9998) > "parts/fan"
+  print "-100 -50\n-5 -50\n-5 -90\n5 -90\n5 -50\n100 -50" > "parts/fan"
 }'
 
 for cores in 1 4; do
@@ -29,3 +33,4 @@ cmp 1.json 4.json
 sed -n 's/.*"part":"\([^"]*\)".*/\1/p' 4.json > listed
 LC_ALL=C ls parts | diff - listed
 grep -qF '"part":"disc","score":1,"edges":[1,5001]' 4.json
+grep -q '"part":"fan",.*"edges":\[5002,5004\]' 4.json
