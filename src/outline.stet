@@ -8,11 +8,22 @@ const min_area = 1e-200
 // A polygon whose area is under this fraction of its size squared is a line, apart from rounding.
 const min_thickness = 1e-12
 
-pub data Edge {
-  number: Int,  // Edge n starts at the file's nth corner.
-  start: Vec2,
-  end: Vec2,
-  normal: Vec2,  // This has length 1, and points into the part.
+// A side of an outline. Only this module makes one.
+pub type Edge {
+  pub readonly number: Int,  // Edge n starts at the file's nth corner.
+  pub readonly start: Vec2,
+  pub readonly end: Vec2,
+  pub readonly normal: Vec2,  // This has length 1, and points into the part.
+}
+  // The normal is at right angles to the edge.
+  claim identical(@normal, left_normal(@start, @end))
+    or identical(-@normal, left_normal(@start, @end))
+
+// This is written out in coordinates so that it shares no code with `from_corners`.
+spec fn left_normal(start: Vec2, end: Vec2) -> Vec2 {
+  (x, y) = (end.x - start.x, end.y - start.y)
+  length = (y * y + x * x).sqrt()
+  Vec2 { x: -y / length, y: x / length }
 }
 
 pub fn Edge.middle(self) -> Vec2 { @start.toward(@end, 0.5) }
@@ -23,6 +34,30 @@ pub type Outline {
   pub readonly edges: List<Edge>,
   pub readonly centre: Vec2,  // The centre of area.
   pub readonly radius: F64,   // The distance from the centre to the farthest corner.
+}
+  // No two edges have the same number.
+  claim every j in 0..@edges.size {
+    every i in 0..j { @edges[i].number < @edges[j].number }
+  }
+  // The normals point left if the corners go counterclockwise, and otherwise right.
+  claim every edge in @edges {
+    left = left_normal(edge.start, edge.end)
+    identical(edge.normal, if signed_area(@edges) < 0.0 { -left } else { left })
+  }
+
+// The shoelace formula, which is negative if the edges go clockwise.
+spec fn signed_area(edges: [Edge]) -> F64 {
+  last = edges.last() else return 0.0
+  (from, to) = (last.start - edges[0].start, last.end - edges[0].start)
+  signed_area(edges[..edges.size - 1]) + (from.x * to.y - from.y * to.x) / 2.0
+}
+
+proof fn area_ignores_normals(a: [Edge], b: [Edge]) {
+  require a.size == b.size
+  require every i in 0..a.size { identical((a[i].start, a[i].end), (b[i].start, b[i].end)) }
+  claim identical(signed_area(a), signed_area(b))
+
+  if a.size > 0 { area_ignores_normals(a[..a.size - 1], b[..b.size - 1]) }
 }
 
 // Returns a length that's too small to matter on this part, but more than its points round by.
@@ -70,6 +105,20 @@ fn parse_corner(content: Str, line: Int) -> Vec2 {
 
 // The corners may go round in either direction.
 fn from_corners(corners: [Vec2]) -> Outline {
+  // Edge n runs from the nth corner to the next.
+  claim if succeeds {
+    every edge in result.edges { joins(corners, edge) }
+  }
+
+  // No side is left out, unless it has no length.
+  claim if succeeds {
+    every index, start in corners {
+      if (corners[(index + 1) % corners.size] - start).length() > 0.0 {
+        any edge in result.edges { edge.number == index + 1 }
+      }
+    }
+  }
+
   var edges = List<Edge>()
   for index, start in corners {
     end = corners[(index + 1) % corners.size]
@@ -85,18 +134,34 @@ fn from_corners(corners: [Vec2]) -> Outline {
 
   // Measuring from a corner keeps the precision of a part that's drawn far from the origin.
   origin = edges[0].start
-  area = edges.sum(edge => edge.swept_area(origin))
+  var area = 0.0
+  for index, edge in edges {
+    invariant identical(area, signed_area(edges[..index]))
+
+    area += edge.swept_area(origin)
+  }
+
   size = farthest_corner(edges, origin)
   if area.abs() < min_area or area.abs() < min_thickness * size * size { fail Defect.no_area }
 
+  spec unturned = edges
+  prove identical(area, signed_area(unturned))
+  prove every edge in unturned { identical(edge.normal, left_normal(edge.start, edge.end)) }
   var moment = Vec2 { x: 0.0, y: 0.0 }
   for edit edge in edges {
     moment += ((edge.start - origin) + (edge.end - origin)) * edge.swept_area(origin)
     if area < 0.0 { edge.normal = -edge.normal }
   }
 
+  proof area_ignores_normals(unturned, edges)
   centre = origin + moment / (3.0 * area)
   Outline { centre, radius: farthest_corner(edges, centre), edges }
+}
+
+spec fn joins(corners: [Vec2], edge: Edge) -> Bool {
+  1 <= edge.number <= corners.size
+    and identical(edge.start, corners[edge.number - 1])
+    and identical(edge.end, corners[if edge.number == corners.size { 0 } else { edge.number }])
 }
 
 // Returns the area of the triangle that this edge makes with `origin`, negative if it's clockwise.
