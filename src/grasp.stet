@@ -1,4 +1,5 @@
 // The rule that accepts a pair of contacts, and how an accepted pair is scored.
+import ./contact { Contact }
 import ./outline { Outline }
 import ./score { Score }
 import ./vector { Vec2 }
@@ -10,8 +11,6 @@ pub data Gripper { min_width: Width, max_width: Width, friction: Friction }
 
 // Returns the friction cone's half-angle, in radians.
 pub fn Gripper.half_angle(self) -> F64 { @friction.atan() }
-
-pub data Contact { edge: Int, point: Vec2, normal: Vec2 }
 
 // A pair of contacts that its gripper can hold. Only `accept` makes one.
 pub type Grasp {
@@ -25,7 +24,7 @@ pub type Grasp {
   pub readonly score: Score,
 }
   claim can_hold(@gripper, @first, @second)
-  claim @score.first_edge == @first.edge and @score.second_edge == @second.edge
+  claim @score.first_edge == @first.edge.number and @score.second_edge == @second.edge.number
   claim @width == distance(@first.point, @second.point)
   // The cell is never asked to open the jaws further than they go, or to close them further.
   claim @gripper.min_width <= @width <= @gripper.max_width
@@ -44,8 +43,8 @@ spec fn can_hold(gripper: Gripper, first: Contact, second: Contact) -> Bool {
 spec fn is_in_cone(contact: Contact, opposite: Vec2, friction: F64) -> Bool {
   x = opposite.x - contact.point.x
   y = opposite.y - contact.point.y
-  pressing = contact.normal.x * x + contact.normal.y * y
-  sliding = contact.normal.x * y - contact.normal.y * x
+  pressing = contact.edge.normal.x * x + contact.edge.normal.y * y
+  sliding = contact.edge.normal.x * y - contact.edge.normal.y * x
   pressing > 0.0 and sliding.abs() <= friction * pressing
 }
 
@@ -66,18 +65,19 @@ pub fn accept(gripper: Gripper, shape: Outline, first: Contact, second: Contact)
   backward = first.point - second.point
   width = forward.length()
   if not (gripper.min_width <= width <= gripper.max_width) { return none }
-  if not (gripper.sticks(first.normal, forward) and gripper.sticks(second.normal, backward)) {
+  if not (gripper.sticks(first.edge.normal, forward)
+      and gripper.sticks(second.edge.normal, backward)) {
     return none
   }
 
-  tilt = max(first.normal.angle_to(forward), second.normal.angle_to(backward))
+  tilt = max(first.edge.normal.angle_to(forward), second.edge.normal.angle_to(backward))
   offset = (first.point.toward(second.point, 0.5) - shape.centre).length()
   quality = quality_of(gripper, shape, tilt, offset)
-  score = Score.of(quality, first.edge, second.edge)
+  score = Score.of(quality, first.edge.number, second.edge.number)
   Grasp { gripper, first, second, width, tilt, offset, quality, score }
 }
 
-pub fn Grasp.edges(self) -> (Int, Int) { (@first.edge, @second.edge) }
+pub fn Grasp.edges(self) -> (Int, Int) { (@first.edge.number, @second.edge.number) }
 
 // Returns true if a pad that pushes along `push` doesn't slide on an edge with this inward normal.
 fn Gripper.sticks(self, normal: Vec2, push: Vec2) -> Bool {

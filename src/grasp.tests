@@ -7,14 +7,14 @@ fn gripper_of(min_width: Width, max_width: Width, friction: Friction) -> Gripper
 }
 
 // Returns the contact that's `fraction` of the way along an edge.
-fn Contact.on(edge: outline.Edge, fraction: F64) -> Contact {
-  Contact { edge: edge.number, point: edge.start.toward(edge.end, fraction), normal: edge.normal }
+fn contact_on(edge: outline.Edge, fraction: F64) -> Contact {
+  Contact.at(edge, edge.start.toward(edge.end, fraction)) else panic("not on the edge")
 }
 
 // Grips the plate at these x coordinates on its bottom and top edges.
 fn across_plate(gripper: Gripper, bottom: F64, top: F64) -> Grasp? {
-  first = Contact.on(plate.edges[0], bottom / 80.0)
-  accept(gripper, plate, first, Contact.on(plate.edges[2], 1.0 - top / 80.0))
+  first = contact_on(plate.edges[0], bottom / 80.0)
+  accept(gripper, plate, first, contact_on(plate.edges[2], 1.0 - top / 80.0))
 }
 
 test "a centred, square grip is perfect, even with no friction" {
@@ -42,7 +42,7 @@ test "the friction cone includes its edge, on either side" {
 
 test "one normal in the cone isn't enough" {
   wedge = outline.parse("0 0\n40 0\n0 40")
-  (flat, slope) = (Contact.on(wedge.edges[0], 0.5), Contact.on(wedge.edges[1], 0.5))
+  (flat, slope) = (contact_on(wedge.edges[0], 0.5), contact_on(wedge.edges[1], 0.5))
   expect accept(gripper_of(0.0, 100.0, 0.9), wedge, flat, slope) is none
   expect accept(gripper_of(0.0, 100.0, 0.9), wedge, slope, flat) is none
   expect accept(gripper_of(0.0, 100.0, 1.1), wedge, flat, slope) is not none
@@ -51,9 +51,9 @@ test "one normal in the cone isn't enough" {
 test "the jaws can't squeeze the walls of a slot, or a single point" {
   fork = outline.parse("0 0\n30 0\n30 30\n20 30\n20 10\n10 10\n10 30\n0 30")
   gripper = gripper_of(0.0, 100.0, each(0.0, 0.5, 1e300))
-  (right, left) = (Contact.on(fork.edges[3], 0.5), Contact.on(fork.edges[5], 0.5))
+  (right, left) = (contact_on(fork.edges[3], 0.5), contact_on(fork.edges[5], 0.5))
   expect accept(gripper, fork, right, left) is none
-  expect accept(gripper, fork, Contact.on(fork.edges[0], 1.0), Contact.on(fork.edges[1], 0.0))
+  expect accept(gripper, fork, contact_on(fork.edges[0], 1.0), contact_on(fork.edges[1], 0.0))
     is none
 }
 

@@ -29,6 +29,11 @@ spec fn left_normal(start: Vec2, end: Vec2) -> Vec2 {
 pub fn Edge.middle(self) -> Vec2 { @start.toward(@end, 0.5) }
 pub fn Edge.length(self) -> F64 { (@end - @start).length() }
 
+// Returns about twice the most that rounding can move a point that's worked out on this edge.
+pub fn Edge.blur(self) -> F64 {
+  2e-15 * (@start.x.abs() + @start.y.abs() + @end.x.abs() + @end.y.abs())
+}
+
 // A polygon that has an area, and doesn't touch or cross itself.
 pub type Outline {
   pub readonly edges: List<Edge>,
@@ -190,8 +195,8 @@ fn check_no_edges_meet(edges: [Edge]) {
 }
 
 // These are the corners of the edge's bounding box.
-fn Edge.low(self) -> Vec2 { Vec2 { x: min(@start.x, @end.x), y: min(@start.y, @end.y) } }
-fn Edge.high(self) -> Vec2 { Vec2 { x: max(@start.x, @end.x), y: max(@start.y, @end.y) } }
+pub fn Edge.low(self) -> Vec2 { Vec2 { x: min(@start.x, @end.x), y: min(@start.y, @end.y) } }
+pub fn Edge.high(self) -> Vec2 { Vec2 { x: max(@start.x, @end.x), y: max(@start.y, @end.y) } }
 
 fn Edge.meets(self, other: Edge) -> Bool {
   @starts_before_end_of(other)

@@ -3,7 +3,8 @@
 // Once the jaw line's direction is chosen, the best place for it has a closed form. So the search
 // is over one angle: the line's *turn* away from the direction that's squarest to both edges.
 // All of this only proposes contacts, and `grasp.accept` decides.
-import ./grasp { Contact, Grasp, Gripper }
+import ./contact { Contact }
+import ./grasp { Grasp, Gripper }
 import ./outline { Edge, Outline }
 import ./vector { Vec2 }
 
@@ -145,8 +146,8 @@ fn Pair.nearest_opening(self, width: F64) -> F64 {
 }
 
 fn Pair.accept(self, chord: Chord) -> Grasp? {
-  first = Contact { edge: @first.number, point: chord.first, normal: @first.normal }
-  second = Contact { edge: @second.number, point: chord.second, normal: @second.normal }
+  first = try Contact.at(@first, chord.first)
+  second = try Contact.at(@second, chord.second)
   grasp.accept(@gripper, @shape, first, second)
 }
 

@@ -101,7 +101,7 @@ fn model_best(gripper: Gripper, shape: Outline, first: Edge, second: Edge) -> F6
 
 fn is_on(contact: Contact, edge: Edge) -> Bool {
   (along, to_point) = (edge.end - edge.start, contact.point - edge.start)
-  contact.edge == edge.number
+  contact.edge == edge
     and along.unit().cross(to_point).abs() < 1e-9
     and -1e-9 < along.unit().dot(to_point) < along.length() + 1e-9
 }

@@ -14,7 +14,7 @@ fn plain_best(gripper: Gripper, part: Part) -> Grasp? {
     }
   }
 
-  grips.min_by(found => (-found.score.millionths, found.first.edge, found.second.edge))
+  grips.min_by(found => (-found.score.millionths, found.edges()))
 }
 
 fn part_of(shape: Outline) -> Part { Part { name: "part", content: :usable(shape) } }
