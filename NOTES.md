@@ -21,6 +21,8 @@
 5. Every outline in the folder is in the table once, as a grasp or as ungraspable.
 6. A part that can be gripped gets its best grip, and isn't called ungraspable.
 7. The cell never loads half a table.
+8. Both contacts are on the part's own edges, with the part between them. The jaws never close on
+   nothing, as they would at the bottom of a notch.
 
 ## Other rules
 - Scores are compared after rounding to six places. Nothing else in the table is rounded.
@@ -32,6 +34,6 @@
 - A coordinate must be within 1e100 of 0, and the area at least 1e-200, for the arithmetic to work.
   An outline that's a trillion times longer than it's thick counts as having no area.
 - The openings and the friction can't be negative. With no friction, any accepted grip is fully square.
-- The two contacts are never the same point, but with `--min-opening 0` they may be at a sharp tip,
-  a hair apart.
+- With `--min-opening 0` the contacts may be at a sharp tip, a hair apart. But each must be inside the
+  other's edge by more than rounding, which is 2e-15 of the sum of both edges' coordinates' sizes.
 - `--out` can't be inside the folder of outlines.

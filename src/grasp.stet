@@ -24,6 +24,7 @@ pub type Grasp {
   pub readonly score: Score,
 }
   claim can_hold(@gripper, @first, @second)
+  claim has_part_between(@first, @second)
   claim @score.first_edge == @first.edge.number and @score.second_edge == @second.edge.number
   claim @width == distance(@first.point, @second.point)
   // The cell is never asked to open the jaws further than they go, or to close them further.
@@ -40,12 +41,23 @@ spec fn can_hold(gripper: Gripper, first: Contact, second: Contact) -> Bool {
 
 // An angle is at most the arctangent of the coefficient when it's acute, and its tangent is at most
 // the coefficient.
-spec fn is_in_cone(contact: Contact, opposite: Vec2, friction: F64) -> Bool {
-  x = opposite.x - contact.point.x
-  y = opposite.y - contact.point.y
-  pressing = contact.edge.normal.x * x + contact.edge.normal.y * y
-  sliding = contact.edge.normal.x * y - contact.edge.normal.y * x
+spec fn is_in_cone(touch: Contact, opposite: Vec2, friction: F64) -> Bool {
+  x = opposite.x - touch.point.x
+  y = opposite.y - touch.point.y
+  pressing = touch.edge.normal.x * x + touch.edge.normal.y * y
+  sliding = touch.edge.normal.x * y - touch.edge.normal.y * x
   pressing > 0.0 and sliding.abs() <= friction * pressing
+}
+
+// Each contact is on the inner side of the other's edge, by more than rounding could explain. Two
+// at the bottom of a notch can seem to be in each other's cones, but would close on nothing.
+spec fn has_part_between(first: Contact, second: Contact) -> Bool {
+  doubt = contact.rounding_of(first.edge) + contact.rounding_of(second.edge)
+  depth_behind(first, second.point) > doubt and depth_behind(second, first.point) > doubt
+}
+
+spec fn depth_behind(touch: Contact, point: Vec2) -> F64 {
+  touch.edge.normal.x * (point.x - touch.point.x) + touch.edge.normal.y * (point.y - touch.point.y)
 }
 
 spec fn distance(from: Vec2, to: Vec2) -> F64 {
@@ -54,7 +66,8 @@ spec fn distance(from: Vec2, to: Vec2) -> F64 {
 
 // Scores a pair of contacts on a part, or returns none if the gripper can't hold it by them.
 pub fn accept(gripper: Gripper, shape: Outline, first: Contact, second: Contact) -> Grasp? {
-  claim (result is not none) == can_hold(gripper, first, second)
+  claim (result is not none)
+    == (can_hold(gripper, first, second) and has_part_between(first, second))
   claim if result is some(grasp) {
     identical(grasp.gripper, gripper)
       and identical(grasp.first, first)
@@ -70,11 +83,28 @@ pub fn accept(gripper: Gripper, shape: Outline, first: Contact, second: Contact)
     return none
   }
 
+  blur = first.edge.blur() + second.edge.blur()
+  if not (first.edge.normal.dot(forward) > blur and second.edge.normal.dot(backward) > blur) {
+    return none
+  }
+
+  // This lemma saves the prover a long search.
+  proof pressing_needs_a_gap(first.edge.normal, first.point, second.point)
   tilt = max(first.edge.normal.angle_to(forward), second.edge.normal.angle_to(backward))
   offset = (first.point.toward(second.point, 0.5) - shape.centre).length()
   quality = quality_of(gripper, shape, tilt, offset)
   score = Score.of(quality, first.edge.number, second.edge.number)
   Grasp { gripper, first, second, width, tilt, offset, quality, score }
+}
+
+proof fn pressing_needs_a_gap(normal: Vec2, from: Vec2, to: Vec2) {
+  require normal.x * (to.x - from.x) + normal.y * (to.y - from.y) > 0.0
+  claim from != to
+
+  prove if from.x == to.x { not ((to.x - from.x).abs() > 0.0) }
+  prove if from.y == to.y { not ((to.y - from.y).abs() > 0.0) }
+  prove if from.x == to.x { not (normal.x * (to.x - from.x) > 0.0) }
+  prove if from.y == to.y { not (normal.y * (to.y - from.y) > 0.0) }
 }
 
 pub fn Grasp.edges(self) -> (Int, Int) { (@first.edge.number, @second.edge.number) }

@@ -10,14 +10,18 @@ pub fn random_outline(edit rng: random.Rng, max_corners: Int) -> Outline {
   outline_with_corners(edit rng, count)
 }
 
-pub fn outline_with_corners(edit rng: random.Rng, count: Int) -> Outline {
+pub fn outline_with_corners(
+  edit rng: random.Rng,
+  count: Int,
+  around: (F64, F64) = (200.0, -70.0),
+) -> Outline {
   (stretch, roughness) = (0.2 + rng.float(), rng.float() * 45.0)
   winding = if rng.below(2) == 0 { 1.0 } else { -1.0 }
   var text = ""
   for index in 0..count {
     angle = winding * tau * (F64(index) + rng.float() * 0.9) / F64(count)
     reach = 50.0 - rng.float() * roughness
-    text.add("{200.0 + reach * angle.cos() * stretch} {reach * angle.sin() - 70.0}\n")
+    text.add("{around.0 + reach * angle.cos() * stretch} {reach * angle.sin() + around.1}\n")
   }
 
   outline.parse(text)

@@ -15,6 +15,9 @@ const sample_spacing = 0.01
 // Each two of these halve the range of turns that holds a peak.
 const climbing_steps = 60
 
+// At a sharp tip, the contacts are this many times further apart than rounding could move them.
+const blurs_apart = 8.0
+
 type Pair {
   gripper: Gripper,
   shape: read Outline,
@@ -140,9 +143,11 @@ fn Pair.best_at(self, turn: F64) -> Grasp? {
 }
 
 // This stays a hair inside the opening range, so that rounding can't put the contacts outside it.
+// It also keeps them far enough apart for `grasp.accept` to tell a sharp tip from a notch.
 fn Pair.nearest_opening(self, width: F64) -> F64 {
   margin = min(@shape.hair(), (@gripper.max_width - @gripper.min_width) / 2.0)
-  min(max(width, @gripper.min_width + margin), @gripper.max_width - margin)
+  narrowest = max(@gripper.min_width + margin, blurs_apart * (@first.blur() + @second.blur()))
+  min(max(width, narrowest), @gripper.max_width - margin)
 }
 
 fn Pair.accept(self, chord: Chord) -> Grasp? {

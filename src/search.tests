@@ -134,3 +134,32 @@ test "the grip is on its edges, and trying a grid of contacts finds none better"
 test "with very sticky pads, the higher of two peaks is found" {
   check_against_model(each(88035, 93615, 96847, 114751, 134844, 149658))
 }
+
+test "the bottom of a notch isn't a grip, though rounding gives its two edges different ends" {
+  notched = each(
+    "20.8 15.8\n1.9 2.4\n-1.6 50\n-42.5 26.4\n-49.9 -3.2\n-15.2 -47.6\n24.4 -43.7\n49.6 -6.7",
+    "-42.2 26.8\n-3 0.2\n-38.9 -31.4\n-3.8 -33.3\n2.8 -1.1\n49.9 3.1\n25.9 42.8",
+  )
+
+  expect best_of(notched, 1, 2, Gripper { min_width: 0.0, max_width: 5.0, friction: 1.0 }) is none
+}
+
+test "jaws that close fully never grip the two sides of an inside corner" (seed: Int) {
+  var rng = random.new(seed)
+  shape = samples.outline_with_corners(edit rng, 30, around: (0.0, 0.0))
+  gripper = Gripper { min_width: 0.0, max_width: 50.0, friction: rng.float() * 10.0 }
+  for index, first in shape.edges {
+    second = shape.edges[(index + 1) % shape.edges.size]
+    if first.normal.dot(second.end - second.start) > 0.0 { continue }
+    expect best_on_edges(gripper, shape, first, second) is none
+  }
+}
+
+test "a spike that points at the centre is gripped at its tip, even far from the origin" {
+  far = each(0.0, 0.1, 1e6, 1e9)
+  corners = [(-40, -5), (0, 0), (-40, 5), (150, 50), (-41, 9), (-41, -9), (150, -50)]
+  text = corners.map(((x, y)) => "{far + F64(x)} {far + F64(y)}").join("\n")
+  gripper = Gripper { min_width: 0.0, max_width: 5.0, friction: 0.5 }
+  found = best_of(text, 1, 2, gripper) else panic("no grip")
+  expect (found.first.point - Vec2 { x: far, y: far }).length() < 0.001
+}
