@@ -90,7 +90,7 @@ pub fn accept(gripper: Gripper, shape: Outline, first: Contact, second: Contact)
 
   // This lemma saves the prover a long search.
   proof pressing_needs_a_gap(first.edge.normal, first.point, second.point)
-  tilt = max(first.edge.normal.angle_to(forward), second.edge.normal.angle_to(backward))
+  tilt = larger_angle((first.edge.normal, forward), (second.edge.normal, backward))
   offset = (first.point.toward(second.point, 0.5) - shape.centre).length()
   quality = quality_of(gripper, shape, tilt, offset)
   score = Score.of(quality, first.edge.number, second.edge.number)
@@ -113,6 +113,15 @@ pub fn Grasp.edges(self) -> (Int, Int) { (@first.edge.number, @second.edge.numbe
 fn Gripper.sticks(self, normal: Vec2, push: Vec2) -> Bool {
   normal.dot(push) > 0.0 and normal.cross(push).abs() <= @friction * normal.dot(push)
 }
+
+// Returns the larger of two acute angles, each between a pair of directions. Comparing their
+// tangents saves working out both.
+fn larger_angle(one: (Vec2, Vec2), other: (Vec2, Vec2)) -> F64 {
+  (from, to) = if tangent(one.0, one.1) >= tangent(other.0, other.1) { one } else { other }
+  from.angle_to(to)
+}
+
+fn tangent(from: Vec2, to: Vec2) -> F64 { from.cross(to).abs() / from.dot(to) }
 
 // Returns the mean of how centred and how square a grip is. A grip at the rim of the part isn't
 // centred at all, and one that's about to slip isn't square at all.

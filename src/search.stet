@@ -23,13 +23,22 @@ type Pair {
   shape: read Outline,
   first: Edge,
   second: Edge,
-  axis: Vec2,  // The direction that's squarest to both edges.
+  axis: Vec2,       // The direction that's squarest to both edges.
+  aim: (F64, F64),  // The narrowest and the widest grip to aim for.
 }
 
 // Returns the best grip with one jaw on each of these edges, or none if there isn't one.
 pub fn best_on_edges(gripper: Gripper, shape: Outline, first: Edge, second: Edge) -> Grasp? {
   max_turn = gripper.half_angle() - least_tilt(first, second)
-  pair = Pair { gripper, shape, first, second, axis: (first.normal - second.normal).unit() }
+  axis = (first.normal - second.normal).unit()
+  pair = Pair {
+    gripper,
+    shape,
+    first,
+    second,
+    axis,
+    aim: widths_to_aim_for(gripper, shape, first, second),
+  }
 
   var best = pair.best_at(0.0)
   if max_turn <= 0.0 { return best }
@@ -138,19 +147,24 @@ fn Pair.best_at(self, turn: F64) -> Grasp? {
   // That may be too wide or too narrow, so slide to the nearest place that isn't.
   (low_width, high_width) = (at_low.width(direction), at_high.width(direction))
   if low_width == high_width { return none }
-  width = @nearest_opening(low_width + (high_width - low_width) * centred)
+  width = min(max(low_width + (high_width - low_width) * centred, @aim.0), @aim.1)
   @accept(at_low.toward(at_high, ((width - low_width) / (high_width - low_width)).clamp(0.0, 1.0)))
 }
 
 // This stays a hair inside the opening range, so that rounding can't put the contacts outside it.
 // It also keeps them far enough apart for `grasp.accept` to tell a sharp tip from a notch.
-fn Pair.nearest_opening(self, width: F64) -> F64 {
-  margin = min(@shape.hair(), (@gripper.max_width - @gripper.min_width) / 2.0)
-  narrowest = max(@gripper.min_width + margin, blurs_apart * (@first.blur() + @second.blur()))
-  min(max(width, narrowest), @gripper.max_width - margin)
+fn widths_to_aim_for(gripper: Gripper, shape: Outline, first: Edge, second: Edge) -> (F64, F64) {
+  margin = min(shape.hair(), (gripper.max_width - gripper.min_width) / 2.0)
+  narrowest = max(gripper.min_width + margin, blurs_apart * (first.blur() + second.blur()))
+  (narrowest, gripper.max_width - margin)
 }
 
 fn Pair.accept(self, chord: Chord) -> Grasp? {
+  // Most chords that are refused are too wide or too narrow, and this is the quickest test.
+  if not (@gripper.min_width <= (chord.second - chord.first).length() <= @gripper.max_width) {
+    return none
+  }
+
   first = try Contact.at(@first, chord.first)
   second = try Contact.at(@second, chord.second)
   grasp.accept(@gripper, @shape, first, second)
