@@ -1,6 +1,6 @@
 // The rule that accepts a pair of contacts, and how an accepted pair is scored.
 import ./contact { Contact }
-import ./outline { Outline }
+import ./outline { Edge, Outline }
 import ./score { Score }
 import ./vector { Vec2 }
 
@@ -105,6 +105,22 @@ proof fn pressing_needs_a_gap(normal: Vec2, from: Vec2, to: Vec2) {
   prove if from.y == to.y { not ((to.y - from.y).abs() > 0.0) }
   prove if from.x == to.x { not (normal.x * (to.x - from.x) > 0.0) }
   prove if from.y == to.y { not (normal.y * (to.y - from.y) > 0.0) }
+}
+
+// True if `accept` gives this very grasp for this gripper and part, with a jaw on each of these
+// edges.
+pub spec fn is_accepted_on(
+  found: Grasp,
+  gripper: Gripper,
+  shape: Outline,
+  first: Edge,
+  second: Edge,
+) -> Bool {
+  identical(found.gripper, gripper)
+    and identical(found.first.edge, first)
+    and identical(found.second.edge, second)
+    and accept(gripper, shape, found.first, found.second) is some(again)
+    and identical(again, found)
 }
 
 pub fn Grasp.edges(self) -> (Int, Int) { (@first.edge.number, @second.edge.number) }

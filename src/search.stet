@@ -27,8 +27,14 @@ type Pair {
   aim: (F64, F64),  // The narrowest and the widest grip to aim for.
 }
 
+spec fn Pair.is_own(self, grip: Grasp?) -> Bool {
+  grip is not some(found) or grasp.is_accepted_on(found, @gripper, @shape, @first, @second)
+}
+
 // Returns the best grip with one jaw on each of these edges, or none if there isn't one.
 pub fn best_on_edges(gripper: Gripper, shape: Outline, first: Edge, second: Edge) -> Grasp? {
+  claim if result is some(found) { grasp.is_accepted_on(found, gripper, shape, first, second) }
+
   max_turn = gripper.half_angle() - least_tilt(first, second)
   axis = (first.normal - second.normal).unit()
   pair = Pair {
@@ -96,6 +102,8 @@ fn Pair.lines_at_opening_limits(self, corner: Vec2, edge: Edge) -> List<Vec2> {
 
 // Samples the turns from `low` to `high`, and climbs each peak that the samples show.
 fn Pair.best_between(self, low: F64, high: F64) -> Grasp? {
+  claim @is_own(result)
+
   // At the very ends, rounding decides whether there's a grip, so the samples start just inside.
   count = min_samples + (((high - low) / sample_spacing).to_int() else panic("turns are finite"))
   spacing = (high - low) * (1.0 - 2e-6) / F64(count - 1)
@@ -115,6 +123,8 @@ fn Pair.best_between(self, low: F64, high: F64) -> Grasp? {
 
 // Closes in on a peak that's between the turns `low` and `high`, starting from one between them.
 fn Pair.climb(self, start: F64, low: F64, high: F64) -> Grasp? {
+  claim @is_own(result)
+
   var best = @best_at(start), peak = start, near = low, far = high
   for _ in 0..climbing_steps {
     if (near - peak).abs() > (far - peak).abs() { swap(edit near, edit far) }
@@ -128,6 +138,8 @@ fn Pair.climb(self, start: F64, low: F64, high: F64) -> Grasp? {
 
 // Returns the most centred grip whose jaw line has this turn.
 fn Pair.best_at(self, turn: F64) -> Grasp? {
+  claim @is_own(result)
+
   direction = @axis * turn.cos() + @axis.left() * turn.sin()
   across = direction.left()
   on_first = Shadow.of(@first, @shape.centre, across)
@@ -160,6 +172,8 @@ fn widths_to_aim_for(gripper: Gripper, shape: Outline, first: Edge, second: Edge
 }
 
 fn Pair.accept(self, chord: Chord) -> Grasp? {
+  claim @is_own(result)
+
   // Most chords that are refused are too wide or too narrow, and this is the quickest test.
   if not (@gripper.min_width <= (chord.second - chord.first).length() <= @gripper.max_width) {
     return none

@@ -11,25 +11,51 @@ const angle_slack = 1e-9
 // Returns the best grip on the pairs that an edge with an index in `from..to` makes with a later
 // one.
 pub fn best_from(gripper: Gripper, shape: Outline, from: Size, to: Size) -> Grasp? {
+  require to <= shape.edges.size
+  claim if result is some(found) { is_from(found, gripper, shape, from, to) }
+
   var best: Grasp? = none
   for index in from..to {
-    first = shape.edges[index]
-    var hopefuls = List<(Score, Edge)>()
-    for second in shape.edges[index + 1..] {
-      hope = ceiling(gripper, shape, first, second) else continue
-      if would_replace(hope, best) { hopefuls.push((hope, second)) }
-    }
+    invariant if best is some(found) { is_from(found, gripper, shape, from, to) }
 
-    // Trying the most promising first rules out the most.
-    hopefuls.sort_by_int(((hope, _)) => -hope.millionths)
-    for (hope, second) in hopefuls {
+    for (hope, later) in hopefuls(gripper, shape, index, best) {
+      invariant if best is some(found) { is_from(found, gripper, shape, from, to) }
+
       if not would_replace(hope, best) { continue }
-      found = search.best_on_edges(gripper, shape, first, second) else continue
+      found =
+        search.best_on_edges(gripper, shape, shape.edges[index], shape.edges[later]) else continue
+      prove index < later < shape.edges.size
+      prove is_from(found, gripper, shape, from, to)
       if would_replace(found.score, best) { best = found }
     }
   }
 
   best
+}
+
+// Returns the ceiling and the index of each later edge that might beat `best` with this one.
+fn hopefuls(gripper: Gripper, shape: Outline, index: Size, best: Grasp?) -> List<(Score, Size)> {
+  require index < shape.edges.size
+  claim every hopeful in result { index < hopeful.1 < shape.edges.size }
+
+  var listed = List<(Score, Size)>()
+  for later in index + 1..shape.edges.size {
+    hope = ceiling(gripper, shape, shape.edges[index], shape.edges[later]) else continue
+    if would_replace(hope, best) { listed.push((hope, later)) }
+  }
+
+  // Trying the most promising first rules out the most.
+  listed.sort_by_int(((hope, _)) => -hope.millionths)
+  listed
+}
+
+// True of a grasp of this part by this gripper, on one of the pairs that `best_from` looks at.
+pub spec fn is_from(found: Grasp, gripper: Gripper, shape: Outline, from: Size, to: Size) -> Bool {
+  any i in from..min(to, shape.edges.size) {
+    any j in i + 1..shape.edges.size {
+      grasp.is_accepted_on(found, gripper, shape, shape.edges[i], shape.edges[j])
+    }
+  }
 }
 
 fn would_replace(score: Score, best: Grasp?) -> Bool {
