@@ -14,12 +14,20 @@ pub fn best_from(gripper: Gripper, shape: Outline, from: Size, to: Size) -> Gras
   require to <= shape.edges.size
   claim if result is some(found) { is_from(found, gripper, shape, from, to) }
 
+  // No pair is forgotten.
+  claim every i in from..to { is_settled_row(gripper, shape, i, result) }
+
   var best: Grasp? = none
   for index in from..to {
     invariant if best is some(found) { is_from(found, gripper, shape, from, to) }
+    invariant every i in from..index { is_settled_row(gripper, shape, i, best) }
 
-    for (hope, later) in hopefuls(gripper, shape, index, best) {
+    spec before = best
+    listed = hopefuls(gripper, shape, index, best)
+    for at, (hope, later) in listed {
       invariant if best is some(found) { is_from(found, gripper, shape, from, to) }
+      invariant is_no_worse(best, before)
+      invariant every k in 0..at { is_settled(gripper, shape, index, listed[k].1, best) }
 
       if not would_replace(hope, best) { continue }
       found =
@@ -28,6 +36,9 @@ pub fn best_from(gripper: Gripper, shape: Outline, from: Size, to: Size) -> Gras
       prove is_from(found, gripper, shape, from, to)
       if would_replace(found.score, best) { best = found }
     }
+
+    prove every j in index + 1..shape.edges.size { is_settled(gripper, shape, index, j, best) }
+    prove every i in from..index { is_settled_row(gripper, shape, i, best) }
   }
 
   best
@@ -36,10 +47,25 @@ pub fn best_from(gripper: Gripper, shape: Outline, from: Size, to: Size) -> Gras
 // Returns the ceiling and the index of each later edge that might beat `best` with this one.
 fn hopefuls(gripper: Gripper, shape: Outline, index: Size, best: Grasp?) -> List<(Score, Size)> {
   require index < shape.edges.size
-  claim every hopeful in result { index < hopeful.1 < shape.edges.size }
+  claim every hopeful in result {
+    index < hopeful.1 < shape.edges.size
+      and ceiling(gripper, shape, shape.edges[index], shape.edges[hopeful.1]) == hopeful.0
+  }
+
+  claim every j in index + 1..shape.edges.size {
+    if ceiling(gripper, shape, shape.edges[index], shape.edges[j]) is some(hope) {
+      result.has((hope, j)) or not would_replace(hope, best)
+    }
+  }
 
   var listed = List<(Score, Size)>()
   for later in index + 1..shape.edges.size {
+    invariant every j in index + 1..later {
+      if ceiling(gripper, shape, shape.edges[index], shape.edges[j]) is some(hope) {
+        listed.has((hope, j)) or not would_replace(hope, best)
+      }
+    }
+
     hope = ceiling(gripper, shape, shape.edges[index], shape.edges[later]) else continue
     if would_replace(hope, best) { listed.push((hope, later)) }
   }
@@ -56,6 +82,23 @@ pub spec fn is_from(found: Grasp, gripper: Gripper, shape: Outline, from: Size, 
       grasp.is_accepted_on(found, gripper, shape, shape.edges[i], shape.edges[j])
     }
   }
+}
+
+pub spec fn is_settled_row(gripper: Gripper, shape: Outline, i: Int, best: Grasp?) -> Bool {
+  every j in i + 1..shape.edges.size { is_settled(gripper, shape, i, j, best) }
+}
+
+// True if this pair of edges has no ceiling or no grip, or `best` is as good as one of those.
+spec fn is_settled(gripper: Gripper, shape: Outline, i: Int, j: Int, best: Grasp?) -> Bool {
+  first = shape.edges.get(i) else return true
+  second = shape.edges.get(j) else return true
+  hope = ceiling(gripper, shape, first, second) else return true
+  found = search.best_on_edges(gripper, shape, first, second) else return true
+  best is some(held) and not (hope.beats(held.score) and found.score.beats(held.score))
+}
+
+spec fn is_no_worse(after: Grasp?, before: Grasp?) -> Bool {
+  before is not some(was) or (after is some(now) and not was.score.beats(now.score))
 }
 
 fn would_replace(score: Score, best: Grasp?) -> Bool {
