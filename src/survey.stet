@@ -22,6 +22,13 @@ shared port Reports = mailbox.Mailbox<Report, ()>
 pub fn best_grasps(gripper: Gripper, all_parts: [Part]) -> List<Grasp?> {
   claim if succeeds { result.size == all_parts.size }
 
+  // Every job is run, with the gripper and the parts that were asked for.
+  claim if succeeds {
+    every job in plan_jobs(all_parts) { evaluate(gripper, all_parts, job) returned _ }
+  }
+
+  claim if succeeds { evaluate.calls.size == plan_jobs(all_parts).size }
+
   jobs = plan_jobs(all_parts)
   with Reports = mailbox.new() {
     (table, _) = tasks.all(
@@ -41,6 +48,15 @@ pub fn best_grasps(gripper: Gripper, all_parts: [Part]) -> List<Grasp?> {
 }
 
 fn plan_jobs(all_parts: [Part]) -> List<Job> {
+  // Every edge of every usable part is in a job, and no two jobs overlap.
+  claim every index, part in all_parts {
+    every edge in 0..edge_count(part) { has_job_for(result, index, edge) }
+  }
+
+  claim every j in 0..result.size {
+    every i in 0..j { result[i].is_before(result[j]) }
+  }
+
   var jobs = List<Job>()
   for index, part in all_parts {
     :usable(shape) = part.content else continue
@@ -50,6 +66,18 @@ fn plan_jobs(all_parts: [Part]) -> List<Job> {
   }
 
   jobs
+}
+
+spec fn edge_count(part: Part) -> Int {
+  if part.content is :usable(shape) { shape.edges.size } else { 0 }
+}
+
+spec fn has_job_for(jobs: [Job], part: Int, edge: Int) -> Bool {
+  any job in jobs { job.part == part and job.from <= edge < job.to }
+}
+
+spec fn Job.is_before(self, other: Job) -> Bool {
+  @part < other.part or (@part == other.part and @to <= other.from)
 }
 
 // Records reports until the mailbox is closed.
@@ -62,8 +90,23 @@ fn own_table(part_count: Size) -> BestTable {
 }
 
 fn evaluate(gripper: Gripper, all_parts: [Part], job: Job) {
-  :usable(shape) = all_parts[job.part].content else panic("only a usable part has jobs")
-  best = cores.compute(() => shortlist.best_from(gripper, shape, job.from, job.to))
-    else fail NoAnswer {}
+  // A job reports its own best grip, under its own part, once. It's only silent if it has none.
+  claim before mailbox.call<Report, ()>(_, report, _) {
+    report.part == job.part and identical(best_of(gripper, all_parts, job), report.found)
+  }
+
+  claim mailbox.call.calls.size <= 1
+  claim if succeeds and best_of(gripper, all_parts, job) is not none { mailbox.call returned _ }
+
+  best = cores.compute(() => best_of(gripper, all_parts, job)) else fail NoAnswer {}
   if best is some(found) { mailbox.call(Reports, Report { part: job.part, found }) }
+}
+
+fn best_of(gripper: Gripper, all_parts: [Part], job: Job) -> Grasp? {
+  claim all_parts.get(job.part)?.content is some(:usable(shape))
+    and (result is not some(found) or shortlist.is_from(found, gripper, shape, job.from, job.to))
+    and every i in job.from..job.to { shortlist.is_settled_row(gripper, shape, i, result) }
+
+  :usable(shape) = all_parts[job.part].content else panic("only a usable part has jobs")
+  shortlist.best_from(gripper, shape, job.from, job.to)
 }
