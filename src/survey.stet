@@ -21,6 +21,10 @@ shared port Reports = mailbox.Mailbox<Report, ()>
 // Returns each part's best grasp, in the parts' order, or none for one that has no grasp.
 pub fn best_grasps(gripper: Gripper, all_parts: [Part]) -> List<Grasp?> {
   claim if succeeds { result.size == all_parts.size }
+  claim if succeeds { are_grasps_of(result, gripper, all_parts) }
+  claim if succeeds {
+    any own_table(_, _) returned table { identical(result, table.entries) }
+  }
 
   // Every job is run, with the gripper and the parts that were asked for.
   claim if succeeds {
@@ -32,7 +36,7 @@ pub fn best_grasps(gripper: Gripper, all_parts: [Part]) -> List<Grasp?> {
   jobs = plan_jobs(all_parts)
   with Reports = mailbox.new() {
     (table, _) = tasks.all(
-      () => own_table(all_parts.size),
+      () => own_table(gripper, all_parts),
       () => {
         // With more tasks than cores, a core has work while an evaluator waits to report.
         tasks.each_index(jobs.size, max_tasks: 4 * cores.count(), index => {
@@ -81,12 +85,53 @@ spec fn Job.is_before(self, other: Job) -> Bool {
 }
 
 // Records reports until the mailbox is closed.
-fn own_table(part_count: Size) -> BestTable {
-  claim result.entries.size == part_count
+fn own_table(gripper: Gripper, all_parts: [Part]) -> BestTable {
+  claim are_grasps_of(result.entries, gripper, all_parts)
 
-  var table = BestTable.new(part_count)
-  mailbox.serve(Reports, report => table.record(report.part, report.found))
+  // No report that was recorded is better than its part's final entry.
+  claim every BestTable.record(_, part, found) returned _ {
+    result.entries.get(part) is some(some(held)) and not found.score.beats(held.score)
+  }
+
+  var table = BestTable.new(all_parts.size)
+  mailbox.serve(Reports, report => {
+    claim receive(report: report) returned _
+
+    receive(edit table, gripper, all_parts, report)
+  })
+
   table
+}
+
+fn receive(edit table: BestTable, gripper: Gripper, all_parts: [Part], report: Report) {
+  claim BestTable.record(part: report.part, found: report.found) returned _
+
+  // `evaluate` is proved to send the right part, but a proof can't see through the mailbox.
+  if not is_grasp_of(report.found, gripper, all_parts[report.part]) {
+    panic("a report is a grasp of its own part")
+  }
+
+  table.record(report.part, report.found)
+}
+
+// True if there's an entry for each part, and each grasp is by this gripper on its own part's
+// edges.
+pub spec fn are_grasps_of(entries: [Grasp?], gripper: Gripper, all_parts: [Part]) -> Bool {
+  entries.size == all_parts.size and every index, entry in entries {
+    if entry is some(found) {
+      found.gripper == gripper
+        and all_parts[index].content is :usable(shape)
+        and shape.edges.has(found.first.edge)
+        and shape.edges.has(found.second.edge)
+    }
+  }
+}
+
+fn is_grasp_of(found: Grasp, gripper: Gripper, part: Part) -> Bool {
+  :usable(shape) = part.content else return false
+  found.gripper == gripper
+    and shape.edges.has(found.first.edge)
+    and shape.edges.has(found.second.edge)
 }
 
 fn evaluate(gripper: Gripper, all_parts: [Part], job: Job) {

@@ -1,5 +1,7 @@
 import math { tau }
 import random
+import sim
+import tasks
 import ./outline { Outline }
 import ./samples
 import ./search
@@ -70,6 +72,7 @@ test "the last job's grip replaces the worse ones from earlier jobs" {
 }
 
 test "an outline of several jobs gets what trying its pairs one by one gives" (seed: Int) {
+  set_time_limit(120s)
   var rng = random.new(seed)
   gripper = Gripper { ..samples.random_gripper(edit rng), friction: rng.float() * 0.1 }
   part = part_of(samples.outline_with_corners(edit rng, 2 * edges_per_job + 1 + rng.below(20)))
@@ -92,4 +95,41 @@ test "the table is the same in whatever order the evaluators finish" {
   simulate(() => { entries = best_grasps(gripper, all_parts) })
   expect entries.map(entry => entry?.edges())
     == [(1, 3), (1, edges_per_job + 4), none, (1, 4), (130, 132)]
+}
+
+test "a report with another part's grasp, or another gripper's, stops the run" {
+  gripper = Gripper { min_width: 1.0, max_width: 50.0, friction: 0.5 }
+  all_parts = [disc(4), disc(6), Part { name: "bad", content: :unusable("damaged") }]
+  found = plain_best(gripper, all_parts[0]) else panic("a square has a grip")
+  (asked, part) = each((gripper, 1), (gripper, 2), (Gripper { ..gripper, friction: 0.4 }, 0))
+  sim.allow_panics(1)
+  expect tasks.isolated(() => {
+    var table = BestTable.new(all_parts.size)
+    receive(edit table, asked, all_parts, Report { part, found })
+  }) fails tasks.StopReport { .. }
+}
+
+// Returns the edges of each part's grasp, or none if canceling after this many turns made it fail.
+fn edges_if_canceled_after(turns: Int) -> List<(Int, Int)?>? {
+  gripper = Gripper { min_width: 1.0, max_width: 50.0, friction: 0.01 }
+  all_parts = [disc(4), disc(6), disc(8)]
+  entries = tasks.cancel_when(
+    () => best_grasps(gripper, all_parts),
+    () => {
+      for _ in 0..turns { _ = tasks.yield_now() }
+    },
+  ) catch _ {
+    return none
+  }
+
+  entries.map(entry => entry?.edges())
+}
+
+test "a search that's interrupted fails, and never returns part of a table" {
+  expect edges_if_canceled_after(0) is none
+  expect edges_if_canceled_after(1000) is not none
+  simulate(() => {
+    edges = edges_if_canceled_after(Sim.below(8)) else return
+    expect edges == [(1, 3), (1, 4), (1, 5)]
+  })
 }
