@@ -38,13 +38,14 @@ pub fn BestTable.record(edit self, part: Size, found: Grasp) {
 
 // Swapping two reports in a row doesn't change the table, and any order can be reached by such
 // swaps. Two reports on one part have different scores, because they're on different edges.
+// `survey.jobs_may_finish_in_either_order` proves that of the evaluators' reports.
 pub fn order_is_ignored(
   table: BestTable,
   one: (Size, Grasp),
   other: (Size, Grasp),
 ) -> ProofOnly<Bool> {
   require one.0 < table.entries.size, other.0 < table.entries.size
-  require one.0 != other.0 or one.1.edges() != other.1.edges()
+  proved require one.0 != other.0 or one.1.edges() != other.1.edges()
   claim result
 
   var forward = copy table, backward = copy table

@@ -93,6 +93,14 @@ fn own_table(gripper: Gripper, all_parts: [Part]) -> BestTable {
     result.entries.get(part) is some(some(held)) and not found.score.beats(held.score)
   }
 
+  // And each entry is a report that was recorded for its part.
+  claim every index, entry in result.entries {
+    entry is none
+      or any BestTable.record(_, part, found) returned _ {
+        part == index and identical(entry, found)
+      }
+  }
+
   var table = BestTable.new(all_parts.size)
   mailbox.serve(Reports, report => {
     claim receive(report: report) returned _
@@ -154,4 +162,23 @@ fn best_of(gripper: Gripper, all_parts: [Part], job: Job) -> Grasp? {
 
   :usable(shape) = all_parts[job.part].content else panic("only a usable part has jobs")
   shortlist.best_from(gripper, shape, job.from, job.to)
+}
+
+// Whichever of two jobs reports first, the table is the same. The jobs of one part don't overlap,
+// so their grips are on different edges and can't tie.
+pub fn jobs_may_finish_in_either_order(
+  table: BestTable,
+  gripper: Gripper,
+  all_parts: [Part],
+  earlier: Size,
+  later: Size,
+) -> ProofOnly<Bool> {
+  require table.entries.size == all_parts.size, earlier < later
+  claim result
+
+  jobs = plan_jobs(all_parts)
+  if later >= jobs.size { return proof_only(true) }
+  one = best_of(gripper, all_parts, jobs[earlier]) else return proof_only(true)
+  other = best_of(gripper, all_parts, jobs[later]) else return proof_only(true)
+  best_table.order_is_ignored(table, (jobs[earlier].part, one), (jobs[later].part, other))
 }
