@@ -26,6 +26,30 @@ Options is cli.Cli {
   out as "-o --out FILE"
 }
 
+// The table is what the search gave for all of the loaded parts, with the command line's gripper.
+claim before table_json.render(gripper, all_parts, entries) {
+  is_asked_for(gripper)
+    and any parts.load(_) returned loaded { identical(loaded, all_parts) }
+    and any survey.best_grasps(used, searched) returned found {
+      identical(used, gripper) and identical(searched, all_parts) and identical(found, entries)
+    }
+}
+
+spec fn is_asked_for(gripper: Gripper) -> Bool {
+  any cli.read<Options>(_, _, _, _, _) returned options {
+    gripper.min_width == options.min_opening
+      and gripper.max_width == options.max_opening
+      and gripper.friction == options.friction
+  }
+}
+
+// A file is only written by one call that replaces it whole, once the search has finished.
+claim never uses files except [files.read, io.save_or_print]
+
+claim before io.save_or_print(_, _) {
+  survey.best_grasps returned _ and io.save_or_print never called
+}
+
 fn main() -> u8 {
   options = cli.read<Options>(program) catch e { return cli.report(e) }
   (folder, out) = (options.folder.path(), options.out?.path())

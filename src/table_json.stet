@@ -2,6 +2,7 @@
 import json { Json }
 import ./grasp { Grasp, Gripper }
 import ./parts { Part }
+import ./survey
 
 data Settings is Json { min_opening: F64, max_opening: F64, friction: F64 }
 
@@ -26,6 +27,9 @@ const no_pair_reason = "no contact pair fits the friction cone and the opening r
 
 // Returns one JSON object, with a line for each part. `entries` is in the same order as the parts.
 pub fn render(gripper: Gripper, all_parts: [Part], entries: [Grasp?]) -> Text {
+  // No row has another part's grasp, or one that was found for a gripper other than the table's.
+  proved require survey.are_grasps_of(entries, gripper, all_parts)
+
   settings = Settings {
     min_opening: gripper.min_width,
     max_opening: gripper.max_width,
@@ -43,12 +47,25 @@ fn rows(all_parts: [Part], entries: [Grasp?]) -> List<Row> {
   claim result.size == all_parts.size
   claim every index, part in all_parts {
     match result[index] {
-      :grasp(row) => row.part == part.name and entries[index] is not none
+      :grasp(row) =>
+        row.part == part.name and entries[index] is some(found) and describes(row, found)
       :ungraspable(row) => row.part == part.name and entries[index] is none
     }
   }
 
   List.filled_by(all_parts.size, index => row_of(all_parts[index], entries[index]))
+}
+
+// The cell acts on these numbers, so they have to be the very ones that were accepted.
+spec fn describes(row: GraspRow, found: Grasp) -> Bool {
+  (first, second) = (found.first, found.second)
+  row.edges == (first.edge.number, second.edge.number)
+    and identical(row.contacts.0, (first.point.x, first.point.y))
+    and identical(row.contacts.1, (second.point.x, second.point.y))
+    and identical(row.width, found.width)
+    and identical(row.offset, found.offset)
+    and identical(row.tilt_degrees, found.tilt.to_degrees())
+    and identical(row.score, F64(found.score.millionths) / 1e6)
 }
 
 fn row_of(part: Part, entry: Grasp?) -> Row {
