@@ -31,7 +31,7 @@ fn load_part(folder: Path, name: Str) -> Part? {
 }
 
 fn read_content(file: Path) -> Content? {
-  stat = io.stat(file) else fail io.error(file, :missing)
+  stat = follow(file) else fail io.error(file, :missing)
   if stat.kind is :folder { return none }
 
   // Reading a named pipe could wait forever.
@@ -39,4 +39,12 @@ fn read_content(file: Path) -> Content? {
 
   // Only a comment can hold anything but ASCII, and its encoding doesn't matter.
   :usable(outline.parse(io.read(file).utf8_lossy()))
+}
+
+// Returns none if there's nothing there, as when a link leads nowhere or back to itself.
+fn follow(file: Path) -> io.Stat? {
+  io.stat(file) catch e {
+    if e.reason is :invalid and io.stat_no_follow(file)?.kind is some(:link) { return none }
+    fail e
+  }
 }

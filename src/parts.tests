@@ -1,3 +1,4 @@
+import file_details
 import system { FakeDisk }
 
 fn disk_with_parts() -> FakeDisk {
@@ -31,4 +32,20 @@ test "each file is a part, even if it's unusable, but hidden files and subfolder
 
 test "a missing folder is a failure, and not an empty table" {
   expect load("elsewhere") fails io.Error { reason: :missing, .. }
+}
+
+test "a broken link is an unusable part, even if it leads back to itself" {
+  file_details.make_symlink(each("gone", "wedge.txt/below", "link"), "parts/link")
+  expect load("parts").map(describe).has("link: no such file or folder")
+}
+
+test "a forbidden file is an unusable part" {
+  Fs.denied = ["parts/wedge.txt"]
+  expect load("parts").map(describe).last() == "wedge.txt: access is denied"
+}
+
+test "any other trouble with a file is a failure, and isn't blamed on the part" {
+  reason: system.FsError = each(:other, :invalid, :too_many)
+  Fs.read.answer_next(:failed(reason))
+  expect load("parts") fails io.Error { .. }
 }

@@ -32,10 +32,11 @@ diff printed table.json
 mkfifo parts/pipe
 ln -s plate.txt parts/alias
 ln -s gone parts/dangling
+ln -s loop parts/loop
 ln -s ../printed parts/outside
 expect_exit 1 find_grasps parts
 expect_text out '"status":"grasp","part":"alias"'
-for name in pipe dangling outside; do
+for name in pipe dangling loop outside; do
   expect_text out "\"status\":\"ungraspable\",\"part\":\"$name\""
   expect_text err "$name"
 done
