@@ -11,12 +11,41 @@ pub type Content = usable(Outline) | unusable(Text)
 // Returns a part for each file in the folder that isn't hidden, sorted by name. A file that can't
 // be used is still a part. But this fails if the disk does, since that says nothing about the part.
 pub fn load(folder: Path) -> List<Part> {
-  names = io.list_names(folder).filter(name => not name.starts_with("."))
-  cores.map(names, name => load_part(folder, name)).filter_map(part => part)
+  // No name in the folder is passed over, unless it's hidden or `load_part` finds no part there.
+  claim if succeeds {
+    any io.list_names(listed) returned names {
+      listed == folder and every name in names {
+        name.starts_with(".")
+          or result.any(part => part.name == name)
+          or load_part(folder, name) returned none
+      }
+    }
+  }
+
+  all_names = io.list_names(folder)
+  visible = all_names.filter(name => not name.starts_with("."))
+  prove every name in all_names { name.starts_with(".") or visible.has(name) }
+  loaded = cores.map(visible, name => load_part(folder, name))
+  prove every index, name in visible { loaded[index] is not some(part) or part.name == name }
+  prove every index, name in visible {
+    loaded[index] is not none or load_part(folder, name) returned none
+  }
+
+  all_parts = loaded.filter_map(part => part)
+  prove every index, name in visible {
+    loaded[index] is none or all_parts.any(part => part.name == name)
+  }
+
+  all_parts
 }
 
 // Returns none for a subfolder.
 fn load_part(folder: Path, name: Str) -> Part? {
+  claim if succeeds and result is some(part) { part.name == name }
+  claim if succeeds and result is none {
+    any io.stat(_) returned some(stat) { stat.kind is :folder }
+  }
+
   content = read_content("{folder}/{name}") catch e {
     match e {
       io.Error(failure) if failure.reason is :missing | :denied | :not_file => {
