@@ -1,9 +1,12 @@
 // These tests run the real main on a simulated machine.
 import json
+import math { tau }
+import random
 import server/scenarios {
   CommandResult, check_all_or_nothing, check_concurrent, read_file, run_command, start_command,
   write_file,
 }
+import ./samples
 
 const plate = "0 0\n80 0\n80 20\n0 20\n"
 const command = "parts --min-opening 5 --max-opening 30 --friction 0.4"
@@ -54,6 +57,67 @@ test "a slanted, off-centre grip is reported with its measures" with scenarios {
     expect row.at("offset").float().is_near(15.0, 1e-6)
     expect row.at("tilt_degrees").float().is_near(tilt.to_degrees(), 1e-6)
     expect row.at("score").float().is_near((0.75 + 1.0 - tilt / F64(0.2).atan()) / 2.0, 1e-6)
+  })
+}
+
+// Checks a printed grasp against the file's corners, in angles and with none of the program's code.
+fn check_grasp_row(row: json.Node, corners: [(F64, F64)], gripper: Gripper) {
+  next = List.filled_by(corners.size, index => corners[(index + 1) % corners.size])
+  area =
+    List.filled_by(corners.size, i => corners[i].0 * next[i].1 - corners[i].1 * next[i].0).sum()
+  contacts = [0, 1].map(jaw => {
+    point = row.at("contacts").item(jaw)
+    (point.item(0).float(), point.item(1).float())
+  })
+
+  width = distance(contacts[0], contacts[1])
+  expect row.at("width").float().is_near(width, 1e-12)
+  expect gripper.min_width <= row.at("width").float() <= gripper.max_width
+  var tilt = 0.0
+  for jaw, point in contacts {
+    index = row.at("edges").item(jaw).int() - 1
+    (start, end) = (corners[index], next[index])
+    expect distance(start, point) + distance(point, end) < distance(start, end) + 1e-11
+    inward = heading(start, end) + if area > 0.0 { tau / 4.0 } else { -tau / 4.0 }
+    turn = heading(point, contacts[1 - jaw]) - inward
+    tilt = max(tilt, turn.sin().atan2(turn.cos()).abs())
+  }
+
+  expect tilt <= gripper.friction.atan() + 1e-12
+  expect row.at("tilt_degrees").float().is_near(tilt.to_degrees(), 1e-9)
+  expect 0.0 <= row.at("score").float() <= 1.0
+}
+
+fn distance(from: (F64, F64), to: (F64, F64)) -> F64 { (to.0 - from.0).hypot(to.1 - from.1) }
+fn heading(from: (F64, F64), to: (F64, F64)) -> F64 { (to.1 - from.1).atan2(to.0 - from.0) }
+
+test "each printed grasp is on its own file's edges, fits the jaws and doesn't slip" (seed: Int)
+    with scenarios {
+  var rng = random.new(seed), drawn = List<List<(F64, F64)>>()
+  gripper = samples.random_gripper(edit rng)
+  for _ in 0..5 {
+    shape = samples.random_outline(edit rng, 12)
+    var corners = shape.edges.map(edge => (edge.start.x, edge.start.y))
+
+    // A repeated corner makes the edges' numbers differ from their places.
+    repeated = rng.below(corners.size)
+    corners.insert(repeated, corners[repeated])
+    drawn.push(corners)
+  }
+
+  with_tool(() => {
+    for index, corners in drawn {
+      write_file("empty/{index}", corners.map(((x, y)) => "{x} {y}").join("\n"))
+    }
+
+    opening = "--min-opening {gripper.min_width} --max-opening {gripper.max_width}"
+    table = json.parse(run_command("empty {opening} --friction {gripper.friction}").stdout)
+    expect table.at("parts").items().count() == drawn.size
+    for index, corners in drawn {
+      row = table.at("parts").item(index)
+      expect row.at("part").text() == "{index}"
+      if row.at("status").text() == "grasp" { check_grasp_row(row, corners, gripper) }
+    }
   })
 }
 
