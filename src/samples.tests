@@ -1,8 +1,9 @@
 // Parts and grippers for the tests to share.
 import math { tau }
 import random
-import ./grasp { Gripper }
-import ./outline { Outline }
+import ./contact { Contact }
+import ./grasp { Grasp, Gripper }
+import ./outline { Edge, Outline }
 
 // Returns a polygon of 4 to `max_corners` corners, often concave, that's about 100 across.
 pub fn random_outline(edit rng: random.Rng, max_corners: Int) -> Outline {
@@ -35,4 +36,31 @@ pub fn random_gripper(edit rng: random.Rng) -> Gripper {
     max_width,
     friction: rng.float() * if rng.below(4) == 0 { 5.0 } else { 1.0 },
   }
+}
+
+// Returns a grip at random places on these edges, often their ends, by a gripper that's made to
+// only just hold it. Its limits are looser than they need to be by the fraction `room`.
+pub fn tight_grip(
+  edit rng: random.Rng,
+  shape: Outline,
+  first: Edge,
+  second: Edge,
+  room: F64,
+) -> Grasp? {
+  (one, other) = (try random_contact(edit rng, first), try random_contact(edit rng, second))
+  line = other.point - one.point
+  tangents = [first, second].map(edge => (edge.normal.cross(line) / edge.normal.dot(line)).abs())
+  friction = max(tangents[0], tangents[1]) * (1.0 + room)
+  if line.length() == 0.0 or not friction.is_finite() { return none }
+  gripper = Gripper {
+    min_width: if rng.below(3) == 0 { 0.0 } else { line.length() * (1.0 - room) },
+    max_width: if rng.below(3) == 0 { 200.0 } else { line.length() * (1.0 + room) },
+    friction: if rng.below(2) == 0 { friction } else { friction + rng.float() },
+  }
+
+  grasp.accept(gripper, shape, one, other)
+}
+
+fn random_contact(edit rng: random.Rng, edge: Edge) -> Contact? {
+  Contact.at(edge, edge.start.toward(edge.end, (rng.float() * 2.0 - 0.5).clamp(0.0, 1.0)))
 }

@@ -131,6 +131,18 @@ test "the grip is on its edges, and trying a grid of contacts finds none better"
   check_against_model(seed)
 }
 
+test "a grip that only just fits its gripper is found, or else a better one" (seed: Int) {
+  var rng = random.new(seed)
+  shape = samples.outline_with_corners(edit rng, 8, around: (each(0.0, 1e4), 0.0))
+  for index, first in shape.edges {
+    for second in shape.edges[index + 1..] {
+      known = samples.tight_grip(edit rng, shape, first, second, 1e-6) else continue
+      expect best_on_edges(known.gripper, shape, first, second) is some(found)
+        and found.quality > known.quality - 1e-6
+    }
+  }
+}
+
 test "with very sticky pads, the higher of two peaks is found" {
   check_against_model(each(88035, 93615, 96847, 114751, 134844, 149658))
 }

@@ -13,6 +13,20 @@ test "no grip beats its pair's ceiling" (seed: Int) {
   }
 }
 
+test "no contacts that are accepted beat their pair's ceiling, even at the gripper's limits" (
+  seed: Int,
+) {
+  var rng = random.new(seed)
+  shape = samples.outline_with_corners(edit rng, 30, around: (each(0.0, 1e9), 0.0))
+  for index, first in shape.edges {
+    for second in shape.edges[index + 1..] {
+      known = samples.tight_grip(edit rng, shape, first, second, 0.0) else continue
+      expect ceiling(known.gripper, shape, first, second) is some(hope)
+        and not known.score.beats(hope)
+    }
+  }
+}
+
 test "a grip that's exactly at the gripper's limits isn't ruled out" {
   plate = outline.parse("0 0\n80 0\n80 20\n0 20")
   gripper = Gripper { min_width: 20.0, max_width: 20.0, friction: 0.0 }
