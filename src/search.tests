@@ -131,7 +131,7 @@ test "the grip is on its edges, and trying a grid of contacts finds none better"
   check_against_model(seed)
 }
 
-test "a grip that only just fits its gripper is found, or else a better one" (seed: Int) {
+fn check_tight_grips(seed: Int) {
   var rng = random.new(seed)
   shape = samples.outline_with_corners(edit rng, 8, around: (each(0.0, 1e4), 0.0))
   for index, first in shape.edges {
@@ -141,6 +141,14 @@ test "a grip that only just fits its gripper is found, or else a better one" (se
         and found.quality > known.quality - 1e-6
     }
   }
+}
+
+test "a grip that only just fits its gripper is found, or else a better one" (seed: Int) {
+  check_tight_grips(seed)
+}
+
+test "a narrow range of grips that starts at a corner of the first edge is found" {
+  check_tight_grips(-55996520936905)
 }
 
 test "with very sticky pads, the higher of two peaks is found" {

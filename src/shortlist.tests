@@ -1,4 +1,5 @@
 import random
+import ./contact { Contact }
 import ./samples
 
 test "no grip beats its pair's ceiling" (seed: Int) {
@@ -31,4 +32,20 @@ test "a grip that's exactly at the gripper's limits isn't ruled out" {
   plate = outline.parse("0 0\n80 0\n80 20\n0 20")
   gripper = Gripper { min_width: 20.0, max_width: 20.0, friction: 0.0 }
   expect best_from(gripper, plate, 0, 4)?.edges() == (1, 3)
+}
+
+test "a wedge that's exactly as steep as the friction allows isn't ruled out" {
+  var accepted = 0
+  for rise in 1..=64 {
+    wedge = outline.parse("0 {-rise}\n64 0\n0 {rise}")
+    (lower, upper) = (wedge.edges[0], wedge.edges[1])
+    gripper = Gripper { min_width: 0.0, max_width: 200.0, friction: F64(rise) / 64.0 }
+    first = Contact.at(lower, lower.start) else panic("a corner is on its edge")
+    second = Contact.at(upper, upper.end) else panic("a corner is on its edge")
+    known = grasp.accept(gripper, wedge, first, second) else continue
+    expect ceiling(gripper, wedge, lower, upper) is some(hope) and not known.score.beats(hope)
+    accepted += 1
+  }
+
+  expect accepted > 32
 }
