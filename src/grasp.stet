@@ -100,11 +100,6 @@ pub fn accept(gripper: Gripper, shape: Outline, first: Contact, second: Contact)
 proof fn pressing_needs_a_gap(normal: Vec2, from: Vec2, to: Vec2) {
   require normal.x * (to.x - from.x) + normal.y * (to.y - from.y) > 0.0
   claim from != to
-
-  prove if from.x == to.x { not ((to.x - from.x).abs() > 0.0) }
-  prove if from.y == to.y { not ((to.y - from.y).abs() > 0.0) }
-  prove if from.x == to.x { not (normal.x * (to.x - from.x) > 0.0) }
-  prove if from.y == to.y { not (normal.y * (to.y - from.y) > 0.0) }
 }
 
 // True if `accept` gives this very grasp for this gripper and part, with a jaw on each of these

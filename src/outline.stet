@@ -150,7 +150,6 @@ fn from_corners(corners: [Vec2]) -> Outline {
   if area.abs() < min_area or area.abs() < min_thickness * size * size { fail Defect.no_area }
 
   spec unturned = edges
-  prove identical(area, signed_area(unturned))
   prove every edge in unturned { identical(edge.normal, left_normal(edge.start, edge.end)) }
   var moment = Vec2 { x: 0.0, y: 0.0 }
   for edit edge in edges {

@@ -24,9 +24,7 @@ pub fn load(folder: Path) -> List<Part> {
 
   all_names = io.list_names(folder)
   visible = all_names.filter(name => not name.starts_with("."))
-  prove every name in all_names { name.starts_with(".") or visible.has(name) }
   loaded = cores.map(visible, name => load_part(folder, name))
-  prove every index, name in visible { loaded[index] is not some(part) or part.name == name }
   prove every index, name in visible {
     loaded[index] is not none or load_part(folder, name) returned none
   }

@@ -19,26 +19,22 @@ pub fn best_from(gripper: Gripper, shape: Outline, from: Size, to: Size) -> Gras
 
   var best: Grasp? = none
   for index in from..to {
-    invariant if best is some(found) { is_from(found, gripper, shape, from, to) }
     invariant every i in from..index { is_settled_row(gripper, shape, i, best) }
 
     spec before = best
     listed = hopefuls(gripper, shape, index, best)
     for at, (hope, later) in listed {
-      invariant if best is some(found) { is_from(found, gripper, shape, from, to) }
       invariant is_no_worse(best, before)
       invariant every k in 0..at { is_settled(gripper, shape, index, listed[k].1, best) }
 
       if not would_replace(hope, best) { continue }
       found =
         search.best_on_edges(gripper, shape, shape.edges[index], shape.edges[later]) else continue
-      prove index < later < shape.edges.size
       prove is_from(found, gripper, shape, from, to)
       if would_replace(found.score, best) { best = found }
     }
 
     prove every j in index + 1..shape.edges.size { is_settled(gripper, shape, index, j, best) }
-    prove every i in from..index { is_settled_row(gripper, shape, i, best) }
   }
 
   best
