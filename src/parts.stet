@@ -41,10 +41,10 @@ pub fn load(folder: Path) -> List<Part> {
 fn load_part(folder: Path, name: Str) -> Part? {
   claim if succeeds and result is some(part) { part.name == name }
   claim if succeeds and result is none {
-    any io.stat(_) returned some(stat) { stat.kind is :folder }
+    any io.stat(file) returned some(stat) { file == path_of(folder, name) and stat.kind is :folder }
   }
 
-  content = read_content("{folder}/{name}") catch e {
+  content = read_content(path_of(folder, name)) catch e {
     match e {
       io.Error(failure) if failure.reason is :missing | :denied | :not_file => {
         Content.unusable("{failure.reason}")
@@ -56,6 +56,8 @@ fn load_part(folder: Path, name: Str) -> Part? {
 
   Part { name, content: try content }
 }
+
+fn path_of(folder: Path, name: Str) -> Path { "{folder}/{name}" }
 
 fn read_content(file: Path) -> Content? {
   stat = follow(file) else fail io.error(file, :missing)

@@ -80,6 +80,7 @@ pub spec fn is_from(found: Grasp, gripper: Gripper, shape: Outline, from: Size, 
   }
 }
 
+// True if every pair that edge `i` makes with a later one is settled.
 pub spec fn is_settled_row(gripper: Gripper, shape: Outline, i: Int, best: Grasp?) -> Bool {
   every j in i + 1..shape.edges.size { is_settled(gripper, shape, i, j, best) }
 }
