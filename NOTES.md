@@ -11,7 +11,8 @@
 - **Is a damaged file an outline?** Taken as yes. It's in the table as ungraspable, with the reason.
 - **Should the limits have a tolerance?** Taken as no, since that's the safer choice. They include
   their ends, but a grip that's over one by a rounding error is refused. So a part that's exactly as
-  wide as a limit, or a slanted one with a friction of 0, may get a worse grip or none.
+  wide as a limit, or a slanted one with a friction of 0, may get a worse grip or none. So may one
+  whose best grip is exactly at a limit with no room to move, as between two corners.
 
 ## Rules that must always hold
 1. No grip in the table slips: both edge normals lie within the friction cone of the jaw line.
@@ -21,19 +22,21 @@
 5. Every outline in the folder is in the table once, as a grasp or as ungraspable.
 6. A part that can be gripped gets its best grip, and isn't called ungraspable.
 7. The cell never loads half a table.
-8. Both contacts are on the part's own edges, with the part between them. The jaws never close on
-   nothing, as they would at the bottom of a notch.
+8. Both contacts are on the part's own edges, and each is on the inner side of the other's. The jaws
+   never close on nothing, as they would at the bottom of a notch.
 
 ## Other rules
 - Scores are compared after rounding to six places. Nothing else in the table is rounded.
 - A part's name is its whole file name, and the table is sorted by name.
 - Subfolders, and names that start with a dot, aren't outlines. An empty folder gives an empty table.
-- A file that's forbidden, a pipe, or a link that's broken or leads out of the folder is unusable.
-  Any other failure to read a file stops the run, so a failing disk doesn't spoil a good table.
+- A file that's forbidden, a pipe, or a link that's broken, loops or leads out of the folder is
+  unusable. Any other failure to read a file stops the run, so a failing disk doesn't spoil a good
+  table.
 - A corner that repeats the one before it, or a last one that repeats the first, makes no edge.
 - A coordinate must be within 1e100 of 0, and the area at least 1e-200, for the arithmetic to work.
   An outline that's a trillion times longer than it's thick counts as having no area.
 - The openings and the friction can't be negative. With no friction, any accepted grip is fully square.
-- With `--min-opening 0` the contacts may be at a sharp tip, a hair apart. But each must be inside the
-  other's edge by more than rounding, which is 2e-15 of the sum of both edges' coordinates' sizes.
+- With `--min-opening 0` the contacts may be at a sharp tip, a hair apart. But each must be on the
+  inner side of the other's edge by more than rounding, which is taken as 2e-15 times the sum of the
+  absolute values of both edges' coordinates.
 - `--out` can't be inside the folder of outlines.

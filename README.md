@@ -40,24 +40,49 @@ range. Its score, from 0 to 1, is the mean of:
 | 3 | The table couldn't be finished or written. |
 
 ## What's proved, and what's tested
+The proofs are about 64-bit floats, and about runs that finish. They assume that Stet's libraries
+keep their own claims.
+
 Proved:
-- Every grasp has both of its normals in the friction cone and its width in the opening range, as
-  worked out in 64-bit floats. The check refuses no pair that meets that rule.
-- An entry only ever changes to a strictly better score, and a better report always replaces it.
-- Swapping two reports for different pairs of edges doesn't change the table, so their order
-  doesn't matter.
-- Every part that was loaded gets one row, under its name, which is a grasp exactly when the table
-  holds one for it.
+- **Outlines.** An outline's edges are the sides between the corners that were read, each with its
+  own number. Each normal is at right angles to its edge, on the side that the polygon's signed area
+  says is the inside.
+- **Grasps.** Both contacts are on their edges, to within rounding, and have those edges' normals.
+  Both normals are in the friction cone, the width is in the opening range, and each contact is on
+  the inner side of the other's edge by more than rounding. The check refuses no pair that meets all
+  of that.
+- **No pair is forgotten.** A part's edges are split into jobs, and each edge is in exactly one. A
+  job's grip is on its own part, by the gripper that was asked for. It's as good as what the search
+  finds on each of the job's pairs, unless a quick estimate rules that pair out. Every job is run,
+  and sends its grip, if it has one, once.
+- **The table.** An entry only ever changes to a strictly better score. Each report that arrives is
+  recorded, and a part ends with the best that was recorded for it. Swapping any two jobs' reports
+  doesn't change the table, so their order doesn't matter.
+- **Rows.** Loading passes over only hidden names and folders. Every loaded part gets one row, under
+  its name, which is a grasp exactly when the table holds one for it. The row has that grasp's own
+  edges, contacts, width, offset, tilt and score. The rows are made from the search's result for all
+  of the loaded parts, with the command line's gripper.
+- **Files.** Files are only read, apart from one call to save or print the table, after the search
+  has succeeded.
+
+Checked on every run:
+- The proofs can't see through the mailbox that carries the reports. So the table's owner checks
+  that each one is on its own part's edges, with the right gripper, and stops the run if it isn't.
+  It's proved that no entry gets past that check.
 
 Only tested:
-- Listing the folder, reading outlines, their normals and centres, the score's arithmetic and the
-  numbers in the JSON.
-- That contacts lie on their edges, that the best grip is found, and that a part with a grip isn't
-  called ungraspable. The search is numerical, and is compared with trying grids of contacts on
-  random parts, to a millionth of a score.
-- That each pair of edges is examined or safely ruled out, and that the reports reach the table,
-  whatever order the tasks run in.
-- That a kill, a power cut or a failing disk leaves the old table or the new one.
+- That the search finds the best grip on a pair of edges, and that the estimate never rules out a
+  better one, and so that a part with a grip isn't called ungraspable. They're compared with grids
+  of contacts, and with grips that only just fit, on random parts, to a millionth of a score. A grip
+  that's exactly at one of the gripper's limits may be missed (NOTES.md).
+- That the mailbox delivers each report as it was sent, whatever order the tasks run in, and that
+  an interrupted search gives no table.
+- That each file is loaded once and in order, reading its corners, refusing outlines that cross
+  themselves, and that the normals really point into the part.
+- A part's centre and radius, and the arithmetic of a grasp's tilt, offset and score.
+- Turning the rows into JSON text. Printed grasps are checked against their files' corners.
+- That a kill, a power cut or a failing disk leaves the old table or the new one in the `--out`
+  file.
 
 The time grows with the square of an outline's corners. On four cores, 5,000 parts of up to 100
 corners take about a second, and one of 20,000 corners takes about three.
