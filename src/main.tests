@@ -121,6 +121,14 @@ test "each printed grasp is on its own file's edges, fits the jaws and doesn't s
   })
 }
 
+test "a triangle that's closed with a rounding error is still ungraspable" with scenarios {
+  with_tool(() => {
+    // A script that goes once round a circle writes this.
+    write_file("parts/triangle.txt", "16 0\n-8 13.856406\n-8 -13.856406\n16 -3.91886975727153e-15")
+    expect run_command(command) == CommandResult { stdout: expected_table }
+  })
+}
+
 test "an unusable file is in the table, and is reported" with scenarios {
   with_tool(() => {
     write_file(`parts/a "b"`, "0 0\n1 one\n")
