@@ -66,6 +66,36 @@ test "a repeated corner makes no edge, and the others keep their numbers" {
   expect parse("0 0\n4 0\n4 0\n0 3\n0 0").edges.map(edge => edge.number) == [1, 3, 4]
 }
 
+fn outline_of(corners: [Vec2]) -> Outline {
+  parse(corners.map(corner => "{corner.x} {corner.y}").join("\n"))
+}
+
+test "repeating corners to within rounding doesn't change a part's shape, at any scale" (
+  seed: Int,
+) {
+  var rng = random.new(seed), noisy = List<Vec2>()
+  drawn = samples.random_outline(edit rng, 12).edges.map(edge => edge.start)
+  scale = F64(10.0).powi(rng.below(161) - 80)
+  origin = each(point(0.0, 0.0), drawn[0], point(1e6, 0.0))
+  corners = drawn.map(corner => (corner - origin) * scale)
+  noise = 1e-14 * (corners.map(corner => corner.length()).max() else panic("there are corners"))
+  for index in 0..=corners.size {
+    corner = corners[index % corners.size]
+    if index < corners.size { noisy.push(corner) }
+    for _ in 0..rng.below(3) {
+      noisy.push(corner + point(rng.float() - 0.5, rng.float() - 0.5) * noise)
+    }
+  }
+
+  (clean, repeated) = (outline_of(corners), outline_of(noisy))
+  expect repeated.edges.map(edge => (edge.start, edge.end, edge.normal))
+    == clean.edges.map(edge => (edge.start, edge.end, edge.normal))
+}
+
+test "a tiny edge that's more than rounding is kept" {
+  expect parse("0 0\n40 0\n40 1e-10\n0 30").edges.size == 4
+}
+
 test "a corner may lie on a straight side" {
   expect parse("0 0\n1 0\n2 0\n3 0\n0 3").edges.size == 5
 }
