@@ -33,6 +33,7 @@
   unusable. Any other failure to read a file stops the run, so a failing disk doesn't spoil a good
   table.
 - A corner that repeats the one before it, or a last one that repeats the first, makes no edge.
+  It's a repeat if it's within 1e-13 times the farthest corner's distance from the origin.
 - A coordinate must be within 1e100 of 0, and the area at least 1e-200, for the arithmetic to work.
   An outline that's a trillion times longer than it's thick counts as having no area.
 - The openings and the friction can't be negative. With no friction, any accepted grip is fully square.

@@ -77,8 +77,9 @@ Only tested:
   that's exactly at one of the gripper's limits may be missed (NOTES.md).
 - That the mailbox delivers each report as it was sent, whatever order the tasks run in, and that
   an interrupted search gives no table.
-- That each file is loaded once and in order, reading its corners, refusing outlines that cross
-  themselves, and that the normals really point into the part.
+- That each file is loaded once and in order, reading its corners, merging those that differ only by
+  rounding, refusing outlines that cross themselves, and that the normals really point into the
+  part.
 - A part's centre and radius, and the arithmetic of a grasp's tilt, offset and score.
 - Turning the rows into JSON text. Printed grasps are checked against their files' corners.
 - That a kill, a power cut or a failing disk leaves the old table or the new one in the `--out`

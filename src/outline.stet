@@ -8,6 +8,10 @@ const min_area = 1e-200
 // A polygon whose area is under this fraction of its size squared is a line, apart from rounding.
 const min_thickness = 1e-12
 
+// Corners that are closer than this fraction of the outline's reach from the origin differ only by
+// the rounding of the program that wrote them.
+const same_corner = 1e-13
+
 // A side of an outline. Only this module makes one.
 pub type Edge {
   pub readonly number: Int,  // Edge n starts at the file's nth corner.
@@ -93,7 +97,23 @@ pub fn parse(text: Str) -> Outline {
     if not content.is_blank() { corners.push(parse_corner(content, index + 1)) }
   }
 
+  merge_repeats(edit corners)
   from_corners(corners)
+}
+
+// Makes a corner that repeats its neighbour to within rounding repeat it exactly. An edge between
+// the two would have a normal that's only noise, and a grip could be accepted on it.
+fn merge_repeats(edit corners: [Vec2]) {
+  rounding = same_corner * (corners.map(corner => corner.length()).max() else return)
+  for index in 1..corners.size {
+    before = corners[index - 1]
+    if (corners[index] - before).length() <= rounding { corners[index] = before }
+  }
+
+  for index in reverse 1..corners.size {
+    if (corners[index] - corners[0]).length() > rounding { break }
+    corners[index] = corners[0]
+  }
 }
 
 fn parse_corner(content: Str, line: Int) -> Vec2 {
