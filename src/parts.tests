@@ -30,6 +30,11 @@ test "each file is a part, even if it's unusable, but hidden files and subfolder
   ]
 }
 
+test "an outline is a part even if its name starts with a dot" {
+  io.save("parts/.25in-spacer.txt", "0 0\n4 0\n0 3")
+  expect load("parts").map(describe).first() == ".25in-spacer.txt: 3 edges"
+}
+
 test "a missing folder is a failure, and not an empty table" {
   expect load("elsewhere") fails io.Error { reason: :missing, .. }
 }
