@@ -11,13 +11,18 @@ pub type Content = usable(Outline) | unusable(Text)
 // Returns a part for each file in the folder that isn't hidden, sorted by name. A file that can't
 // be used is still a part. But this fails if the disk does, since that says nothing about the part.
 pub fn load(folder: Path) -> List<Part> {
-  // No name in the folder is passed over, unless it's hidden or `load_part` finds no part there.
+  // No name in the folder is passed over until it has been tried, and never one with an outline.
   claim if succeeds {
     any io.list_names(listed) returned names {
       listed == folder and every name in names {
-        name.starts_with(".")
-          or result.any(part => part.name == name)
+        result.any(part => part.name == name)
           or load_part(folder, name) returned none
+          or any load_part(within, tried) returned some(part) {
+            within == folder
+              and tried == name
+              and name.starts_with(".")
+              and part.content is :unusable(_)
+          }
       }
     }
   }
