@@ -9,6 +9,7 @@
   above. A contact may be at the very end of an edge, or inside a narrow slot.
 - **May the gripper hold a part from inside, by opening?** Taken as no. It only squeezes.
 - **Is a damaged file an outline?** Taken as yes. It's in the table as ungraspable, with the reason.
+  But if its name starts with a dot, it's taken for clutter such as .gitkeep, and is left out.
 - **Should the limits have a tolerance?** Taken as no, since that's the safer choice. They include
   their ends, but a grip that's over one by a rounding error is refused. So a part that's exactly as
   wide as a limit, or a slanted one with a friction of 0, may get a worse grip or none. So may one
@@ -28,7 +29,7 @@
 ## Other rules
 - Scores are compared after rounding to six places. Nothing else in the table is rounded.
 - A part's name is its whole file name, and the table is sorted by name.
-- Subfolders, and names that start with a dot, aren't outlines. An empty folder gives an empty table.
+- Subfolders aren't searched. An empty folder gives an empty table.
 - A file that's forbidden, a pipe, or a link that's broken, loops or leads out of the folder is
   unusable. Any other failure to read a file stops the run, so a failing disk doesn't spoil a good
   table.

@@ -58,10 +58,10 @@ Proved:
 - **The table.** An entry only ever changes to a strictly better score. Each report that arrives is
   recorded, and a part ends with the best that was recorded for it. Swapping any two jobs' reports
   doesn't change the table, so their order doesn't matter.
-- **Rows.** Loading passes over only hidden names and folders. Every loaded part gets one row, under
-  its name, which is a grasp exactly when the table holds one for it. The row has that grasp's own
-  edges, contacts, width, offset, tilt and score. The rows are made from the search's result for all
-  of the loaded parts, with the command line's gripper.
+- **Rows.** Loading passes over only folders, and hidden files that it tried and found unusable.
+  Every loaded part gets one row, under its name, which is a grasp exactly when the table holds one
+  for it. The row has that grasp's own edges, contacts, width, offset, tilt and score. The rows are
+  made from the search's result for all of the loaded parts, with the command line's gripper.
 - **Files.** Files are only read, apart from one call to save or print the table, after the search
   has succeeded.
 

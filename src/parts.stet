@@ -8,55 +8,51 @@ pub data Part { name: Text, content: Content }
 // An unusable file holds the reason, for the user.
 pub type Content = usable(Outline) | unusable(Text)
 
-// Returns a part for each file in the folder that isn't hidden, sorted by name. A file that can't
-// be used is still a part. But this fails if the disk does, since that says nothing about the part.
+// Returns a part for each file in the folder, sorted by name. A file that can't be used is still a
+// part, unless it's hidden. But a failing disk says nothing about the part, so then this fails.
 pub fn load(folder: Path) -> List<Part> {
-  // No name in the folder is passed over until it has been tried, and never one with an outline.
+  // No name in the folder is passed over, unless `load_part` finds no part there.
   claim if succeeds {
     any io.list_names(listed) returned names {
       listed == folder and every name in names {
-        result.any(part => part.name == name)
-          or load_part(folder, name) returned none
-          or any load_part(within, tried) returned some(part) {
-            within == folder
-              and tried == name
-              and name.starts_with(".")
-              and part.content is :unusable(_)
-          }
+        result.any(part => part.name == name) or load_part(folder, name) returned none
       }
     }
   }
 
   all_names = io.list_names(folder)
-  visible = all_names.filter(name => not name.starts_with("."))
-  loaded = cores.map(visible, name => load_part(folder, name))
-  prove every index, name in visible {
+  loaded = cores.map(all_names, name => load_part(folder, name))
+  prove every index, name in all_names {
     loaded[index] is not none or load_part(folder, name) returned none
   }
 
   all_parts = loaded.filter_map(part => part)
-  prove every index, name in visible {
+  prove every index, name in all_names {
     loaded[index] is none or all_parts.any(part => part.name == name)
   }
 
   all_parts
 }
 
-// Returns none for a subfolder.
+// Returns none for a subfolder, or a hidden file that can't be used.
 fn load_part(folder: Path, name: Str) -> Part? {
   claim if succeeds and result is some(part) { part.name == name }
   claim if succeeds and result is none {
     any io.stat(file) returned some(stat) { file == path_of(folder, name) and stat.kind is :folder }
+      or (name.starts_with(".")
+        and any read_content(file) failed _ { file == path_of(folder, name) })
   }
 
   content = read_content(path_of(folder, name)) catch e {
-    match e {
-      io.Error(failure) if failure.reason is :missing | :denied | :not_file => {
-        Content.unusable("{failure.reason}")
-      }
+    reason: Text = match e {
+      io.Error(failure) if failure.reason is :missing | :denied | :not_file => "{failure.reason}"
       io.Error(failure) => fail failure
-      outline.Defect(defect) => Content.unusable(defect.message())
+      outline.Defect(defect) => defect.message()
     }
+
+    // Other programs leave files such as .gitkeep about, but .25in-spacer.txt can be a part.
+    if name.starts_with(".") { return none }
+    Content.unusable(reason)
   }
 
   Part { name, content: try content }

@@ -21,7 +21,7 @@ fn describe(part: Part) -> Text {
   }
 }
 
-test "each file is a part, even if it's unusable, but hidden files and subfolders aren't" {
+test "each file is a part, even if it's unusable, but hidden clutter and subfolders aren't" {
   expect load("parts").map(describe) == [
     "empty: an outline needs at least three corners",
     "photo.png: line 1: expected two numbers, x and y",
