@@ -28,6 +28,15 @@ mv out printed
 expect_exit 0 find_grasps parts --out table.json
 diff printed table.json
 
+# Saving follows a link, even to a file that isn't there yet.
+ln -s parts/new.json linked.json
+expect_exit 2 find_grasps parts --out linked.json
+expect_text err '--out is inside FOLDER'
+test ! -e parts/new.json
+ln -s new.json beside.json
+expect_exit 0 find_grasps parts --out beside.json
+diff printed new.json
+
 # What a real folder can hold: a pipe mustn't hang the run, and no name may go missing.
 mkfifo parts/pipe
 ln -s plate.txt parts/alias
