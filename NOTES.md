@@ -41,4 +41,4 @@
 - With `--min-opening 0` the contacts may be at a sharp tip, a hair apart. But each must be on the
   inner side of the other's edge by more than rounding, which is taken as 2e-15 times the sum of the
   absolute values of both edges' coordinates.
-- `--out` can't be inside the folder of outlines.
+- `--out` can't be inside the folder of outlines, or be a link that leads there.

@@ -1,5 +1,6 @@
 // grasp-finder FOLDER --min-opening W --max-opening W --friction MU [--out FILE]
 import cli
+import file_details
 import io
 import system
 import ./grasp { Friction, Gripper, Width }
@@ -60,7 +61,7 @@ fn main() -> u8 {
   }
 
   // The table could replace an outline there, or be taken for one by the next run.
-  is_out_among_outlines = (out is some(file) and io.is_within(file, folder)) catch e {
+  is_out_among_outlines = (out is some(file) and would_save_within(file, folder)) catch e {
     return io.report(2, "{program}: {e}")
   }
 
@@ -78,6 +79,11 @@ fn main() -> u8 {
   }
 
   report_unusable(all_parts)
+}
+
+// Saving follows a link even to a file that isn't there yet, which `io.is_within` doesn't.
+fn would_save_within(out: Path, folder: Path) -> Bool {
+  io.is_within(out, folder) or io.is_within(file_details.resolve_link(out), folder)
 }
 
 // Names each unusable file on standard error, and returns the exit code.

@@ -33,6 +33,9 @@ ln -s parts/new.json linked.json
 expect_exit 2 find_grasps parts --out linked.json
 expect_text err '--out is inside FOLDER'
 test ! -e parts/new.json
+ln -s ../new.json parts/leaving
+expect_exit 2 find_grasps parts --out parts/leaving
+rm parts/leaving
 ln -s new.json beside.json
 expect_exit 0 find_grasps parts --out beside.json
 diff printed new.json
