@@ -47,6 +47,23 @@ test "a strip that's too thin to grip squarely is gripped at a slant" {
   expect found.tilt.is_near(F64(0.75).atan(), 1e-6) and found.offset < 1e-6
 }
 
+test "a part is graspable even if its only grips are exactly at a limit" {
+  (text, first, second, min_width, max_width, friction) = each(
+    ("-39.2 16.4\n-39.2 60.4\n-9.2 60.4\n-9.2 16.4", 1, 3, 5.0, 30.0, 0.4),  // fully open
+    ("-47.2 33.6\n11.6 33.6\n11.6 38.6\n-47.2 38.6", 1, 3, 5.0, 30.0, 0.0),  // with no friction
+    ("15 20\n15 -10\n-5 -10\n-15 -15\n-5 15", 1, 4, 10.0, 20.0, 0.5),  // from a corner to an edge
+    ("0 0\n10 0\n25 20\n15 20", 1, 3, 1.0, 100.0, 0.25),  // between two corners
+  )
+
+  expect best_of(text, first, second, Gripper { min_width, max_width, friction }) is not none
+}
+
+test "a plate that tapers very slightly is gripped where it starts to fit" {
+  tapered = "0 0\n80 0\n80 29.9999999\n0 30.0000003"
+  found = best_of(tapered, 1, 3, Gripper { ..roomy, max_width: 30.0 }) else panic("no grip")
+  expect found.first.point.x.is_near(60.0, 1e-3)
+}
+
 test "extreme grippers and sizes give an answer" {
   size = each(1e-90, 1.0, 1e100)
   gripper = Gripper { min_width: 0.0, max_width: F64.max_value(), friction: each(1e-300, 1e300) }
