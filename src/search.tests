@@ -168,6 +168,47 @@ test "a narrow range of grips that starts at a corner of the first edge is found
   check_tight_grips(-55996520936905)
 }
 
+test "a grip that's exactly at its gripper's limits is found, or else a better one" (seed: Int) {
+  var rng = random.new(seed)
+  shape = samples.outline_with_corners(edit rng, 8, around: (each(0.0, 1e4), 0.0))
+  for index, first in shape.edges {
+    for second in shape.edges[index + 1..] {
+      known = samples.tight_grip(edit rng, shape, first, second, 0.0) else continue
+
+      // Few widths can be met to the last bit, so a fixed opening gets some room at one end.
+      var gripper = copy known.gripper
+      if gripper.min_width == gripper.max_width {
+        if rng.below(2) == 0 { gripper.min_width *= 0.999 } else { gripper.max_width *= 1.001 }
+      }
+
+      expect best_on_edges(gripper, shape, first, second) is some(found)
+        and found.quality > known.quality - 1e-6
+    }
+  }
+}
+
+type Tenths = Int where -10_000 <= it <= 10_000
+type Thickness = Int where 1 <= it <= 500
+
+test "a plate that's drawn as wide as a limit gets a perfect grip, wherever it's drawn" (
+  x: Tenths,
+  y: Tenths,
+  thickness: Thickness,
+) {
+  (is_upright, friction) = (each(false, true), each(0.0, 0.4))
+  corners = [(0, 0), (807, 0), (807, Int(thickness)), (0, Int(thickness))].map(
+    ((along, across)) => {
+      (dx, dy) = if is_upright { (across, along) } else { (along, across) }
+      "{F64(x + dx) / 10.0} {F64(y + dy) / 10.0}"
+    }
+  )
+
+  width = F64(thickness) / 10.0
+  (min_width, max_width) = each((0.0, width), (width, 60.0))
+  found = best_of(corners.join("\n"), 1, 3, Gripper { min_width, max_width, friction })
+  expect found?.score.value() == 1.0
+}
+
 test "with very sticky pads, the higher of two peaks is found" {
   check_against_model(each(88035, 93615, 96847, 114751, 134844, 149658))
 }
