@@ -11,9 +11,11 @@
 - **Is a damaged file an outline?** Taken as yes. It's in the table as ungraspable, with the reason.
   But if its name starts with a dot, it's taken for clutter such as .gitkeep, and is left out.
 - **Should the limits have a tolerance?** Taken as no, since that's the safer choice. They include
-  their ends, but a grip that's over one by a rounding error is refused. So a part that's exactly as
-  wide as a limit, or a slanted one with a friction of 0, may get a worse grip or none. So may one
-  whose best grip is exactly at a limit with no room to move, as between two corners.
+  their ends, and a part that's drawn exactly as wide as one is gripped. But the printed contacts
+  must meet them to the last bit. So where a limit leaves no room on either side, rounding decides,
+  and a part may get a worse grip or none. That's so if `--min-opening` equals `--max-opening`, on a
+  slanted part with a friction of 0, and on a wedge that's exactly as steep as the friction allows.
+  The alternative is to accept a grip that's over a limit by, say, a billionth.
 
 ## Rules that must always hold
 1. No grip in the table slips: both edge normals lie within the friction cone of the jaw line.

@@ -73,8 +73,8 @@ Checked on every run:
 Only tested:
 - That the search finds the best grip on a pair of edges, and that the estimate never rules out a
   better one, and so that a part with a grip isn't called ungraspable. They're compared with grids
-  of contacts, and with grips that only just fit, on random parts, to a millionth of a score. A grip
-  that's exactly at one of the gripper's limits may be missed (NOTES.md).
+  of contacts, and with grips that are at or near the gripper's limits, on random parts, to a
+  millionth of a score. A grip may be missed where a limit leaves no room on either side (NOTES.md).
 - That the mailbox delivers each report as it was sent, whatever order the tasks run in, and that
   an interrupted search gives no table.
 - That each file is loaded once and in order, reading its corners, merging those that differ only by

@@ -18,6 +18,12 @@ const climbing_steps = 60
 // At a sharp tip, the contacts are this many times further apart than rounding could move them.
 const blurs_apart = 8.0
 
+// This is far more than rounding can change an angle by, in radians.
+pub const angle_slack = 1e-9
+
+// The distances to try moving a contact by, as fractions of its edge's blur.
+const nudges = [0.0, -0.25, 0.25, -0.5, 0.5]
+
 type Pair {
   gripper: Gripper,
   shape: read Outline,
@@ -47,11 +53,22 @@ pub fn best_on_edges(gripper: Gripper, shape: Outline, first: Edge, second: Edge
   }
 
   var best = pair.best_at(0.0)
-  if max_turn <= 0.0 { return best }
-  turns = pair.critical_turns(max_turn)
+  chords = pair.corner_chords(max_turn)
+  turns = pair.critical_turns(chords, max(max_turn, 0.0))
   for index in 1..turns.size {
     found = pair.best_between(turns[index - 1], turns[index])
     if is_better(found, best) { best = found }
+  }
+
+  // A grip that's exactly at a limit may be the only one at its turn, or the only one of all.
+  for turn in turns {
+    found = pair.best_at(turn, is_critical: true)
+    if scores_higher(found, best) { best = found }
+  }
+
+  for chord in chords {
+    found = pair.accept_at(chord, chord.line().unit(), is_critical: true)
+    if scores_higher(found, best) { best = found }
   }
 
   best
@@ -66,20 +83,43 @@ fn is_better(found: Grasp?, best: Grasp?) -> Bool {
   challenger.quality > holder.quality
 }
 
+// Unlike `is_better`, this won't give up a grip that has room to spare for a gain that's too small
+// to show in its score.
+fn scores_higher(found: Grasp?, best: Grasp?) -> Bool {
+  challenger = found else return false
+  holder = best else return true
+  challenger.score.beats(holder.score)
+}
+
+// Returns the chords from a corner to a corner, or that are as long as a limit of the opening
+// range, and that may be in the friction cones. The far end of one may be past the end of its edge.
+fn Pair.corner_chords(self, max_turn: F64) -> List<Chord> {
+  var chords = List<Chord>()
+  for first in [@first.start, @first.end] {
+    for second in [@second.start, @second.end] { chords.push(Chord { first, second }) }
+    for line in @lines_at_opening_limits(first, @second) {
+      chords.push(Chord { first, second: first + line })
+    }
+  }
+
+  for second in [@second.start, @second.end] {
+    for line in @lines_at_opening_limits(second, @first) {
+      chords.push(Chord { first: second + line, second })
+    }
+  }
+
+  chords.retain(chord => @turn_of(chord).abs() <= max_turn + angle_slack)
+  chords
+}
+
+fn Pair.turn_of(self, chord: Chord) -> F64 {
+  @axis.cross(chord.line()).atan2(@axis.dot(chord.line()))
+}
+
 // Returns, in order, the turns at which grips can start or stop being possible. Between two of
 // them, either every turn has a grip or none has, so even a very narrow range is never missed.
-fn Pair.critical_turns(self, max_turn: F64) -> List<F64> {
-  var lines = List<Vec2>()
-  for corner in [@first.start, @first.end] {
-    lines.extend([@second.start - corner, @second.end - corner])
-    lines.append(@lines_at_opening_limits(corner, @second))
-  }
-
-  for corner in [@second.start, @second.end] {
-    for line in @lines_at_opening_limits(corner, @first) { lines.push(-line) }
-  }
-
-  var turns = lines.map(line => @axis.cross(line).atan2(@axis.dot(line)))
+fn Pair.critical_turns(self, corner_chords: [Chord], max_turn: F64) -> List<F64> {
+  var turns = corner_chords.map(chord => @turn_of(chord))
   turns.retain(turn => turn.abs() < max_turn)
   turns.extend([-max_turn, 0.0, max_turn])
   turns.sort_by(turn => turn)
@@ -92,8 +132,8 @@ fn Pair.lines_at_opening_limits(self, corner: Vec2, edge: Edge) -> List<Vec2> {
   gap = (edge.start - corner).dot(edge.normal)
   var lines = List<Vec2>()
   for width in [@gripper.min_width, @gripper.max_width] {
-    if width < gap.abs() { continue }
-    sideways = edge.normal.left() * (width * width - gap * gap).sqrt()
+    if width + @shape.hair() < gap.abs() { continue }
+    sideways = edge.normal.left() * max(width * width - gap * gap, 0.0).sqrt()
     lines.extend([edge.normal * gap + sideways, edge.normal * gap - sideways])
   }
 
@@ -136,8 +176,9 @@ fn Pair.climb(self, start: F64, low: F64, high: F64) -> Grasp? {
   best
 }
 
-// Returns the most centred grip whose jaw line has this turn.
-fn Pair.best_at(self, turn: F64) -> Grasp? {
+// Returns the most centred grip whose jaw line has this turn. At a critical turn that may be
+// exactly at a limit, so it's worth allowing for rounding.
+fn Pair.best_at(self, turn: F64, is_critical: Bool = false) -> Grasp? {
   claim @is_own(result)
 
   direction = @axis * turn.cos() + @axis.left() * turn.sin()
@@ -154,13 +195,17 @@ fn Pair.best_at(self, turn: F64) -> Grasp? {
   at_high = Chord { first: on_first.point_at(high), second: on_second.point_at(high) }
 
   centred = nearest_fraction(at_low.middle(), at_high.middle(), @shape.centre)
-  if @accept(at_low.toward(at_high, centred)) is some(found) { return found }
+  if @accept_at(at_low.toward(at_high, centred), direction, is_critical) is some(found) {
+    return found
+  }
 
   // That may be too wide or too narrow, so slide to the nearest place that isn't.
   (low_width, high_width) = (at_low.width(direction), at_high.width(direction))
   if low_width == high_width { return none }
-  width = min(max(low_width + (high_width - low_width) * centred, @aim.0), @aim.1)
-  @accept(at_low.toward(at_high, ((width - low_width) / (high_width - low_width)).clamp(0.0, 1.0)))
+  (narrowest, widest) = if is_critical { (@gripper.min_width, @gripper.max_width) } else { @aim }
+  width = min(max(low_width + (high_width - low_width) * centred, narrowest), widest)
+  fraction = ((width - low_width) / (high_width - low_width)).clamp(0.0, 1.0)
+  @accept_at(at_low.toward(at_high, fraction), direction, is_critical)
 }
 
 // This stays a hair inside the opening range, so that rounding can't put the contacts outside it.
@@ -175,13 +220,39 @@ fn Pair.accept(self, chord: Chord) -> Grasp? {
   claim @is_own(result)
 
   // Most chords that are refused are too wide or too narrow, and this is the quickest test.
-  if not (@gripper.min_width <= (chord.second - chord.first).length() <= @gripper.max_width) {
-    return none
-  }
+  if not (@gripper.min_width <= chord.line().length() <= @gripper.max_width) { return none }
 
   first = try Contact.at(@first, chord.first)
   second = try Contact.at(@second, chord.second)
   grasp.accept(@gripper, @shape, first, second)
+}
+
+// At a critical turn, rounding may have put a chord that's exactly at a limit just over it. A
+// contact only has to be on its edge to within rounding, so this also tries moving the two by less
+// than that.
+fn Pair.accept_at(self, chord: Chord, direction: Vec2, is_critical: Bool) -> Grasp? {
+  claim @is_own(result)
+
+  if @accept(chord) is some(found) { return found }
+  if not is_critical { return none }
+  width = chord.width(direction)
+  allowed = width.clamp(@gripper.min_width, @gripper.max_width)
+  if not ((width - allowed).abs() <= @first.blur() + @second.blur()) { return none }
+
+  // No friction, or a fixed opening, needs this very line. Going there and back rounds both ends
+  // alike.
+  line = direction * allowed
+  end = chord.first + line
+  start = end - line
+  for along in nudges {
+    for across in nudges {
+      nudge = direction * along + direction.left() * across
+      (first, second) = (start - nudge * @first.blur(), end + nudge * @second.blur())
+      if @accept(Chord { first, second }) is some(found) { return found }
+    }
+  }
+
+  none
 }
 
 // Returns how far along the way from `start` to `end` is nearest to `target`, from 0 to 1.
@@ -208,7 +279,8 @@ fn Shadow.point_at(self, level: F64) -> Vec2 {
 data Chord { first: Vec2, second: Vec2 }
 
 fn Chord.middle(self) -> Vec2 { @first.toward(@second, 0.5) }
-fn Chord.width(self, direction: Vec2) -> F64 { (@second - @first).dot(direction) }
+fn Chord.line(self) -> Vec2 { @second - @first }
+fn Chord.width(self, direction: Vec2) -> F64 { @line().dot(direction) }
 
 fn Chord.toward(self, other: Chord, fraction: F64) -> Chord {
   Chord {

@@ -3,10 +3,7 @@
 import ./grasp { Grasp, Gripper }
 import ./outline { Edge, Outline }
 import ./score { Score }
-import ./search
-
-// This is far more than rounding can change an angle by, in radians.
-const angle_slack = 1e-9
+import ./search { angle_slack }
 
 // Returns the best grip on the pairs that an edge with an index in `from..to` makes with a later
 // one.
