@@ -6,7 +6,9 @@
   score, yet a square has two equally good grips. So the edge numbers are the last part of a score:
   of two equally good grips, the one on the lower-numbered edges has the better score.
 - **How large are the fingers?** The spec gives no size, so they're points that come down from
-  above. A contact may be at the very end of an edge, or inside a narrow slot.
+  above. A contact may be at the very end of an edge, or inside a narrow slot. It may be on an edge
+  a millionth long that an export left at a corner, which can make an ungraspable part graspable.
+  The alternative is an option for the pad's width, and to grip only edges that have room for it.
 - **May the gripper hold a part from inside, by opening?** Taken as no. It only squeezes.
 - **Is a damaged file an outline?** Taken as yes. It's in the table as ungraspable, with the reason.
   But if its name starts with a dot, it's taken for clutter such as .gitkeep, and is left out.
@@ -30,7 +32,8 @@
 
 ## Other rules
 - Scores are compared after rounding to six places. Nothing else in the table is rounded.
-- A part's name is its whole file name, and the table is sorted by name.
+- A part's name is its whole file name, and the table is sorted by name. A byte of a name that isn't
+  UTF-8 is written as a private-use character.
 - Subfolders aren't searched. An empty folder gives an empty table.
 - A file that's forbidden, a pipe, or a link that's broken, loops or leads out of the folder is
   unusable. Any other failure to read a file stops the run, so a failing disk doesn't spoil a good

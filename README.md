@@ -38,15 +38,16 @@ range. Its score, from 0 to 1, is the mean of:
 | 1 | The table was written, but some files were unusable. They're in it as ungraspable, and are named on standard error. |
 | 2 | The command line is wrong, or the folder couldn't be read. Nothing was written. |
 | 3 | The table couldn't be finished or written. |
+| 141 | Whatever was reading the printed table closed the pipe. |
 
 ## What's proved, and what's tested
 The proofs are about 64-bit floats, and about runs that finish. They assume that Stet's libraries
 keep their own claims.
 
 Proved:
-- **Outlines.** An outline's edges are the sides between the corners that were read, each with its
-  own number. Each normal is at right angles to its edge, on the side that the polygon's signed area
-  says is the inside.
+- **Outlines.** An outline's edges are the sides between the corners that parsing gives, each with
+  its own number. Each normal is at right angles to its edge, on the side that the polygon's signed
+  area says is the inside.
 - **Grasps.** Both contacts are on their edges, to within rounding, and have those edges' normals.
   Both normals are in the friction cone, the width is in the opening range, and each contact is on
   the inner side of the other's edge by more than rounding. The check refuses no pair that meets all
@@ -62,8 +63,8 @@ Proved:
   Every loaded part gets one row, under its name, which is a grasp exactly when the table holds one
   for it. The row has that grasp's own edges, contacts, width, offset, tilt and score. The rows are
   made from the search's result for all of the loaded parts, with the command line's gripper.
-- **Files.** Files are only read, apart from one call to save or print the table, after the search
-  has succeeded.
+- **Files.** Files are only read, apart from one call to save or print, after the search has
+  succeeded.
 
 Checked on every run:
 - The proofs can't see through the mailbox that carries the reports. So the table's owner checks
@@ -77,13 +78,15 @@ Only tested:
   millionth of a score. A grip may be missed where a limit leaves no room on either side (NOTES.md).
 - That the mailbox delivers each report as it was sent, whatever order the tasks run in, and that
   an interrupted search gives no table.
-- That each file is loaded once and in order, reading its corners, merging those that differ only by
-  rounding, refusing outlines that cross themselves, and that the normals really point into the
-  part.
+- That each of FOLDER's files is loaded once, in order and under its own name. Reading its corners,
+  merging those that differ only by rounding, refusing outlines that cross themselves, and that the
+  normals really point into the part.
 - A part's centre and radius, and the arithmetic of a grasp's tilt, offset and score.
 - Turning the rows into JSON text. Printed grasps are checked against their files' corners.
+- That this text is what's saved, that it goes to `--out` and never into FOLDER, and the exit codes.
 - That a kill, a power cut or a failing disk leaves the old table or the new one in the `--out`
   file.
 
 The time grows with the square of an outline's corners. On four cores, 5,000 parts of up to 100
-corners take about a second, and one of 20,000 corners takes about three.
+corners take about a second, and a smooth one of 20,000 corners takes about four. Many long edges
+that face each other are slower: a comb or a star of 4,000 corners takes five to ten seconds.
