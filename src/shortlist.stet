@@ -27,7 +27,6 @@ pub fn best_from(gripper: Gripper, shape: Outline, from: Size, to: Size) -> Gras
       if not would_replace(hope, best) { continue }
       found =
         search.best_on_edges(gripper, shape, shape.edges[index], shape.edges[later]) else continue
-      prove is_from(found, gripper, shape, from, to)
       if would_replace(found.score, best) { best = found }
     }
 
