@@ -1,23 +1,12 @@
 # Notes
 
 ## Open questions
-- **What breaks a tie?** The spec says that an entry changes only to a strictly better score, and
-  that the order of finishing doesn't matter. Both can hold only if no two pairs have the same
-  score, yet a square has two equally good grips. So the edge numbers are the last part of a score:
-  of two equally good grips, the one on the lower-numbered edges has the better score.
-- **How large are the fingers?** The spec gives no size, so they're points that come down from
-  above. A contact may be at the very end of an edge, or inside a narrow slot. It may be on an edge
-  a millionth long that an export left at a corner, which can make an ungraspable part graspable.
-  The alternative is an option for the pad's width, and to grip only edges that have room for it.
-- **May the gripper hold a part from inside, by opening?** Taken as no. It only squeezes.
-- **Is a damaged file an outline?** Taken as yes. It's in the table as ungraspable, with the reason.
-  But if its name starts with a dot, it's taken for clutter such as .gitkeep, and is left out.
-- **Should the limits have a tolerance?** Taken as no, since that's the safer choice. They include
-  their ends, and a part that's drawn exactly as wide as one is gripped. But the printed contacts
-  must meet them to the last bit. So where a limit leaves no room on either side, rounding decides,
-  and a part may get a worse grip or none. That's so if `--min-opening` equals `--max-opening`, on a
-  slanted part with a friction of 0, and on a wedge that's exactly as steep as the friction allows.
-  The alternative is to accept a grip that's over a limit by, say, a billionth.
+- **Does the corner margin allow for rounding?** The ticket allows for it only in an overlap, and
+  says that no contact is nearer a corner than the margin. So it's taken as no, and on an edge
+  that's drawn exactly twice the margin long, rounding decides whether there's a grip.
+- **What is a grip's room to move in?** Taken as how far one contact can slide along its edge while
+  the other stays put. A grip with less than a thousandth of the part's radius may be missed, and
+  then the reason names a rule that only nearly leaves no grip.
 
 ## Rules that must always hold
 1. No grip in the table slips: both edge normals lie within the friction cone of the jaw line.
@@ -25,12 +14,33 @@
 3. A part's entry only ever changes to a strictly better score.
 4. The table is the same whichever pair finishes first.
 5. Every outline in the folder is in the table once, as a grasp or as ungraspable.
-6. A part that can be gripped gets its best grip, and isn't called ungraspable.
+6. A part with a grip that meets every rule gets its best one, and isn't called ungraspable. The
+   search may miss a grip only where the rules leave it less than a thousandth of the part's radius
+   to move in.
 7. The cell never loads half a table.
 8. Both contacts are on the part's own edges, and each is on the inner side of the other's. The jaws
    never close on nothing, as they would at the bottom of a notch.
+9. The jaws are never asked to open further than they go: the width plus twice the clearance is at
+   most `--max-opening`.
+10. No contact is nearer a corner than the margin, measured along the outline. A corner is wherever
+    the outline first runs more than 25 degrees from the direction of the contact's edge.
+11. No finger in the table hits the part or the other finger, coming down or closing. It may touch.
+12. With no finger diameter, clearance or corner margin, the table has nothing about them, and
+    they cost no time.
 
 ## Other rules
+- Of two equally good grips, the one on the lower-numbered edges has the better score.
+- The gripper only squeezes. It never holds a part from inside, by opening.
+- A damaged file is in the table as ungraspable, with the reason. But if its name starts with a dot,
+  it's taken for clutter such as .gitkeep, and is left out.
+- The opening range and the friction cone have no tolerance. They include their ends, and a part
+  that's drawn exactly as wide as one is gripped. But the printed contacts must meet them to the
+  last bit. So where a limit leaves no room on either side, rounding decides, and a part may get a
+  worse grip or none. That's so if `--min-opening` equals `--max-opening`, on a slanted part with a
+  friction of 0, and on a wedge that's exactly as steep as the friction allows.
+- An overlap is only rounding, and so is touching, if it's within 2e-14 times the sum of the part's
+  radius, its centre's distance from the origin and the finger's radius.
+- No bend can be drawn at exactly 25 degrees, so one that's within 1e-9 radians of it is allowed.
 - Scores are compared after rounding to six places. Nothing else in the table is rounded.
 - A part's name is its whole file name, and the table is sorted by name. A byte of a name that isn't
   UTF-8 is written as a private-use character.
@@ -42,7 +52,8 @@
   It's a repeat if it's within 1e-13 times the farthest corner's distance from the origin.
 - A coordinate must be within 1e100 of 0, and the area at least 1e-200, for the arithmetic to work.
   An outline that's a trillion times longer than it's thick counts as having no area.
-- The openings and the friction can't be negative. With no friction, any accepted grip is fully square.
+- The openings, the friction, the finger diameter, the clearance and the corner margin can't be
+  negative. With no friction, any accepted grip is fully square.
 - With `--min-opening 0` the contacts may be at a sharp tip, a hair apart. But each must be on the
   inner side of the other's edge by more than rounding, which is taken as 2e-15 times the sum of the
   absolute values of both edges' coordinates.
