@@ -72,6 +72,9 @@ proof fn area_ignores_normals(a: [Edge], b: [Edge]) {
 // Returns a length that's too small to matter on this part, but more than its points round by.
 pub fn Outline.hair(self) -> F64 { 1e-9 * @radius + 1e-14 * @centre.length() }
 
+// Returns a few times the most that rounding can move any point that's worked out on this part.
+pub fn Outline.blur(self) -> F64 { 2e-14 * (@radius + @centre.length()) }
+
 pub type Defect =
   | not_a_corner(line: Int)
   | out_of_range(line: Int)

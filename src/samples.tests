@@ -4,6 +4,7 @@ import random
 import ./contact { Contact }
 import ./grasp { Grasp, Gripper }
 import ./outline { Edge, Outline }
+import ./vector { Vec2 }
 
 // Returns a polygon of 4 to `max_corners` corners, often concave, that's about 100 across.
 pub fn random_outline(edit rng: random.Rng, max_corners: Int) -> Outline {
@@ -63,4 +64,41 @@ pub fn tight_grip(
 
 fn random_contact(edit rng: random.Rng, edge: Edge) -> Contact? {
   Contact.at(edge, edge.start.toward(edge.end, (rng.float() * 2.0 - 0.5).clamp(0.0, 1.0)))
+}
+
+// A model of how far a finger gets into a part, with its centre going from `from` to `to`. It steps
+// to each place where that could be deepest: the ends, beside each corner, and between crossings.
+pub fn deepest_overlap(shape: Outline, from: Vec2, to: Vec2, radius: F64) -> F64 {
+  var stops: List<F64> = [0.0, 1.0]
+  for edge in shape.edges {
+    along = edge.end - edge.start
+    stops.push((edge.start - from).dot(to - from) / (to - from).dot(to - from))
+    stops.push((edge.start - from).cross(along) / (to - from).cross(along))
+  }
+
+  stops.retain(stop => 0.0 <= stop <= 1.0)
+  stops.sort_by(stop => stop)
+  var deepest = radius + depth_in(shape, from)
+  for index in 1..stops.size {
+    for stop in [(stops[index - 1] + stops[index]) / 2.0, stops[index]] {
+      deepest = max(deepest, radius + depth_in(shape, from.toward(to, stop)))
+    }
+  }
+
+  deepest
+}
+
+// Returns a point's distance from the outline, which is negative outside it. It uses no normals.
+fn depth_in(shape: Outline, point: Vec2) -> F64 {
+  var nearest = F64.infinity(), is_inside = false
+  for edge in shape.edges {
+    (a, b) = (edge.start - point, edge.end - point)
+    fraction = (-a.dot(b - a) / (b - a).dot(b - a)).clamp(0.0, 1.0)
+    nearest = min(nearest, a.toward(b, fraction).length())
+    if (a.y > 0.0) != (b.y > 0.0) and a.x + (b.x - a.x) * a.y / (a.y - b.y) > 0.0 {
+      is_inside = not is_inside
+    }
+  }
+
+  if is_inside { nearest } else { -nearest }
 }

@@ -1,0 +1,94 @@
+// A round finger, and the rule that it needs room to come down and to close.
+import ./contact { Contact }
+import ./outline { Edge, Outline }
+import ./vector { Vec2 }
+
+// The finger's *path* is the line that its centre follows, from `down` to `closed`.
+pub data Finger {
+  closed: Vec2,
+  outward: Vec2,  // This has length 1, and points along the jaw line, away from the other finger.
+  travel: F64,
+  radius: F64,
+}
+
+// Returns the finger that closes on `touch` while the other one closes on `opposite`.
+pub fn Finger.on(touch: Contact, opposite: Contact, diameter: F64, clearance: F64) -> Finger {
+  Finger {
+    closed: touch.point - touch.edge.normal * (diameter / 2.0),
+    outward: (touch.point - opposite.point).unit(),
+    travel: clearance,
+    radius: diameter / 2.0,
+  }
+}
+
+// Returns where the finger's centre comes down.
+pub fn Finger.down(self) -> Vec2 { @closed + @outward * @travel }
+
+// Returns the deepest overlap that's only rounding, and so counts as touching.
+pub fn rounding(shape: Outline, radius: F64) -> F64 { shape.blur() + 2e-14 * radius }
+
+// Returns true if neither finger overlaps the part or the other, anywhere on its path.
+pub fn have_room(shape: Outline, one: Finger, other: Finger) -> Bool {
+  // The fingers only get nearer as they close. Unlike `length`, `hypot` can't overflow.
+  gap = other.closed - one.closed
+  gap.x.hypot(gap.y) >= one.radius + other.radius - rounding(shape, one.radius)
+    and one.misses(shape)
+    and other.misses(shape)
+}
+
+fn Finger.misses(self, shape: Outline) -> Bool {
+  (down, doubt) = (@down(), rounding(shape, @radius))
+  low = Vec2 { x: min(@closed.x, down.x), y: min(@closed.y, down.y) }
+  high = Vec2 { x: max(@closed.x, down.x), y: max(@closed.y, down.y) }
+  for index, edge in shape.edges {
+    if is_far(edge, low, high, @radius + doubt) { continue }
+    before = shape.edges[if index == 0 { shape.edges.size - 1 } else { index - 1 }]
+    if @overlaps(edge, doubt) or @enters_edge(edge, doubt) or @enters_corner(before, edge, doubt) {
+      return false
+    }
+  }
+
+  true
+}
+
+// Returns true if the edge is more than `reach` to one side of the box from `low` to `high`.
+fn is_far(edge: Edge, low: Vec2, high: Vec2, reach: F64) -> Bool {
+  edge.low().x > high.x + reach
+    or edge.high().x < low.x - reach
+    or edge.low().y > high.y + reach
+    or edge.high().y < low.y - reach
+}
+
+// Two lines that don't cross are nearest at an end of one. An edge's end is the next one's start.
+fn Finger.overlaps(self, edge: Edge, doubt: F64) -> Bool {
+  along = (edge.end - edge.start).unit()
+  distance_to_line(edge.start - @closed, @outward, @travel) < @radius - doubt
+    or distance_to_line(@closed - edge.start, along, edge.length()) < @radius - doubt
+    or distance_to_line(@down() - edge.start, along, edge.length()) < @radius - doubt
+}
+
+// Returns true if the path, going out from the contact, crosses into the part between the edge's
+// ends.
+fn Finger.enters_edge(self, edge: Edge, doubt: F64) -> Bool {
+  start_side = @outward.cross(edge.start - @closed)
+  end_side = @outward.cross(edge.end - @closed)
+  min(start_side, end_side) < -doubt
+    and max(start_side, end_side) > doubt
+    and edge.normal.dot(@closed - edge.start) <= doubt
+    and edge.normal.dot(@down() - edge.start) > doubt
+}
+
+// Returns true if the path meets the corner between two edges, and goes on into the part. There the
+// part is what's behind both edges of an outer corner, or either edge of an inner one.
+fn Finger.enters_corner(self, before: Edge, after: Edge, doubt: F64) -> Bool {
+  if not (distance_to_line(after.start - @closed, @outward, @travel) <= doubt) { return false }
+  is_behind_before = before.normal.dot(@down() - after.start) > doubt
+  is_behind_after = after.normal.dot(@down() - after.start) > doubt
+  is_outer = before.normal.dot(after.end - after.start) > 0.0
+  if is_outer { is_behind_before and is_behind_after } else { is_behind_before or is_behind_after }
+}
+
+// Returns the distance from a point to the line that runs from the origin in this direction.
+fn distance_to_line(point: Vec2, direction: Vec2, length: F64) -> F64 {
+  (point - direction * min(max(point.dot(direction), 0.0), length)).length()
+}

@@ -1,0 +1,89 @@
+import math { tau }
+import random
+import ./outline
+import ./samples
+
+// Tries one finger on a part. The answer has to be the same if they're mirrored, or are turned so
+// that every number is rounded.
+fn misses(corners: [(Int, Int)], closed: (F64, F64), down: (F64, F64), radius: F64) -> Bool {
+  var answers = List<Bool>()
+  for angle in [0.0, 0.3, 2.0, 4.4] {
+    right = Vec2 { x: angle.cos(), y: angle.sin() }
+    for up in [right.left(), -right.left()] {
+      points = corners.map(((x, y)) => right * F64(x) + up * F64(y))
+      shape = outline.parse(points.map(point => "{point.x} {point.y}").join("\n"))
+      ends = [closed, down].map(((x, y)) => right * x + up * y)
+      path = ends[1] - ends[0]
+      finger = Finger { closed: ends[0], outward: path.unit(), travel: path.length(), radius }
+      answers.push(finger.misses(shape))
+    }
+  }
+
+  expect answers.all(answer => answer == answers[0])
+  answers[0]
+}
+
+// Its slot runs from x = 10 to 16, down to y = 10.
+const fork = [(0, 0), (30, 0), (30, 30), (16, 30), (16, 10), (10, 10), (10, 30), (0, 30)]
+
+test "a finger may touch the far wall of a slot, or its floor, but not overlap them" {
+  expect misses(fork, (12.0, 12.0), (14.0, 12.0), 2.0)
+  expect not misses(fork, (12.0, 12.0), (14.000000001, 12.0), 2.0)
+  expect not misses(fork, (12.0, 11.999999999), (13.0, 13.0), 2.0)
+}
+
+test "a finger can't clip a corner on its way, though it's clear at both ends" {
+  expect misses(fork, (12.0, 32.0), (40.0, 32.0), 2.0)
+  expect not misses(fork, (12.0, 31.999999), (40.0, 31.999999), 2.0)
+}
+
+test "a finger can't come down inside the part, or beyond it" {
+  radius = each(0.0, 1e-300, 0.5)
+  expect misses(fork, (10.0 + radius, 20.0), (16.0 - radius, 20.0), radius)
+  expect not misses(fork, (10.0 + radius, 20.0), (each(16.000000001, 23.0, 90.0), 20.0), radius)
+}
+
+test "a point may run along an edge from an inner corner, but not behind it" {
+  expect misses(fork, (10.0, 10.0), (each(13.0, 16.0), 10.0), 0.0)
+  expect not misses(fork, (10.0, 10.0), (13.0, 9.999999), 0.0)
+  expect not misses(fork, (10.0, 10.0), (17.0, 10.0), 0.0)
+}
+
+test "a point may graze an outer corner, but not pass into the part through it" {
+  expect misses(fork, (10.0, 24.0), (22.0, 36.0), 0.0)
+  expect misses(fork, (10.0, 30.0), (40.0, 30.0), 0.0)
+  arrow = [(0, 0), (30, 0), (20, 20), (10, 30), (30, 40), (0, 50), (0, 40), (5, 30), (0, 20)]
+  expect misses(arrow, (0.0, 30.0), (5.0, 30.0), 0.0)
+  expect not misses(arrow, (0.0, 30.0), (40.0, 30.0), 0.0)
+  expect not misses(fork, (13.0, 33.0), (19.0, 27.0), 0.0)
+}
+
+test "two fingers can't meet round the tip of a wedge" {
+  wedge = outline.parse("0 -30\n40 0\n0 30")
+  (width, fits) = each((3.0, true), (2.0, true), (1.999999, false))
+  contacts = [0, 1].map(index => {
+    point = Vec2 { x: 40.0 - width / 1.5, y: width * (F64(index) - 0.5) }
+    Contact.at(wedge.edges[index], point) else panic("not on the edge")
+  })
+
+  one = Finger.on(contacts[0], contacts[1], 10.0, 1.0)
+  expect have_room(wedge, one, Finger.on(contacts[1], contacts[0], 10.0, 1.0)) == fits
+}
+
+test "a finger misses the part if stepping along its path finds no overlap" (seed: Int) {
+  var rng = random.new(seed)
+  shape = samples.random_outline(edit rng, 20)
+  for edge in shape.edges {
+    radius = if rng.below(2) == 0 { 0.0 } else { rng.float() * 6.0 }
+    angle = (rng.float() - 0.5) * tau / 2.0
+    finger = Finger {
+      closed: edge.start.toward(edge.end, rng.float()) - edge.normal * radius,
+      outward: -edge.normal * angle.cos() + edge.normal.left() * angle.sin(),
+      travel: rng.float() * 30.0,
+      radius,
+    }
+
+    expect finger.misses(shape)
+      == (samples.deepest_overlap(shape, finger.closed, finger.down(), radius) < 1e-9)
+  }
+}
