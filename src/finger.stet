@@ -1,6 +1,7 @@
 // A round finger, and the rule that it needs room to come down and to close.
 import ./contact { Contact }
 import ./outline { Edge, Outline }
+import ./room
 import ./vector { Vec2 }
 
 // The finger's *path* is the line that its centre follows, from `down` to `closed`.
@@ -28,7 +29,19 @@ pub fn Finger.down(self) -> Vec2 { @closed + @outward * @travel }
 pub fn rounding(shape: Outline, radius: F64) -> F64 { shape.blur() + 2e-14 * radius }
 
 // Returns true if neither finger overlaps the part or the other, anywhere on its path.
-pub fn have_room(shape: Outline, one: Finger, other: Finger) -> Bool {
+pub fn have_room(
+  shape: Outline,
+  first: Contact,
+  second: Contact,
+  diameter: F64,
+  clearance: F64,
+) -> Bool {
+  claim result == room.has_room(shape, first, second, diameter, clearance)
+
+  if diameter == 0.0 and clearance == 0.0 { return true }
+  one = Finger.on(first, second, diameter, clearance)
+  other = Finger.on(second, first, diameter, clearance)
+
   // The fingers only get nearer as they close. Unlike `length`, `hypot` can't overflow.
   gap = other.closed - one.closed
   gap.x.hypot(gap.y) >= one.radius + other.radius - rounding(shape, one.radius)
@@ -37,6 +50,15 @@ pub fn have_room(shape: Outline, one: Finger, other: Finger) -> Bool {
 }
 
 fn Finger.misses(self, shape: Outline) -> Bool {
+  claim result == room.is_path_clear(
+    shape.edges,
+    @closed,
+    @outward,
+    @travel,
+    @radius,
+    rounding(shape, @radius),
+  )
+
   (down, doubt) = (@down(), rounding(shape, @radius))
   low = Vec2 { x: min(@closed.x, down.x), y: min(@closed.y, down.y) }
   high = Vec2 { x: max(@closed.x, down.x), y: max(@closed.y, down.y) }

@@ -66,8 +66,7 @@ test "two fingers can't meet round the tip of a wedge" {
     Contact.at(wedge.edges[index], point) else panic("not on the edge")
   })
 
-  one = Finger.on(contacts[0], contacts[1], 10.0, 1.0)
-  expect have_room(wedge, one, Finger.on(contacts[1], contacts[0], 10.0, 1.0)) == fits
+  expect have_room(wedge, contacts[0], contacts[1], 10.0, 1.0) == fits
 }
 
 test "a finger misses the part if stepping along its path finds no overlap" (seed: Int) {

@@ -1,13 +1,31 @@
 // The rule that accepts a pair of contacts, and how an accepted pair is scored.
 import ./contact { Contact }
+import ./corners
+import ./finger { Finger }
 import ./outline { Edge, Outline }
+import ./room
 import ./score { Score }
 import ./vector { Vec2 }
 
 pub type Width = F64 where it >= 0.0 and it.is_finite(), "must be 0 or more"
 pub type Friction = F64 where it >= 0.0 and it.is_finite(), "must be 0 or more"
 
-pub data Gripper { min_width: Width, max_width: Width, friction: Friction }
+pub data Gripper {
+  min_width: Width,
+  max_width: Width,
+  friction: Friction,
+  finger_diameter: Width = 0.0,
+  clearance: Width = 0.0,      // How much further out than its closed place a finger comes down.
+  corner_margin: Width = 0.0,  // How far a contact stays from any corner.
+}
+
+// Returns false if the fingers are points that need no room at all.
+pub fn Gripper.needs_room(self) -> Bool {
+  @finger_diameter > 0.0 or @clearance > 0.0 or @corner_margin > 0.0
+}
+
+// Returns how far the jaws open before they close on a grip of this width.
+pub fn Gripper.opening(self, width: F64) -> F64 { width + 2.0 * @clearance }
 
 // Returns the friction cone's half-angle, in radians.
 pub fn Gripper.half_angle(self) -> F64 { @friction.atan() }
@@ -29,6 +47,7 @@ pub type Grasp {
   claim @width == distance(@first.point, @second.point)
   // The cell is never asked to open the jaws further than they go, or to close them further.
   claim @gripper.min_width <= @width <= @gripper.max_width
+  claim @width + 2.0 * @gripper.clearance <= @gripper.max_width
   // The jaws never close on a single point, which would have no jaw line.
   claim @first.point != @second.point
 
@@ -37,6 +56,14 @@ spec fn can_hold(gripper: Gripper, first: Contact, second: Contact) -> Bool {
   is_in_cone(first, second.point, gripper.friction)
     and is_in_cone(second, first.point, gripper.friction)
     and gripper.min_width <= distance(first.point, second.point) <= gripper.max_width
+    and distance(first.point, second.point) + 2.0 * gripper.clearance <= gripper.max_width
+}
+
+// Both contacts keep the margin from this part's corners, and both fingers have room beside it.
+pub spec fn suits_part(gripper: Gripper, shape: Outline, first: Contact, second: Contact) -> Bool {
+  corners.keeps_margin(shape.edges, first, gripper.corner_margin)
+    and corners.keeps_margin(shape.edges, second, gripper.corner_margin)
+    and room.has_room(shape, first, second, gripper.finger_diameter, gripper.clearance)
 }
 
 // An angle is at most the arctangent of the coefficient when it's acute, and its tangent is at most
@@ -67,7 +94,9 @@ spec fn distance(from: Vec2, to: Vec2) -> F64 {
 // Scores a pair of contacts on a part, or returns none if the gripper can't hold it by them.
 pub fn accept(gripper: Gripper, shape: Outline, first: Contact, second: Contact) -> Grasp? {
   claim (result is not none)
-    == (can_hold(gripper, first, second) and has_part_between(first, second))
+    == (can_hold(gripper, first, second)
+      and has_part_between(first, second)
+      and suits_part(gripper, shape, first, second))
   claim if result is some(grasp) {
     identical(grasp.gripper, gripper)
       and identical(grasp.first, first)
@@ -78,6 +107,7 @@ pub fn accept(gripper: Gripper, shape: Outline, first: Contact, second: Contact)
   backward = first.point - second.point
   width = forward.length()
   if not (gripper.min_width <= width <= gripper.max_width) { return none }
+  if not (gripper.opening(width) <= gripper.max_width) { return none }
   if not (gripper.sticks(first.edge.normal, forward)
       and gripper.sticks(second.edge.normal, backward)) {
     return none
@@ -88,6 +118,8 @@ pub fn accept(gripper: Gripper, shape: Outline, first: Contact, second: Contact)
     return none
   }
 
+  if gripper.needs_room() and not gripper.fits(shape, first, second) { return none }
+
   // This lemma saves the prover a long search.
   proof pressing_needs_a_gap(first.edge.normal, first.point, second.point)
   tilt = larger_angle((first.edge.normal, forward), (second.edge.normal, backward))
@@ -95,6 +127,15 @@ pub fn accept(gripper: Gripper, shape: Outline, first: Contact, second: Contact)
   quality = quality_of(gripper, shape, tilt, offset)
   score = Score.of(quality, first.edge.number, second.edge.number)
   Grasp { gripper, first, second, width, tilt, offset, quality, score }
+}
+
+// Returns true if these contacts are clear of the part's corners, and leave room for the fingers.
+pub fn Gripper.fits(self, shape: Outline, first: Contact, second: Contact) -> Bool {
+  claim result == suits_part(self, shape, first, second)
+
+  corners.is_clear(shape, first, @corner_margin)
+    and corners.is_clear(shape, second, @corner_margin)
+    and finger.have_room(shape, first, second, @finger_diameter, @clearance)
 }
 
 proof fn pressing_needs_a_gap(normal: Vec2, from: Vec2, to: Vec2) {
@@ -119,6 +160,15 @@ pub spec fn is_accepted_on(
 }
 
 pub fn Grasp.edges(self) -> (Int, Int) { (@first.edge.number, @second.edge.number) }
+
+// Returns where the fingers' centres come down, in the contacts' order.
+pub fn Grasp.fingers(self) -> (Vec2, Vec2) {
+  (diameter, clearance) = (@gripper.finger_diameter, @gripper.clearance)
+  (
+    Finger.on(@first, @second, diameter, clearance).down(),
+    Finger.on(@second, @first, diameter, clearance).down(),
+  )
+}
 
 // Returns true if a pad that pushes along `push` doesn't slide on an edge with this inward normal.
 fn Gripper.sticks(self, normal: Vec2, push: Vec2) -> Bool {

@@ -57,6 +57,42 @@ test "the jaws can't squeeze the walls of a slot, or a single point" {
     is none
 }
 
+test "the clearance on both sides counts toward the widest opening, but not the narrowest" {
+  gripper = Gripper { ..gripper_of(60.0, 64.0, 0.5), clearance: 2.0 }
+  expect across_plate(gripper, 40.0, 40.0) is not none
+  expect across_plate(Gripper { ..gripper, max_width: 63.999999 }, 40.0, 40.0) is none
+  expect across_plate(Gripper { ..gripper, min_width: 60.000001 }, 40.0, 40.0) is none
+}
+
+test "both contacts have to keep the corner margin" {
+  gripper = Gripper { ..gripper_of(0.0, 100.0, 0.5), corner_margin: 5.0 }
+  expect across_plate(gripper, 5.0, 5.0) is not none
+  expect across_plate(gripper, 4.9, 5.0) is none
+  expect across_plate(gripper, 5.0, 4.9) is none
+}
+
+test "both fingers need room" {
+  fork = outline.parse("0 0\n30 0\n30 30\n20 30\n20 10\n10 10\n10 30\n0 30")
+  (inner, outer) = (contact_on(fork.edges[3], 0.5), contact_on(fork.edges[1], 2.0 / 3.0))
+  (first, second) = each((inner, outer), (outer, inner))
+  (finger_diameter, clearance, fits) = each(
+    (10.0, 0.0, true),
+    (10.1, 0.0, false),
+    (6.0, 4.0, true),
+    (6.0, 4.1, false),
+    (0.0, 11.0, false),
+  )
+  gripper = Gripper { ..gripper_of(0.0, 100.0, 0.5), finger_diameter, clearance }
+  expect (accept(gripper, fork, first, second) is not none) == fits
+}
+
+test "a finger stands out at right angles to its edge, and comes down along the jaw line" {
+  gripper = Gripper { ..gripper_of(0.0, 100.0, 1.0), finger_diameter: 8.0, clearance: 5.0 }
+  (bottom, top) = across_plate(gripper, 10.0, 55.0)?.fingers() else panic("refused")
+  expect (bottom - Vec2 { x: 7.0, y: -8.0 }).length() < 1e-12
+  expect (top - Vec2 { x: 58.0, y: 68.0 }).length() < 1e-12
+}
+
 type Step = Int where 0 <= it <= 80
 type Percent = Int where 0 <= it <= 150
 
