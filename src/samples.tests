@@ -39,6 +39,16 @@ pub fn random_gripper(edit rng: random.Rng) -> Gripper {
   }
 }
 
+// Gives a gripper some of a finger diameter, a clearance and a corner margin, and opens it enough
+// to make up for the clearance.
+pub fn with_fingers(edit rng: random.Rng, gripper: Gripper) -> Gripper {
+  finger_diameter = if rng.below(3) == 0 { 0.0 } else { rng.float() * 20.0 }
+  clearance = if rng.below(4) == 0 { 0.0 } else { rng.float() * rng.float() * 30.0 }
+  corner_margin = if rng.below(2) == 0 { 0.0 } else { rng.float() * 8.0 }
+  max_width = gripper.max_width + 2.0 * clearance
+  Gripper { ..gripper, max_width, finger_diameter, clearance, corner_margin }
+}
+
 // Returns a grip at random places on these edges, often their ends, by a gripper that's made to
 // only just hold it. Its limits are looser than they need to be by the fraction `room`.
 pub fn tight_grip(

@@ -1,0 +1,143 @@
+// Works out where on an edge a finger can go. This only guides the search, and `grasp.accept`
+// decides.
+import ./corners
+import ./finger
+import ./grasp { Gripper }
+import ./outline { Edge, Outline }
+import ./vector { Vec2 }
+
+// A range that includes its ends. On an edge, these are distances from the edge's start.
+pub data Span { low: F64, high: F64 }
+
+pub fn Span.widened(self, extra: F64) -> Span { Span { low: @low - extra, high: @high + extra } }
+pub fn Span.nearest(self, value: F64) -> F64 { min(max(value, @low), @high) }
+
+const nowhere = Span { low: F64.infinity(), high: -F64.infinity() }
+
+fn Span.include(edit self, value: F64) { (@low, @high) = (min(@low, value), max(@high, value)) }
+
+fn Span.overlap(self, other: Span) -> Span {
+  Span { low: max(@low, other.low), high: min(@high, other.high) }
+}
+
+// For each edge of a part, the spans where a contact keeps the corner margin, and its finger may
+// have room with some jaw line. No grip has a contact anywhere else.
+pub type Seats { by_edge: List<List<Span>> }
+
+pub fn Seats.of(gripper: Gripper, shape: Outline) -> Seats {
+  if not gripper.needs_room() { return Seats { by_edge: [] } }
+  Seats { by_edge: List.filled_by(shape.edges.size, index => seats_on(gripper, shape, index)) }
+}
+
+// Only a gripper that needs room has seats.
+pub fn Seats.on(self, index: Size) -> [Span] { @by_edge[index] }
+
+fn seats_on(gripper: Gripper, shape: Outline, index: Size) -> List<Span> {
+  (edge, margin) = (shape.edges[index], gripper.corner_margin)
+  behind = corners.corner_within(shape.edges, index, :backward, 0.0, margin) else margin
+  ahead = corners.corner_within(shape.edges, index, :forward, 0.0, margin) else margin
+  span = Span { low: margin - behind, high: edge.length() - (margin - ahead) }
+  if span.low > span.high { return [] }
+
+  square = -edge.normal * gripper.half_angle().cos()
+  sideways = edge.normal.left() * gripper.half_angle().sin()
+  Surroundings.of(gripper, shape, edge).free([span], square - sideways, square + sideways)
+}
+
+// The walls that a finger on one edge could reach. They're seen from the line that its closed
+// centre can slide on: x is along the edge, and y is outward from that line.
+pub type Surroundings {
+  along: Vec2,
+  outward: Vec2,
+  walls: List<Wall>,
+  radius: F64,
+  travel: F64,
+  slack: F64,  // An overlap this shallow is only touching.
+}
+
+// `side` is at right angles to the wall, and as long as the finger's radius.
+data Wall { start: Vec2, end: Vec2, side: Vec2 }
+
+pub fn Surroundings.of(gripper: Gripper, shape: Outline, edge: Edge) -> Surroundings {
+  (along, outward) = ((edge.end - edge.start).unit(), -edge.normal)
+  (radius, travel) = (gripper.finger_diameter / 2.0, gripper.clearance)
+  slack = finger.rounding(shape, radius) / 2.0
+  (reach, length) = (radius + travel, edge.length())
+  var walls = List<Wall>()
+  for other in shape.edges {
+    (from, to) = (other.start - edge.start, other.end - edge.start)
+    start = Vec2 { x: from.dot(along), y: from.dot(outward) - radius }
+    end = Vec2 { x: to.dot(along), y: to.dot(outward) - radius }
+    if max(start.y, end.y) <= slack - radius or min(start.y, end.y) >= reach { continue }
+    if max(start.x, end.x) <= -reach or min(start.x, end.x) >= length + reach { continue }
+    side = Vec2 { x: other.normal.dot(along), y: other.normal.dot(outward) } * radius
+    walls.push(Wall { start, end, side })
+  }
+
+  Surroundings { along, outward, walls, radius, travel, slack }
+}
+
+// Returns what's left of these spans for a finger whose path runs out in some direction from `one`
+// to `other`. That's exact if they're the same, and otherwise may leave too much: it takes out only
+// the places where one wall blocks both, since that wall then blocks every path between them.
+pub fn Surroundings.free(self, spans: [Span], one: Vec2, other: Vec2) -> List<Span> {
+  var left = copy spans
+  for wall in @walls {
+    if left.is_empty() { break }
+    var blocked = @blocked_by(wall, one)
+    if blocked.low < blocked.high and other != one {
+      blocked = blocked.overlap(@blocked_by(wall, other))
+    }
+
+    if blocked.low < blocked.high { @take_out(edit left, blocked) }
+  }
+
+  left
+}
+
+// The finger touches the wall at each end of `blocked`, so those are kept.
+fn Surroundings.take_out(self, edit spans: List<Span>, blocked: Span) {
+  for index in reverse 0..spans.size {
+    span = spans[index]
+    if blocked.low >= span.high or blocked.high <= span.low { continue }
+    _ = spans.remove(index)
+    if blocked.high <= span.high + @slack {
+      spans.insert(index, Span { low: span.nearest(blocked.high), high: span.high })
+    }
+
+    if blocked.low >= span.low - @slack {
+      spans.insert(index, Span { low: span.low, high: span.nearest(blocked.low) })
+    }
+  }
+}
+
+// Returns the places from which a path in this direction overlaps the wall. Sliding the wall back
+// along the path sweeps out a parallelogram, and they're within the finger's radius of that.
+fn Surroundings.blocked_by(self, wall: Wall, direction: Vec2) -> Span {
+  way = Vec2 { x: direction.dot(@along), y: direction.dot(@outward) }
+  path = way * @travel
+  var blocked = nowhere
+  if min(wall.start.y, wall.end.y) - path.y >= @radius - @slack { return blocked }
+
+  for corner in [wall.start, wall.end, wall.start - path, wall.end - path] {
+    if corner.y.abs() > @radius { continue }
+    half_chord = ((@radius - corner.y) * (@radius + corner.y)).sqrt()
+    blocked.include(corner.x - half_chord)
+    blocked.include(corner.x + half_chord)
+  }
+
+  for sign in [-1.0, 1.0] {
+    (from_wall, from_path) = (wall.side * sign, way.left() * (@radius * sign))
+    blocked.include_crossing(wall.start + from_wall, wall.end + from_wall)
+    blocked.include_crossing(wall.start - path + from_wall, wall.end - path + from_wall)
+    blocked.include_crossing(wall.start + from_path, wall.start - path + from_path)
+    blocked.include_crossing(wall.end + from_path, wall.end - path + from_path)
+  }
+
+  blocked
+}
+
+// Includes the x at which the line between two points crosses y = 0, if it does.
+fn Span.include_crossing(edit self, from: Vec2, to: Vec2) {
+  if (from.y < 0.0) != (to.y < 0.0) { @include(from.toward(to, from.y / (from.y - to.y)).x) }
+}

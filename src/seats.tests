@@ -1,0 +1,60 @@
+import random
+import ./contact { Contact }
+import ./outline
+import ./samples
+
+const plain = Gripper { min_width: 0.0, max_width: 100.0, friction: 0.4 }
+
+fn seats_of(text: Str, number: Int, gripper: Gripper) -> List<(F64, F64)> {
+  Seats.of(gripper, outline.parse(text)).on(number - 1).map(span => (span.low, span.high))
+}
+
+test "the margin takes the ends off an edge, and may leave one point or none" {
+  plate = "0 0\n2 0\n40 0\n40 6\n0 6"
+  expect seats_of(plate, 2, Gripper { ..plain, corner_margin: 3.0 }) == [(1.0, 35.0)]
+  expect seats_of(plate, 3, Gripper { ..plain, corner_margin: 3.0 }) == [(3.0, 3.0)]
+  expect seats_of(plate, 3, Gripper { ..plain, corner_margin: 3.1 }) == []
+}
+
+test "a finger stays its radius from the walls of a slot, and may just fit on its floor" {
+  fork = "0 0\n30 0\n30 30\n20 30\n20 10\n10 10\n10 30\n0 30"
+  expect seats_of(fork, 5, Gripper { ..plain, finger_diameter: 8.0 }) == [(4.0, 6.0)]
+  expect seats_of(fork, 5, Gripper { ..plain, finger_diameter: 10.0 }) == [(5.0, 5.0)]
+  expect seats_of(fork, 5, Gripper { ..plain, finger_diameter: 10.1 }) == []
+  expect seats_of(fork, 4, Gripper { ..plain, finger_diameter: 10.0 }) == [(0.0, 15.0)]
+}
+
+test "an overhang splits an edge in two" {
+  hook = "0 0\n40 0\n40 10\n4 10\n4 30\n18 30\n18 16\n22 16\n22 34\n0 34"
+  expect seats_of(hook, 3, Gripper { ..plain, finger_diameter: 8.0 }).size == 2
+}
+
+fn has(spans: [Span], at: F64) -> Bool { spans.any(span => span.low <= at <= span.high) }
+
+test "a place is free for a direction if the finger has room, and then it's in a seat" (seed: Int) {
+  var rng = random.new(seed)
+  shape = samples.random_outline(edit rng, 20)
+  gripper = samples.with_fingers(edit rng, samples.random_gripper(edit rng))
+  if not gripper.needs_room() { return }
+  (seats, radius) = (Seats.of(gripper, shape), gripper.finger_diameter / 2.0)
+  for index, edge in shape.edges {
+    at = rng.float() * edge.length()
+    point = edge.start + (edge.end - edge.start).unit() * at
+    angle = (rng.float() * 2.0 - 1.0) * gripper.half_angle()
+    direction = -edge.normal * angle.cos() + edge.normal.left() * angle.sin()
+    closed = point - edge.normal * radius
+    down = closed + direction * gripper.clearance
+    has_room = samples.deepest_overlap(shape, closed, down, radius) < 1e-9
+
+    whole = Span { low: 0.0, high: edge.length() }
+    free = Surroundings.of(gripper, shape, edge).free([whole], direction, direction)
+    expect has(free, at) == has_room
+
+    touch = Contact.at(edge, point) else panic("not on the edge")
+    if corners.is_clear(shape, touch, gripper.corner_margin) {
+      expect has(seats.on(index), at) or not has_room
+    } else {
+      expect not has(seats.on(index), at)
+    }
+  }
+}
