@@ -30,6 +30,15 @@ pub fn Gripper.opening(self, width: F64) -> F64 { width + 2.0 * @clearance }
 // Returns the friction cone's half-angle, in radians.
 pub fn Gripper.half_angle(self) -> F64 { @friction.atan() }
 
+// Returns a gripper that needs no room, and only opens as far as the widest grip that leaves this
+// one its clearance. Returns none if even the narrowest doesn't.
+pub fn Gripper.without_fingers(self) -> Gripper? {
+  if @opening(@min_width) > @max_width { return none }
+  var widest = @max_width - 2.0 * @clearance
+  if @opening(widest) > @max_width { widest = widest.nextafter(0.0) }
+  Gripper { min_width: @min_width, max_width: max(widest, @min_width), friction: @friction }
+}
+
 // A pair of contacts that its gripper can hold. Only `accept` makes one.
 pub type Grasp {
   pub readonly gripper: Gripper,

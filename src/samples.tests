@@ -112,3 +112,23 @@ fn depth_in(shape: Outline, point: Vec2) -> F64 {
 
   if is_inside { nearest } else { -nearest }
 }
+
+// A model of how far it is along the outline from a contact to where that first runs more than 25
+// degrees from the contact's edge. It uses no normals.
+pub fn distance_to_corner(shape: Outline, touch: Contact) -> F64 {
+  own = shape.edges.find(touch.edge) else panic("the contact is on another part")
+  var nearest = F64.infinity()
+  for (step, end) in [(1, touch.edge.end), (-1, touch.edge.start)] {
+    var walked = (end - touch.point).length(), index = own
+    loop {
+      index = (index + step).floor_mod(shape.edges.size)
+      way = shape.edges[index].end - shape.edges[index].start
+      if way.angle_to(touch.edge.end - touch.edge.start).to_degrees() > 25.0 { break }
+      walked += way.length()
+    }
+
+    nearest = min(nearest, walked)
+  }
+
+  nearest
+}

@@ -24,26 +24,18 @@ pub const angle_slack = 1e-9
 // The distances to try moving a contact by, as fractions of its edge's blur.
 const nudges = [0.0, -0.25, 0.25, -0.5, 0.5]
 
-type Pair {
-  gripper: Gripper,
+pub type Pair {
+  pub readonly gripper: Gripper,
   shape: read Outline,
-  first: Edge,
-  second: Edge,
+  pub readonly first: Edge,
+  pub readonly second: Edge,
   axis: Vec2,       // The direction that's squarest to both edges.
   aim: (F64, F64),  // The narrowest and the widest grip to aim for.
 }
 
-spec fn Pair.is_own(self, grip: Grasp?) -> Bool {
-  grip is not some(found) or grasp.is_accepted_on(found, @gripper, @shape, @first, @second)
-}
-
-// Returns the best grip with one jaw on each of these edges, or none if there isn't one.
-pub fn best_on_edges(gripper: Gripper, shape: Outline, first: Edge, second: Edge) -> Grasp? {
-  claim if result is some(found) { grasp.is_accepted_on(found, gripper, shape, first, second) }
-
-  max_turn = gripper.half_angle() - least_tilt(first, second)
+pub fn Pair.new(gripper: Gripper, shape: Outline, first: Edge, second: Edge) -> Pair {
   axis = (first.normal - second.normal).unit()
-  pair = Pair {
+  Pair {
     gripper,
     shape,
     first,
@@ -51,7 +43,18 @@ pub fn best_on_edges(gripper: Gripper, shape: Outline, first: Edge, second: Edge
     axis,
     aim: widths_to_aim_for(gripper, shape, first, second),
   }
+}
 
+pub spec fn Pair.is_own(self, grip: Grasp?) -> Bool {
+  grip is not some(found) or grasp.is_accepted_on(found, @gripper, @shape, @first, @second)
+}
+
+// Returns the best grip with one jaw on each of these edges, or none if there isn't one.
+pub fn best_on_edges(gripper: Gripper, shape: Outline, first: Edge, second: Edge) -> Grasp? {
+  claim if result is some(found) { grasp.is_accepted_on(found, gripper, shape, first, second) }
+
+  pair = Pair.new(gripper, shape, first, second)
+  max_turn = pair.max_turn()
   var best = pair.best_at(0.0)
   chords = pair.corner_chords(max_turn)
   turns = pair.critical_turns(chords, max(max_turn, 0.0))
@@ -76,6 +79,16 @@ pub fn best_on_edges(gripper: Gripper, shape: Outline, first: Edge, second: Edge
 
 // Returns the tilt of the squarest jaw line. A turn either way adds its own angle to that.
 pub fn least_tilt(first: Edge, second: Edge) -> F64 { first.normal.angle_to(-second.normal) / 2.0 }
+
+// This is negative if no jaw line is in both friction cones.
+fn Pair.max_turn(self) -> F64 { @gripper.half_angle() - least_tilt(@first, @second) }
+
+pub fn Pair.direction_at(self, turn: F64) -> Vec2 { @axis * turn.cos() + @axis.left() * turn.sin() }
+
+// Returns the critical turns, in order.
+pub fn Pair.turns(self) -> List<F64> {
+  @critical_turns(@corner_chords(@max_turn()), max(@max_turn(), 0.0))
+}
 
 fn is_better(found: Grasp?, best: Grasp?) -> Bool {
   challenger = found else return false
@@ -181,7 +194,7 @@ fn Pair.climb(self, start: F64, low: F64, high: F64) -> Grasp? {
 fn Pair.best_at(self, turn: F64, is_critical: Bool = false) -> Grasp? {
   claim @is_own(result)
 
-  direction = @axis * turn.cos() + @axis.left() * turn.sin()
+  direction = @direction_at(turn)
   across = direction.left()
   on_first = Shadow.of(@first, @shape.centre, across)
   on_second = Shadow.of(@second, @shape.centre, across)
@@ -230,7 +243,7 @@ fn Pair.accept(self, chord: Chord) -> Grasp? {
 // At a critical turn, rounding may have put a chord that's exactly at a limit just over it. A
 // contact only has to be on its edge to within rounding, so this also tries moving the two by less
 // than that.
-fn Pair.accept_at(self, chord: Chord, direction: Vec2, is_critical: Bool) -> Grasp? {
+pub fn Pair.accept_at(self, chord: Chord, direction: Vec2, is_critical: Bool) -> Grasp? {
   claim @is_own(result)
 
   if @accept(chord) is some(found) { return found }
@@ -276,11 +289,11 @@ fn Shadow.point_at(self, level: F64) -> Vec2 {
 }
 
 // A point on each of the two edges.
-data Chord { first: Vec2, second: Vec2 }
+pub data Chord { first: Vec2, second: Vec2 }
 
-fn Chord.middle(self) -> Vec2 { @first.toward(@second, 0.5) }
+pub fn Chord.middle(self) -> Vec2 { @first.toward(@second, 0.5) }
 fn Chord.line(self) -> Vec2 { @second - @first }
-fn Chord.width(self, direction: Vec2) -> F64 { @line().dot(direction) }
+pub fn Chord.width(self, direction: Vec2) -> F64 { @line().dot(direction) }
 
 fn Chord.toward(self, other: Chord, fraction: F64) -> Chord {
   Chord {

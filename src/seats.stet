@@ -16,7 +16,7 @@ const nowhere = Span { low: F64.infinity(), high: -F64.infinity() }
 
 fn Span.include(edit self, value: F64) { (@low, @high) = (min(@low, value), max(@high, value)) }
 
-fn Span.overlap(self, other: Span) -> Span {
+pub fn Span.overlap(self, other: Span) -> Span {
   Span { low: max(@low, other.low), high: min(@high, other.high) }
 }
 
