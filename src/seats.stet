@@ -25,11 +25,13 @@ pub fn Span.overlap(self, other: Span) -> Span {
 pub type Seats { by_edge: List<List<Span>> }
 
 pub fn Seats.of(gripper: Gripper, shape: Outline) -> Seats {
-  if not gripper.needs_room() { return Seats { by_edge: [] } }
+  if not gripper.needs_room() { return Seats.unlisted() }
   Seats { by_edge: List.filled_by(shape.edges.size, index => seats_on(gripper, shape, index)) }
 }
 
-// Only a gripper that needs room has seats.
+// A gripper that needs no room can go anywhere, so its search never asks for seats.
+pub fn Seats.unlisted() -> Seats { Seats { by_edge: [] } }
+
 pub fn Seats.on(self, index: Size) -> [Span] { @by_edge[index] }
 
 fn seats_on(gripper: Gripper, shape: Outline, index: Size) -> List<Span> {

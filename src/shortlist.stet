@@ -1,36 +1,47 @@
 // Picks the pairs of edges that are worth searching. A finely drawn curve has millions of pairs,
 // and a quick estimate shows that nearly all of them can't beat a grip that's already been found.
+import ./finger_search
 import ./grasp { Grasp, Gripper }
 import ./outline { Edge, Outline }
 import ./score { Score }
 import ./search { angle_slack }
+import ./seats { Seats }
 
 // Returns the best grip on the pairs that an edge with an index in `from..to` makes with a later
 // one.
-pub fn best_from(gripper: Gripper, shape: Outline, from: Size, to: Size) -> Grasp? {
+pub fn best_from(
+  gripper: Gripper,
+  shape: Outline,
+  all_seats: Seats,
+  from: Size,
+  to: Size,
+) -> Grasp? {
   require to <= shape.edges.size
   claim if result is some(found) { is_from(found, gripper, shape, from, to) }
 
   // No pair is forgotten.
-  claim every i in from..to { is_settled_row(gripper, shape, i, result) }
+  claim every i in from..to { is_settled_row(gripper, shape, all_seats, i, result) }
 
   var best: Grasp? = none
   for index in from..to {
-    invariant every i in from..index { is_settled_row(gripper, shape, i, best) }
+    invariant every i in from..index { is_settled_row(gripper, shape, all_seats, i, best) }
 
     spec before = best
     listed = hopefuls(gripper, shape, index, best)
     for at, (hope, later) in listed {
       invariant is_no_worse(best, before)
-      invariant every k in 0..at { is_settled(gripper, shape, index, listed[k].1, best) }
+      invariant every k in 0..at {
+        is_settled(gripper, shape, all_seats, index, listed[k].1, best)
+      }
 
       if not would_replace(hope, best) { continue }
-      found =
-        search.best_on_edges(gripper, shape, shape.edges[index], shape.edges[later]) else continue
+      found = finger_search.best_on_edges(gripper, shape, all_seats, index, later) else continue
       if would_replace(found.score, best) { best = found }
     }
 
-    prove every j in index + 1..shape.edges.size { is_settled(gripper, shape, index, j, best) }
+    prove every j in index + 1..shape.edges.size {
+      is_settled(gripper, shape, all_seats, index, j, best)
+    }
   }
 
   best
@@ -77,16 +88,29 @@ pub spec fn is_from(found: Grasp, gripper: Gripper, shape: Outline, from: Size, 
 }
 
 // True if every pair that edge `i` makes with a later one is settled.
-pub spec fn is_settled_row(gripper: Gripper, shape: Outline, i: Int, best: Grasp?) -> Bool {
-  every j in i + 1..shape.edges.size { is_settled(gripper, shape, i, j, best) }
+pub spec fn is_settled_row(
+  gripper: Gripper,
+  shape: Outline,
+  all_seats: Seats,
+  i: Int,
+  best: Grasp?,
+) -> Bool {
+  every j in i + 1..shape.edges.size { is_settled(gripper, shape, all_seats, i, j, best) }
 }
 
 // True if this pair of edges has no ceiling or no grip, or `best` is as good as one of those.
-spec fn is_settled(gripper: Gripper, shape: Outline, i: Int, j: Int, best: Grasp?) -> Bool {
+spec fn is_settled(
+  gripper: Gripper,
+  shape: Outline,
+  all_seats: Seats,
+  i: Int,
+  j: Int,
+  best: Grasp?,
+) -> Bool {
   first = shape.edges.get(i) else return true
   second = shape.edges.get(j) else return true
   hope = ceiling(gripper, shape, first, second) else return true
-  found = search.best_on_edges(gripper, shape, first, second) else return true
+  found = finger_search.best_on_edges(gripper, shape, all_seats, i, j) else return true
   best is some(held) and not (hope.beats(held.score) and found.score.beats(held.score))
 }
 
@@ -106,7 +130,8 @@ fn ceiling(gripper: Gripper, shape: Outline, first: Edge, second: Edge) -> Score
   line = to - from
   play = (first.length() + second.length()) / 2.0 + shape.hair()
   distance = line.length()
-  if distance - play > gripper.max_width or distance + play < gripper.min_width { return none }
+  if gripper.opening(distance - play) > gripper.max_width { return none }
+  if distance + play < gripper.min_width { return none }
 
   var tilt = search.least_tilt(first, second)
   if tilt - angle_slack > gripper.half_angle() { return none }

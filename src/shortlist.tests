@@ -31,7 +31,7 @@ test "no contacts that are accepted beat their pair's ceiling, even at the gripp
 test "a grip that's exactly at the gripper's limits isn't ruled out" {
   plate = outline.parse("0 0\n80 0\n80 20\n0 20")
   gripper = Gripper { min_width: 20.0, max_width: 20.0, friction: 0.0 }
-  expect best_from(gripper, plate, 0, 4)?.edges() == (1, 3)
+  expect best_from(gripper, plate, Seats.of(gripper, plate), 0, 4)?.edges() == (1, 3)
 }
 
 test "a wedge that's exactly as steep as the friction allows isn't ruled out" {

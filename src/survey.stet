@@ -6,6 +6,7 @@ import server/mailbox
 import ./best_table { BestTable }
 import ./grasp { Grasp, Gripper }
 import ./parts { Part }
+import ./seats { Seats }
 import ./shortlist
 
 // A large outline is split into jobs, so that it doesn't keep one core busy while others are idle.
@@ -28,19 +29,22 @@ pub fn best_grasps(gripper: Gripper, all_parts: [Part]) -> List<Grasp?> {
 
   // Every job is run, with the gripper and the parts that were asked for.
   claim if succeeds {
-    every job in plan_jobs(all_parts) { evaluate(gripper, all_parts, job) returned _ }
+    every job in plan_jobs(all_parts) {
+      evaluate(gripper: gripper, all_parts: all_parts, job: job) returned _
+    }
   }
 
   claim if succeeds { evaluate.calls.size == plan_jobs(all_parts).size }
 
   jobs = plan_jobs(all_parts)
+  seating = seat_parts(gripper, all_parts)
   with Reports = mailbox.new() {
     (table, _) = tasks.all(
       () => own_table(gripper, all_parts),
       () => {
         // With more tasks than cores, a core has work while an evaluator waits to report.
         tasks.each_index(jobs.size, max_tasks: 4 * cores.count(), index => {
-          evaluate(gripper, all_parts, jobs[index])
+          evaluate(gripper, all_parts, seating, jobs[index])
         })
 
         Reports.close()
@@ -49,6 +53,15 @@ pub fn best_grasps(gripper: Gripper, all_parts: [Part]) -> List<Grasp?> {
 
     table.entries
   }
+}
+
+// Works out each part's seats once, for all of its jobs.
+fn seat_parts(gripper: Gripper, all_parts: [Part]) -> List<Seats> {
+  if not gripper.needs_room() { return List.filled(all_parts.size, Seats.unlisted()) }
+  cores.map(all_parts, part => match part.content {
+    :usable(shape) => Seats.of(gripper, shape)
+    :unusable(_) => Seats.unlisted()
+  })
 }
 
 fn plan_jobs(all_parts: [Part]) -> List<Job> {
@@ -123,7 +136,7 @@ fn receive(edit table: BestTable, gripper: Gripper, all_parts: [Part], report: R
 }
 
 // True if there's an entry for each part, and each grasp is by this gripper on its own part's
-// edges.
+// edges, clear of that part's corners and with room for the fingers.
 pub spec fn are_grasps_of(entries: [Grasp?], gripper: Gripper, all_parts: [Part]) -> Bool {
   entries.size == all_parts.size and every index, entry in entries {
     if entry is some(found) {
@@ -131,6 +144,7 @@ pub spec fn are_grasps_of(entries: [Grasp?], gripper: Gripper, all_parts: [Part]
         and all_parts[index].content is :usable(shape)
         and shape.edges.has(found.first.edge)
         and shape.edges.has(found.second.edge)
+        and grasp.suits_part(gripper, shape, found.first, found.second)
     }
   }
 }
@@ -140,28 +154,33 @@ fn is_grasp_of(found: Grasp, gripper: Gripper, part: Part) -> Bool {
   found.gripper == gripper
     and shape.edges.has(found.first.edge)
     and shape.edges.has(found.second.edge)
+    and gripper.fits(shape, found.first, found.second)
 }
 
-fn evaluate(gripper: Gripper, all_parts: [Part], job: Job) {
+fn evaluate(gripper: Gripper, all_parts: [Part], seating: [Seats], job: Job) {
   // A job reports its own best grip, under its own part, once. It's only silent if it has none.
   claim before mailbox.call<Report, ()>(_, report, _) {
-    report.part == job.part and identical(best_of(gripper, all_parts, job), report.found)
+    report.part == job.part and identical(best_of(gripper, all_parts, seating, job), report.found)
   }
 
   claim mailbox.call.calls.size <= 1
-  claim if succeeds and best_of(gripper, all_parts, job) is not none { mailbox.call returned _ }
+  claim if succeeds and best_of(gripper, all_parts, seating, job) is not none {
+    mailbox.call returned _
+  }
 
-  best = cores.compute(() => best_of(gripper, all_parts, job)) else fail NoAnswer {}
+  best = cores.compute(() => best_of(gripper, all_parts, seating, job)) else fail NoAnswer {}
   if best is some(found) { mailbox.call(Reports, Report { part: job.part, found }) }
 }
 
-fn best_of(gripper: Gripper, all_parts: [Part], job: Job) -> Grasp? {
+fn best_of(gripper: Gripper, all_parts: [Part], seating: [Seats], job: Job) -> Grasp? {
   claim all_parts.get(job.part)?.content is some(:usable(shape))
     and (result is not some(found) or shortlist.is_from(found, gripper, shape, job.from, job.to))
-    and every i in job.from..job.to { shortlist.is_settled_row(gripper, shape, i, result) }
+    and every i in job.from..job.to {
+      shortlist.is_settled_row(gripper, shape, seating[job.part], i, result)
+    }
 
   :usable(shape) = all_parts[job.part].content else panic("only a usable part has jobs")
-  shortlist.best_from(gripper, shape, job.from, job.to)
+  shortlist.best_from(gripper, shape, seating[job.part], job.from, job.to)
 }
 
 // Whichever of two jobs reports first, the table is the same. The jobs of one part don't overlap,
@@ -170,6 +189,7 @@ pub fn jobs_may_finish_in_either_order(
   table: BestTable,
   gripper: Gripper,
   all_parts: [Part],
+  seating: [Seats],
   earlier: Size,
   later: Size,
 ) -> ProofOnly<Bool> {
@@ -178,7 +198,7 @@ pub fn jobs_may_finish_in_either_order(
 
   jobs = plan_jobs(all_parts)
   if later >= jobs.size { return proof_only(true) }
-  one = best_of(gripper, all_parts, jobs[earlier]) else return proof_only(true)
-  other = best_of(gripper, all_parts, jobs[later]) else return proof_only(true)
+  one = best_of(gripper, all_parts, seating, jobs[earlier]) else return proof_only(true)
+  other = best_of(gripper, all_parts, seating, jobs[later]) else return proof_only(true)
   best_table.order_is_ignored(table, (jobs[earlier].part, one), (jobs[later].part, other))
 }

@@ -2,17 +2,18 @@ import math { tau }
 import random
 import sim
 import tasks
+import ./finger_search
 import ./outline { Outline }
 import ./samples
-import ./search
 
 // Tries every pair in order, with no tasks and no table.
 fn plain_best(gripper: Gripper, part: Part) -> Grasp? {
   :usable(shape) = part.content else return none
   var grips = List<Grasp>()
-  for index, first in shape.edges {
-    for second in shape.edges[index + 1..] {
-      if search.best_on_edges(gripper, shape, first, second) is some(found) { grips.push(found) }
+  all_seats = Seats.of(gripper, shape)
+  for i in 0..shape.edges.size {
+    for j in i + 1..shape.edges.size {
+      grips.push(finger_search.best_on_edges(gripper, shape, all_seats, i, j) else continue)
     }
   }
 
@@ -29,7 +30,8 @@ fn disc(sides: Int) -> Part {
 
 test "each part gets what trying its pairs one by one gives" (seed: Int) {
   var rng = random.new(seed), all_parts = List<Part>()
-  gripper = samples.random_gripper(edit rng)
+  bare = samples.random_gripper(edit rng)
+  gripper = each(bare, samples.with_fingers(edit rng, bare))
   for _ in 0..rng.below(4) {
     all_parts.push(part_of(samples.random_outline(edit rng, 16)))
     if rng.below(3) == 0 {
@@ -67,7 +69,7 @@ test "the last job's grip replaces the worse ones from earlier jobs" {
   count = 2 * edges_per_job + 5
   part = fan(count, count - 3)
   :usable(shape) = part.content else panic("a fan is usable")
-  expect shortlist.best_from(gripper, shape, 0, edges_per_job) is not none
+  expect shortlist.best_from(gripper, shape, Seats.of(gripper, shape), 0, edges_per_job) is not none
   expect best_grasps(gripper, [part])[0]?.edges() == (count - 3, count - 1)
 }
 
@@ -95,6 +97,24 @@ test "the table is the same in whatever order the evaluators finish" {
   simulate(() => { entries = best_grasps(gripper, all_parts) })
   expect entries.map(entry => entry?.edges())
     == [(1, 3), (1, edges_per_job + 4), none, (1, 4), (130, 132)]
+}
+
+test "with fingers too, the table is the same in whatever order the evaluators finish" {
+  bare = Gripper { min_width: 1.0, max_width: 50.0, friction: 0.01 }
+  gripper = Gripper { ..bare, finger_diameter: 8.0, clearance: 2.0, corner_margin: 3.0 }
+  all_parts = [disc(4), disc(2 * edges_per_job + 6), disc(3), fan(140, 130)]
+  expected = all_parts.map(part => plain_best(gripper, part))
+  expect expected.map(entry => entry?.edges()) == [(1, 3), (1, edges_per_job + 4), none, (130, 132)]
+  simulate(() => { expect best_grasps(gripper, all_parts) == expected })
+}
+
+test "a grasp doesn't belong to a part that has the same edges but no room for the fingers" {
+  gripper = Gripper { min_width: 1.0, max_width: 15.0, friction: 0.1, finger_diameter: 8.0 }
+  wide = part_of(outline.parse("0 0\n30 0\n30 90\n20 90\n20 1\n10 1\n10 90\n0 90"))
+  narrow = part_of(outline.parse("0 0\n30 0\n30 90\n20 90\n20 1\n19 1\n19 90\n0 90"))
+  found = plain_best(gripper, wide) else panic("the slot has room")
+  expect found.edges() == (2, 4)
+  expect is_grasp_of(found, gripper, wide) and not is_grasp_of(found, gripper, narrow)
 }
 
 test "a report with another part's grasp, or another gripper's, stops the run" {
