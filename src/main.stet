@@ -1,10 +1,12 @@
 // grasp-finder FOLDER --min-opening W --max-opening W --friction MU [--out FILE]
+//   [--finger-diameter D] [--clearance C] [--corner-margin M]
 import cli
 import file_details
 import io
 import system
 import ./grasp { Friction, Gripper, Width }
 import ./parts { Part }
+import ./reasons
 import ./survey
 import ./table_json
 
@@ -12,11 +14,14 @@ const program: Literal = "grasp-finder"
 
 // Finds the best two-finger grasp for each part outline in a folder, and writes a table as JSON.
 data Options {
-  folder: cli.File,    // has a file for each part, with a corner's x and y on each line
-  min_opening: Width,  // the narrowest grip, in the outlines' unit
-  max_opening: Width,  // the widest grip
-  friction: Friction,  // the pads' coefficient of friction
-  out: cli.File?,      // save the table here, instead of printing it
+  folder: cli.File,              // has a file for each part, with a corner's x and y on each line
+  min_opening: Width,            // the narrowest grip, in the outlines' unit
+  max_opening: Width,            // the widest grip
+  friction: Friction,            // the pads' coefficient of friction
+  finger_diameter: Width = 0.0,  // how wide each round finger is
+  clearance: Width = 0.0,        // how far from the part each finger comes down
+  corner_margin: Width = 0.0,    // how far each contact stays from a corner
+  out: cli.File?,                // save the table here, instead of printing it
 } where min_opening <= max_opening, "--min-opening is above --max-opening"
 
 Options is cli.Cli {
@@ -24,11 +29,14 @@ Options is cli.Cli {
   min_opening as "--min-opening WIDTH"
   max_opening as "--max-opening WIDTH"
   friction as "--friction MU"
+  finger_diameter as "--finger-diameter D"
+  clearance as "--clearance C"
+  corner_margin as "--corner-margin M"
   out as "-o --out FILE"
 }
 
 // The table is what the search gave for all of the loaded parts, with the command line's gripper.
-claim before table_json.render(gripper, all_parts, entries) {
+claim before table_json.render(gripper, all_parts, entries, _) {
   is_asked_for(gripper)
     and any parts.load(_) returned loaded { identical(loaded, all_parts) }
     and any survey.best_grasps(used, searched) returned found {
@@ -41,6 +49,9 @@ spec fn is_asked_for(gripper: Gripper) -> Bool {
     gripper.min_width == options.min_opening
       and gripper.max_width == options.max_opening
       and gripper.friction == options.friction
+      and gripper.finger_diameter == options.finger_diameter
+      and gripper.clearance == options.clearance
+      and gripper.corner_margin == options.corner_margin
   }
 }
 
@@ -58,6 +69,9 @@ fn main() -> u8 {
     min_width: options.min_opening,
     max_width: options.max_opening,
     friction: options.friction,
+    finger_diameter: options.finger_diameter,
+    clearance: options.clearance,
+    corner_margin: options.corner_margin,
   }
 
   // The table could replace an outline there, or be taken for one by the next run.
@@ -74,7 +88,11 @@ fn main() -> u8 {
     return io.report(3, "{program}: the search was interrupted: {e}")
   }
 
-  io.save_or_print(out, add => add(table_json.render(gripper, all_parts, entries))) catch e {
+  all_reasons = reasons.explain(gripper, all_parts, entries)
+  io.save_or_print(
+    out,
+    add => add(table_json.render(gripper, all_parts, entries, all_reasons)),
+  ) catch e {
     return io.report(3, "{program}: couldn't write the table: {e}")
   }
 

@@ -121,6 +121,155 @@ test "each printed grasp is on its own file's edges, fits the jaws and doesn't s
   })
 }
 
+// Runs the tool on a folder of these outlines, and expects a table with these lines.
+fn check_table(options: Str, outlines: [(Str, Str)], lines: [Text]) {
+  with_tool(() => {
+    for (name, text) in outlines { write_file("empty/{name}", text) }
+    expect run_command("empty --min-opening 5 --friction 0.4 {options}")
+      == CommandResult { stdout: lines.join("\n") + "\n]}\n" }
+  })
+}
+
+test "with fingers, the table has their sizes, openings and places, and says what to change"
+    with scenarios {
+  check_table(
+    "--max-opening 30 --finger-diameter 8 --clearance 2 --corner-margin 3",
+    [
+      ("plate.txt", "0 0\n64 0\n64 16\n0 16\n"),
+      ("strip.txt", "0 0\n4 0\n4 27\n0 27\n"),
+      ("triangle.txt", "0 0\n40 0\n20 35\n"),
+    ],
+    [
+      `{"gripper":{"min_opening":5,"max_opening":30,"friction":0.4,"finger_diameter":8,`
+        + `"clearance":2,"corner_margin":3},"parts":[`,
+      `{"status":"grasp","part":"plate.txt","score":1,"edges":[1,3],`
+        + `"contacts":[[32,0],[32,16]],"width":16,"offset":0,"tilt_degrees":0,"opening":20,`
+        + `"fingers":[[32,-6],[32,22]]},`,
+      `{"status":"ungraspable","part":"strip.txt",`
+        + `"reason":"the jaws don't open far enough for the clearance"},`,
+      `{"status":"ungraspable","part":"triangle.txt",`
+        + `"reason":"no contact pair fits the friction cone and the opening range"}`,
+    ],
+  )
+}
+
+test "a finger may just fit a slot, with its clearance" with scenarios {
+  check_table(
+    "--max-opening 30 --finger-diameter 4 --clearance 2",
+    [
+      (
+        "slot5.txt",
+        "56 4\n56 68\n128 68\n128 0\n77 0\n77 64\n72 64\n72 0\n0 0\n0 68\n51 68\n51 4\n",
+      ),
+      (
+        "slot6.txt",
+        "56 4\n56 68\n128 68\n128 0\n78 0\n78 64\n72 64\n72 0\n0 0\n0 68\n50 68\n50 4\n",
+      ),
+    ],
+    [
+      `{"gripper":{"min_opening":5,"max_opening":30,"friction":0.4,"finger_diameter":4,`
+        + `"clearance":2,"corner_margin":0},"parts":[`,
+      `{"status":"ungraspable","part":"slot5.txt","reason":"no room for the fingers"},`,
+      `{"status":"grasp","part":"slot6.txt","score":1,"edges":[1,7],`
+        + `"contacts":[[56,34],[72,34]],"width":16,"offset":0,"tilt_degrees":0,"opening":20,`
+        + `"fingers":[[52,34],[76,34]]}`,
+    ],
+  )
+}
+
+test "a part is gripped on other edges if its slits are too thin" with scenarios {
+  check_table(
+    "--max-opening 100 --finger-diameter 4",
+    [
+      (
+        "slit.txt",
+        "56 4\n56 68\n128 68\n128 0\n73 0\n73 64\n72 64\n72 0\n0 0\n0 68\n55 68\n55 4\n",
+      ),
+    ],
+    [
+      `{"gripper":{"min_opening":5,"max_opening":100,"friction":0.4,"finger_diameter":4,`
+        + `"clearance":0,"corner_margin":0},"parts":[`,
+      `{"status":"grasp","part":"slit.txt","score":1,"edges":[2,8],"contacts":[[64,68],[64,0]],`
+        + `"width":68,"offset":0,"tilt_degrees":0,"opening":68,"fingers":[[64,70],[64,-2]]}`,
+    ],
+  )
+}
+
+test "a grip moves along its edges until the finger is clear of a wall" with scenarios {
+  check_table(
+    "--max-opening 24 --finger-diameter 8",
+    [
+      (
+        "plus.txt",
+        "0 24\n48 24\n48 0\n80 0\n80 24\n128 24\n128 40\n80 40\n80 64\n48 64\n48 40\n0 40\n",
+      ),
+    ],
+    [
+      `{"gripper":{"min_opening":5,"max_opening":24,"friction":0.4,"finger_diameter":8,`
+        + `"clearance":0,"corner_margin":0},"parts":[`,
+      `{"status":"grasp","part":"plus.txt","score":0.844957,"edges":[1,11],`
+        + `"contacts":[[44,24],[44,40]],"width":16,"offset":20,"tilt_degrees":0,"opening":16,`
+        + `"fingers":[[44,20],[44,44]]}`,
+    ],
+  )
+}
+
+test "a gentle bend is no corner, but a notch or a short edge's end is" with scenarios {
+  check_table(
+    "--max-opening 30 --corner-margin 3",
+    [
+      ("barrel.txt", "0 4\n30 0\n34 0\n64 4\n64 12\n34 16\n30 16\n0 12\n"),
+      ("chip.txt", "0 0\n4 0\n4 8\n0 8\n"),
+      ("notched.txt", "0 0\n63 0\n64 4\n65 0\n128 0\n128 16\n65 16\n64 12\n63 16\n0 16\n"),
+    ],
+    [
+      `{"gripper":{"min_opening":5,"max_opening":30,"friction":0.4,"finger_diameter":0,`
+        + `"clearance":0,"corner_margin":3},"parts":[`,
+      `{"status":"grasp","part":"barrel.txt","score":1,"edges":[2,6],`
+        + `"contacts":[[32,0],[32,16]],"width":16,"offset":0,"tilt_degrees":0,"opening":16,`
+        + `"fingers":[[32,0],[32,16]]},`,
+      `{"status":"ungraspable","part":"chip.txt","reason":"every grip is too near a corner"},`,
+      `{"status":"grasp","part":"notched.txt","score":0.968991,"edges":[1,9],`
+        + `"contacts":[[60,0],[60,16]],"width":16,"offset":4,"tilt_degrees":0,"opening":16,`
+        + `"fingers":[[60,0],[60,16]]}`,
+    ],
+  )
+}
+
+test "the jaws may open fully for the clearance, and no further" with scenarios {
+  check_table(
+    "--max-opening 30 --clearance 2",
+    [("plate26.txt", "0 0\n64 0\n64 26\n0 26\n"), ("plate27.txt", "0 0\n64 0\n64 27\n0 27\n")],
+    [
+      `{"gripper":{"min_opening":5,"max_opening":30,"friction":0.4,"finger_diameter":0,`
+        + `"clearance":2,"corner_margin":0},"parts":[`,
+      `{"status":"grasp","part":"plate26.txt","score":1,"edges":[1,3],`
+        + `"contacts":[[32,0],[32,26]],"width":26,"offset":0,"tilt_degrees":0,"opening":30,`
+        + `"fingers":[[32,-2],[32,28]]},`,
+      `{"status":"ungraspable","part":"plate27.txt",`
+        + `"reason":"the jaws don't open far enough for the clearance"}`,
+    ],
+  )
+}
+
+test "with no size, clearance or margin, the table is as it is without those options"
+    with scenarios {
+  check_table(
+    "--max-opening 30 --finger-diameter 0 --clearance 0 --corner-margin 0",
+    [
+      (
+        "slit.txt",
+        "56 4\n56 68\n128 68\n128 0\n73 0\n73 64\n72 64\n72 0\n0 0\n0 68\n55 68\n55 4\n",
+      ),
+    ],
+    [
+      `{"gripper":{"min_opening":5,"max_opening":30,"friction":0.4},"parts":[`,
+      `{"status":"grasp","part":"slit.txt","score":1,"edges":[1,7],`
+        + `"contacts":[[56,34],[72,34]],"width":16,"offset":0,"tilt_degrees":0}`,
+    ],
+  )
+}
+
 test "a triangle that's closed with a rounding error is still ungraspable" with scenarios {
   with_tool(() => {
     // A script that goes once round a circle writes this.
@@ -157,6 +306,12 @@ test "a wrong command line is refused, and changes nothing" with scenarios {
     (command.replace("30", "inf"), "--max-opening"),
     (command.replace("5", "-5"), "--min-opening: must be 0 or more"),
     (command.replace("5", "31"), "--min-opening is above --max-opening"),
+    ("{command} --clearance -1", "--clearance: must be 0 or more"),
+    ("{command} --finger-diameter -1", "--finger-diameter: must be 0 or more"),
+    ("{command} --corner-margin -1", "--corner-margin: must be 0 or more"),
+    ("{command} --clearance nan", "--clearance"),
+    ("{command} --finger-diameter inf", "--finger-diameter"),
+    ("{command} --corner-margin wide", "--corner-margin"),
     (command.replace("parts", "nowhere"), "no such file or folder"),
     ("parts --min-opening 5 --max-opening 30", "--friction"),
   )

@@ -2,15 +2,25 @@
 import json { Json }
 import ./grasp { Grasp, Gripper }
 import ./parts { Part }
+import ./reasons { Reason }
+import ./room
 import ./survey
 
-data Settings is Json { min_opening: F64, max_opening: F64, friction: F64 }
+// Here and in a row, the optional fields are left out unless the gripper needs room.
+data Settings is Json {
+  min_opening: F64,
+  max_opening: F64,
+  friction: F64,
+  finger_diameter: F64? = none,
+  clearance: F64? = none,
+  corner_margin: F64? = none,
+}
 
 type Row = grasp(GraspRow) | ungraspable(UngraspableRow)
 
 Row is Json { tag = :member("status") }
 
-// The contacts and the width aren't rounded, so the cell gets the very numbers that were accepted.
+// Only the score is rounded, so the cell gets the very numbers that were accepted.
 data GraspRow {
   part: Text,
   score: F64,
@@ -19,29 +29,41 @@ data GraspRow {
   width: F64,
   offset: F64,
   tilt_degrees: F64,
+  opening: F64? = none,
+  fingers: ((F64, F64), (F64, F64))? = none,
 }
 
 data UngraspableRow { part: Text, reason: Text }
 
-const no_pair_reason = "no contact pair fits the friction cone and the opening range"
-
-// Returns one JSON object, with a line for each part. `entries` is in the same order as the parts.
-pub fn render(gripper: Gripper, all_parts: [Part], entries: [Grasp?]) -> Text {
+// Returns one JSON object, with a line for each part. `entries` and `all_reasons` are in the same
+// order as the parts.
+pub fn render(
+  gripper: Gripper,
+  all_parts: [Part],
+  entries: [Grasp?],
+  all_reasons: [Reason?],
+) -> Text {
   // No row has another part's grasp, or one that was found for a gripper other than the table's.
   proved require survey.are_grasps_of(entries, gripper, all_parts)
 
-  settings = Settings {
+  var settings = Settings {
     min_opening: gripper.min_width,
     max_opening: gripper.max_width,
     friction: gripper.friction,
   }
 
-  lines = rows(all_parts, entries).map(row => "\n{json.encode(row)}")
+  if gripper.needs_room() {
+    settings.finger_diameter = gripper.finger_diameter
+    settings.clearance = gripper.clearance
+    settings.corner_margin = gripper.corner_margin
+  }
+
+  lines = rows(all_parts, entries, all_reasons).map(row => "\n{json.encode(row)}")
   `{"gripper":` + json.encode(settings) + `,"parts":[` + lines.join(",") + "\n]}\n"
 }
 
-fn rows(all_parts: [Part], entries: [Grasp?]) -> List<Row> {
-  require entries.size == all_parts.size
+fn rows(all_parts: [Part], entries: [Grasp?], all_reasons: [Reason?]) -> List<Row> {
+  require entries.size == all_parts.size, all_reasons.size == all_parts.size
 
   // Every part has one row, which is a grasp exactly when the part has one.
   claim result.size == all_parts.size
@@ -53,7 +75,10 @@ fn rows(all_parts: [Part], entries: [Grasp?]) -> List<Row> {
     }
   }
 
-  List.filled_by(all_parts.size, index => row_of(all_parts[index], entries[index]))
+  List.filled_by(
+    all_parts.size,
+    index => row_of(all_parts[index], entries[index], all_reasons[index]),
+  )
 }
 
 // The cell acts on these numbers, so they have to be the very ones that were accepted.
@@ -66,12 +91,29 @@ spec fn describes(row: GraspRow, found: Grasp) -> Bool {
     and identical(row.offset, found.offset)
     and identical(row.tilt_degrees, found.tilt.to_degrees())
     and identical(row.score, F64(found.score.millionths) / 1e6)
+    and describes_fingers(row, found)
 }
 
-fn row_of(part: Part, entry: Grasp?) -> Row {
+// The opening is one that the jaws can reach, and the fingers come down where room was checked.
+spec fn describes_fingers(row: GraspRow, found: Grasp) -> Bool {
+  (diameter, clearance) = (found.gripper.finger_diameter, found.gripper.clearance)
+  if diameter == 0.0 and clearance == 0.0 and found.gripper.corner_margin == 0.0 {
+    return row.opening is none and row.fingers is none
+  }
+
+  one = room.down_at(found.first, found.second, diameter, clearance)
+  other = room.down_at(found.second, found.first, diameter, clearance)
+  row.opening is some(opening)
+    and identical(opening, found.width + 2.0 * clearance)
+    and opening <= found.gripper.max_width
+    and row.fingers is some(fingers)
+    and identical(fingers, ((one.x, one.y), (other.x, other.y)))
+}
+
+fn row_of(part: Part, entry: Grasp?, why_not: Reason?) -> Row {
   found = entry else {
     reason: Text = match part.content {
-      :usable(_) => no_pair_reason
+      :usable(_) => why_not?.message else panic("a usable part with no grasp has a reason")
       :unusable(why) => "unusable file: {why}"
     }
 
@@ -79,7 +121,7 @@ fn row_of(part: Part, entry: Grasp?) -> Row {
   }
 
   (first, second) = (found.first.point, found.second.point)
-  :grasp(GraspRow {
+  var row = GraspRow {
     part: part.name,
     score: found.score.value(),
     edges: found.edges(),
@@ -87,5 +129,13 @@ fn row_of(part: Part, entry: Grasp?) -> Row {
     width: found.width,
     offset: found.offset,
     tilt_degrees: found.tilt.to_degrees(),
-  })
+  }
+
+  if found.gripper.needs_room() {
+    (one, other) = found.fingers()
+    row.opening = found.gripper.opening(found.width)
+    row.fingers = ((one.x, one.y), (other.x, other.y))
+  }
+
+  :grasp(row)
 }
