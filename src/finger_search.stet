@@ -109,7 +109,9 @@ fn Fitting.best(self) -> Grasp? {
         if narrow_count > narrow_ranges_kept { continue }
       }
 
+      // Two critical turns can be so close that there's no float between them.
       turn = range.middle()
+      if not (range.low < turn < range.high) { continue }
       if @best_at(turn, to_beat(best)) is some(found) { (best, peak) = (found, turn) }
       halves.extend([@range(range.low, turn), @range(turn, range.high)])
     }

@@ -43,6 +43,28 @@ test "a slot that's too narrow to come down in squarely is gripped at a slant" {
   expect found.tilt.is_near(((4.0 - gripper.finger_diameter) / 5.0).acos(), 1e-6)
 }
 
+test "the search ends, though a slanted comb's critical turns differ only by rounding" {
+  comb = outline.parse("""
+    121.24129267326555 23.450945696772774
+    117.27905743045095 37.005979243775954
+    120.67439627716107 37.998461570955925
+    128.99016392648724 25.71599732243518
+    123.87083158347062 43.229526276499854
+    128.3594189382683 44.54157312212078
+    133.47875128128496 27.02804416805611
+    134.18894407591972 42.59389376822153
+    139.69893297692883 28.846248678264732
+    """)
+
+  gripper = Gripper { min_width: 5.0, max_width: 30.0, friction: 0.4, clearance: 6.0 }
+  for i in 0..comb.edges.size {
+    for j in i + 1..comb.edges.size {
+      found = best_on_edges(gripper, comb, Seats.of(gripper, comb), i, j) else continue
+      expect model_allows(gripper, comb, found)
+    }
+  }
+}
+
 // The ticket's rules, for contacts that a gripper without fingers can hold. This uses none of the
 // program's own tests of corners or of room.
 fn model_allows(gripper: Gripper, shape: Outline, grip: Grasp) -> Bool {

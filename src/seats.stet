@@ -91,7 +91,7 @@ pub fn Surroundings.free(self, spans: [Span], one: Vec2, other: Vec2) -> List<Sp
       blocked = blocked.overlap(@blocked_by(wall, other))
     }
 
-    if blocked.low < blocked.high { @take_out(edit left, blocked) }
+    @take_out(edit left, blocked)
   }
 
   left
@@ -99,6 +99,7 @@ pub fn Surroundings.free(self, spans: [Span], one: Vec2, other: Vec2) -> List<Sp
 
 // The finger touches the wall at each end of `blocked`, so those are kept.
 fn Surroundings.take_out(self, edit spans: List<Span>, blocked: Span) {
+  if blocked.high - blocked.low <= 2.0 * @slack { return }
   for index in reverse 0..spans.size {
     span = spans[index]
     if blocked.low >= span.high or blocked.high <= span.low { continue }
