@@ -46,6 +46,12 @@ fn first_rule_to_fail(gripper: Gripper, shape: Outline) -> Reason {
   :room
 }
 
+// Any grip will do, so this stops at the first edge that has one.
 fn has_grip(gripper: Gripper, shape: Outline) -> Bool {
-  shortlist.best_from(gripper, shape, Seats.of(gripper, shape), 0, shape.edges.size) is not none
+  all_seats = Seats.of(gripper, shape)
+  for index in 0..shape.edges.size {
+    if shortlist.best_from(gripper, shape, all_seats, index, index + 1) is not none { return true }
+  }
+
+  false
 }
