@@ -7,6 +7,7 @@
 // All of this only proposes contacts, and `grasp.accept` decides.
 import ./grasp { Grasp, Gripper }
 import ./outline { Edge, Outline }
+import ./score { Score }
 import ./search { Chord, Pair }
 import ./seats { Seats, Span, Surroundings }
 import ./vector { Vec2 }
@@ -20,6 +21,9 @@ const narrow_ranges_kept = 8
 
 // This many halvings take any range of turns down to about 1e-12 radians.
 const max_halvings = 40
+
+// This many are enough for an estimate to tell most ties from gains.
+const estimate_halvings = 22
 
 // A gain in quality that's far too small to show in a score.
 const negligible = 1e-9
@@ -49,15 +53,30 @@ pub fn best_on_edges(
   rough = try search.best_on_edges(bare, shape, first, second)
   if grasp.accept(gripper, shape, rough.first, rough.second) is some(found) { return found }
 
-  Fitting {
-    gripper,
-    shape,
-    pair: Pair.new(bare, shape, first, second),
-    seats: (all_seats.on(i), all_seats.on(j)),
-    around: (Surroundings.of(gripper, shape, first), Surroundings.of(gripper, shape, second)),
-    longest: min(bare.max_width, farthest_apart(first, second)),
-    rough_quality: rough.quality,
-  }.best()
+  Fitting.new(gripper, bare, shape, all_seats, i, j).best()
+}
+
+// Returns false if a short search shows that no grip on these edges beats `rival`. Where fingers
+// need room, most of the best-looking pairs are far worse than they look.
+pub fn may_beat(
+  gripper: Gripper,
+  shape: Outline,
+  all_seats: Seats,
+  i: Size,
+  j: Size,
+  rival: Score?,
+) -> Bool {
+  require i < shape.edges.size, j < shape.edges.size
+  claim gripper.needs_room() or result
+
+  if not gripper.needs_room() { return true }
+  if all_seats.on(i).is_empty() or all_seats.on(j).is_empty() { return false }
+  bare = gripper.without_fingers() else return false
+  fitting = Fitting.new(gripper, bare, shape, all_seats, i, j)
+  floor = rival?.quality_to_beat(shape.edges[i].number, shape.edges[j].number) else -F64.infinity()
+  max_turn = max(fitting.pair.max_turn(), 0.0)
+  fitting.may_exceed(floor, -max_turn, 0.0, estimate_halvings)
+    or fitting.may_exceed(floor, 0.0, max_turn, estimate_halvings)
 }
 
 fn farthest_apart(first: Edge, second: Edge) -> F64 {
@@ -71,8 +90,27 @@ type Fitting {
   pair: Pair,  // Its gripper has no fingers, which makes it quick to try a chord.
   seats: ([Span], [Span]),
   around: (Surroundings, Surroundings),
-  longest: F64,        // No grip on these edges is wider,
-  rough_quality: F64,  // or better.
+  longest: F64,  // No grip on these edges is wider.
+}
+
+// `bare` is the gripper without its fingers.
+fn Fitting.new(
+  gripper: Gripper,
+  bare: Gripper,
+  shape: Outline,
+  all_seats: Seats,
+  i: Size,
+  j: Size,
+) -> Fitting {
+  (first, second) = (shape.edges[i], shape.edges[j])
+  Fitting {
+    gripper,
+    shape,
+    pair: Pair.new(bare, shape, first, second),
+    seats: (all_seats.on(i), all_seats.on(j)),
+    around: (Surroundings.of(gripper, shape, first), Surroundings.of(gripper, shape, second)),
+    longest: min(bare.max_width, farthest_apart(first, second)),
+  }
 }
 
 spec fn Fitting.is_own(self, grip: Grasp?) -> Bool {
@@ -120,6 +158,14 @@ fn Fitting.best(self) -> Grasp? {
   }
 
   best
+}
+
+fn Fitting.may_exceed(self, floor: F64, low: F64, high: F64, halvings: Int) -> Bool {
+  range = @range(low, high)
+  if not (range.hope > floor) { return false }
+  halvings == 0
+    or @may_exceed(floor, low, range.middle(), halvings - 1)
+    or @may_exceed(floor, range.middle(), high, halvings - 1)
 }
 
 fn to_beat(best: Grasp?) -> F64 { (best?.quality else -F64.infinity()) + negligible }
@@ -181,7 +227,7 @@ fn Fitting.range(self, low: F64, high: F64) -> Range {
       ) else continue
       offset = max((chord.middle() - @shape.centre).length() - drift, 0.0)
       quality = grasp.quality_of(@gripper, @shape, @tilt_at(range.least_turn()), offset)
-      range.hope = max(range.hope, min(quality, @rough_quality))
+      range.hope = max(range.hope, quality)
     }
   }
 

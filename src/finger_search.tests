@@ -25,6 +25,15 @@ test "a grip slides along its edges until it's clear of a wall or a corner" {
   expect points_of(best_of(plus, 1, 11, gripper)) == [44.0, 24.0, 44.0, 40.0]
 }
 
+test "the estimate rules out a pair that can only tie with lower-numbered edges" {
+  (shape, gripper) = (outline.parse(plus), Gripper { ..roomy, finger_diameter: 8.0 })
+  all_seats = Seats.of(gripper, shape)
+  left = best_on_edges(gripper, shape, all_seats, 0, 10) else panic("no grip")
+  right = best_on_edges(gripper, shape, all_seats, 4, 6) else panic("no grip")
+  expect not may_beat(gripper, shape, all_seats, 4, 6, left.score)
+  expect may_beat(gripper, shape, all_seats, 0, 10, right.score)
+}
+
 test "a wedge is gripped as near its centre as leaves the jaws their clearance" {
   gripper = Gripper { ..roomy, max_width: 14.0, clearance: 2.0 }
   expect is_at(best_of("0 -10\n90 0\n0 10", 1, 2, gripper), [45.0, -5.0, 45.0, 5.0])
@@ -104,6 +113,18 @@ fn model_best(gripper: Gripper, shape: Outline, first: Edge, second: Edge) -> F6
   best
 }
 
+// Tries the estimate against no rival, and the best ones that this grip beats.
+fn is_never_ruled_out(shape: Outline, all_seats: Seats, grip: Grasp) -> Bool {
+  (first, second) = grip.edges()
+  rivals: [Score?; 3] = [
+    none,
+    Score { millionths: grip.score.millionths - 1, first_edge: 0, second_edge: 0 },
+    Score { ..grip.score, second_edge: second + 1 },
+  ]
+
+  rivals.all(rival => may_beat(grip.gripper, shape, all_seats, first - 1, second - 1, rival))
+}
+
 fn check_against_model(seed: Int) {
   var rng = random.new(seed)
   shape = samples.random_outline(edit rng, 14)
@@ -118,6 +139,7 @@ fn check_against_model(seed: Int) {
       }
 
       expect model_allows(gripper, shape, found)
+      expect is_never_ruled_out(shape, all_seats, found)
       if expected is some(value) { expect found.quality > value - 1e-6 }
     }
   }

@@ -15,6 +15,12 @@ pub fn Score.of(quality: F64, first_edge: Int, second_edge: Int) -> Score {
 // Returns the rounded quality, from 0 to 1.
 pub fn Score.value(self) -> F64 { F64(@millionths) / millionths_per_unit }
 
+// Returns a quality that a grip on these edges has to exceed, to beat this score.
+pub fn Score.quality_to_beat(self, first_edge: Int, second_edge: Int) -> F64 {
+  wins_a_tie = (first_edge, second_edge) < (@first_edge, @second_edge)
+  (F64(@millionths) + if wins_a_tie { -0.501 } else { 0.499 }) / millionths_per_unit
+}
+
 pub fn Score.beats(self, other: Score) -> Bool {
   // Edge numbers only settle ties.
   claim if @millionths != other.millionths { result == (@millionths > other.millionths) }

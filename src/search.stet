@@ -81,7 +81,7 @@ pub fn best_on_edges(gripper: Gripper, shape: Outline, first: Edge, second: Edge
 pub fn least_tilt(first: Edge, second: Edge) -> F64 { first.normal.angle_to(-second.normal) / 2.0 }
 
 // This is negative if no jaw line is in both friction cones.
-fn Pair.max_turn(self) -> F64 { @gripper.half_angle() - least_tilt(@first, @second) }
+pub fn Pair.max_turn(self) -> F64 { @gripper.half_angle() - least_tilt(@first, @second) }
 
 pub fn Pair.direction_at(self, turn: F64) -> Vec2 { @axis * turn.cos() + @axis.left() * turn.sin() }
 

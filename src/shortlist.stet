@@ -35,6 +35,10 @@ pub fn best_from(
       }
 
       if not would_replace(hope, best) { continue }
+      if not finger_search.may_beat(gripper, shape, all_seats, index, later, best?.score) {
+        continue
+      }
+
       found = finger_search.best_on_edges(gripper, shape, all_seats, index, later) else continue
       if would_replace(found.score, best) { best = found }
     }
@@ -98,7 +102,8 @@ pub spec fn is_settled_row(
   every j in i + 1..shape.edges.size { is_settled(gripper, shape, all_seats, i, j, best) }
 }
 
-// True if this pair of edges has no ceiling or no grip, or `best` is as good as one of those.
+// True if this pair of edges has no ceiling or no grip, or `best` is as good as one of those, or
+// as a score that the pair is estimated not to beat.
 spec fn is_settled(
   gripper: Gripper,
   shape: Outline,
@@ -111,7 +116,12 @@ spec fn is_settled(
   second = shape.edges.get(j) else return true
   hope = ceiling(gripper, shape, first, second) else return true
   found = finger_search.best_on_edges(gripper, shape, all_seats, i, j) else return true
-  best is some(held) and not (hope.beats(held.score) and found.score.beats(held.score))
+  not finger_search.may_beat(gripper, shape, all_seats, i, j, none)
+    or (best is some(held)
+      and (not (hope.beats(held.score) and found.score.beats(held.score)) or any rival: Score {
+        not rival.beats(held.score)
+          and not finger_search.may_beat(gripper, shape, all_seats, i, j, rival)
+      }))
 }
 
 spec fn is_no_worse(after: Grasp?, before: Grasp?) -> Bool {
