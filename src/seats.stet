@@ -1,5 +1,6 @@
 // Works out where on an edge a finger can go. This only guides the search, and `grasp.accept`
 // decides.
+import arrays
 import ./corners
 import ./finger
 import ./grasp { Gripper }
@@ -15,6 +16,10 @@ pub fn Span.nearest(self, value: F64) -> F64 { min(max(value, @low), @high) }
 const nowhere = Span { low: F64.infinity(), high: -F64.infinity() }
 
 fn Span.include(edit self, value: F64) { (@low, @high) = (min(@low, value), max(@high, value)) }
+
+fn Span.joined(self, other: Span) -> Span {
+  Span { low: min(@low, other.low), high: max(@high, other.high) }
+}
 
 pub fn Span.overlap(self, other: Span) -> Span {
   Span { low: max(@low, other.low), high: min(@high, other.high) }
@@ -80,35 +85,52 @@ pub fn Surroundings.of(gripper: Gripper, shape: Outline, edge: Edge) -> Surround
 }
 
 // Returns what's left of these spans for a finger whose path runs out in some direction from `one`
-// to `other`. That's exact if they're the same, and otherwise may leave too much: it takes out only
-// the places where one wall blocks both, since that wall then blocks every path between them.
+// to `other`. That's exact if they're the same, and otherwise may leave too much. It takes out the
+// places where one wall blocks both, since that wall then blocks every path between them.
 pub fn Surroundings.free(self, spans: [Span], one: Vec2, other: Vec2) -> List<Span> {
-  var left = copy spans
-  for wall in @walls {
+  ways = arrays.map([one, other], way => Vec2 { x: way.dot(@along), y: way.dot(@outward) })
+  var left = copy spans, before = (nowhere, nowhere)
+  for index, wall in @walls {
     if left.is_empty() { break }
-    var blocked = @blocked_by(wall, one)
-    if blocked.low < blocked.high and other != one {
-      blocked = blocked.overlap(@blocked_by(wall, other))
+    by_one = @blocked_by(wall, ways[0])
+    by_other = if one == other { by_one } else { @blocked_by(wall, ways[1]) }
+    @take_out(edit left, by_one.overlap(by_other))
+
+    // So do two walls, if the corner that joins them is between the paths. Otherwise a thin finger
+    // would seem to have a way through every corner.
+    if index > 0 and @walls[index - 1].end == wall.start {
+      by_either = before.0.joined(by_one).overlap(before.1.joined(by_other))
+      @take_out(edit left, by_either.overlap(@straddling(wall.start, ways[0], ways[1])))
     }
 
-    @take_out(edit left, blocked)
+    before = (by_one, by_other)
   }
 
   left
 }
 
-// The finger touches the wall at each end of `blocked`, so those are kept.
+// Returns the places from which paths in these two directions pass on either side of a corner.
+fn Surroundings.straddling(self, corner: Vec2, one: Vec2, other: Vec2) -> Span {
+  if not (0.0 < corner.y <= min(one.y, other.y) * @travel) { return nowhere }
+  var places = nowhere
+  for way in [one, other] { places.include(corner.x - corner.y * way.x / way.y) }
+  places
+}
+
+// The finger touches the wall at each end of `blocked`, so those are kept. A round finger may just
+// fit in a single place. But for a point, that would be the corner where two walls join.
 fn Surroundings.take_out(self, edit spans: List<Span>, blocked: Span) {
   if blocked.high - blocked.low <= 2.0 * @slack { return }
+  shortest = if @radius > @slack { -@slack } else { 4.0 * @slack }
   for index in reverse 0..spans.size {
     span = spans[index]
     if blocked.low >= span.high or blocked.high <= span.low { continue }
     _ = spans.remove(index)
-    if blocked.high <= span.high + @slack {
+    if span.high - blocked.high >= shortest {
       spans.insert(index, Span { low: span.nearest(blocked.high), high: span.high })
     }
 
-    if blocked.low >= span.low - @slack {
+    if blocked.low - span.low >= shortest {
       spans.insert(index, Span { low: span.low, high: span.nearest(blocked.low) })
     }
   }
@@ -116,8 +138,7 @@ fn Surroundings.take_out(self, edit spans: List<Span>, blocked: Span) {
 
 // Returns the places from which a path in this direction overlaps the wall. Sliding the wall back
 // along the path sweeps out a parallelogram, and they're within the finger's radius of that.
-fn Surroundings.blocked_by(self, wall: Wall, direction: Vec2) -> Span {
-  way = Vec2 { x: direction.dot(@along), y: direction.dot(@outward) }
+fn Surroundings.blocked_by(self, wall: Wall, way: Vec2) -> Span {
   path = way * @travel
   var blocked = nowhere
   if min(wall.start.y, wall.end.y) - path.y >= @radius - @slack { return blocked }

@@ -1,3 +1,4 @@
+import arrays
 import random
 import ./contact { Contact }
 import ./outline
@@ -29,6 +30,21 @@ test "an overhang splits an edge in two" {
   expect seats_of(hook, 3, Gripper { ..plain, finger_diameter: 8.0 }).size == 2
 }
 
+test "a point has no way through the corner between two walls" {
+  // The slot's far wall bends at (13, 50).
+  shape = outline.parse("0 0\n30 0\n30 99\n14 99\n13 50\n14 5\n10 5\n10 90\n0 90")
+  around = Surroundings.of(Gripper { ..plain, clearance: 6.0 }, shape, shape.edges[6])
+  (down, square, up) = (Vec2 { x: 0.8, y: -0.6 }, Vec2 { x: 1.0, y: 0.0 }, Vec2 { x: 0.8, y: 0.6 })
+  (one, other) = each((square, square), (down, up), (square, up))
+  expect around.free([Span { low: 10.0, high: 80.0 }], one, other) == []
+}
+
+test "a point has no way out of an inner corner through the wall that leans over it" {
+  notched = "0 0\n30 0\n30 40\n12 40\n10 10\n8 40\n0 40"
+  seats = seats_of(notched, 4, Gripper { ..plain, clearance: 3.0 })
+  expect seats.size == 1 and seats[0].1 < 20.0
+}
+
 fn has(spans: [Span], at: F64) -> Bool { spans.any(span => span.low <= at <= span.high) }
 
 test "a place is free for a direction if the finger has room, and then it's in a seat" (seed: Int) {
@@ -49,6 +65,15 @@ test "a place is free for a direction if the finger has room, and then it's in a
     whole = Span { low: 0.0, high: edge.length() }
     free = Surroundings.of(gripper, shape, edge).free([whole], direction, direction)
     expect has(free, at) == has_room
+
+    // A place is never taken out for a range of directions that includes one with room.
+    spread = arrays.map([-1.0, 1.0], sign => {
+      turn = angle + sign * rng.float() * rng.float() * (gripper.half_angle() - sign * angle)
+      -edge.normal * turn.cos() + edge.normal.left() * turn.sin()
+    })
+
+    may_be_free = Surroundings.of(gripper, shape, edge).free([whole], spread[0], spread[1])
+    expect has(may_be_free, at) or not has_room
 
     touch = Contact.at(edge, point) else panic("not on the edge")
     if corners.is_clear(shape, touch, gripper.corner_margin) {
