@@ -254,9 +254,8 @@ fn Fitting.centred_chord(self, direction: Vec2, one: Span, other: Span, widths: 
   first = Track.of(@pair.first, one, @pair.first.start, direction.left())
   second = Track.of(@pair.second, other, @pair.first.start, direction.left())
   levels = first.levels().overlap(second.levels())
-  if not (one.low <= one.high and other.low <= other.high and levels.low <= levels.high) {
-    return none
-  }
+  if one.low > one.high or other.low > other.high { return none }
+  if not (levels.low <= levels.high + @shape.blur()) { return none }
 
   // As the level changes, the chord's middle and its width change evenly.
   at_low = Chord { first: first.point_at(levels.low), second: second.point_at(levels.low) }

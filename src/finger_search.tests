@@ -52,6 +52,52 @@ test "a slot that's too narrow to come down in squarely is gripped at a slant" {
   expect found.tilt.is_near(((4.0 - gripper.finger_diameter) / 5.0).acos(), 1e-6)
 }
 
+test "a finger is threaded through a gap that's a thousandth of the part's radius wide" {
+  // A bar stands in a frame. The only way to its right side is a slanted hole in the frame.
+  rise = each(5.0, 11.3, 17.77)
+  corners = [
+    (0.0, 0.0),
+    (30.0, 0.0),
+    (30.0, 40.0 + rise),
+    (14.0, 40.0),
+    (14.0, 5.0),
+    (10.0, 5.0),
+    (10.0, 80.0),
+    (14.0, 80.0),
+    (14.0, 40.05),
+    (30.0, 40.05 + rise),
+    (30.0, 85.0),
+    (0.0, 85.0),
+  ]
+
+  frame = corners.map(((x, y)) => "{x} {y}").join("\n")
+  gripper = Gripper { ..roomy, friction: 2.0, finger_diameter: each(0.0, 0.001), clearance: 35.0 }
+  found = best_of(frame, 6, 12, gripper) else panic("no grip")
+  expect found.tilt.is_near((rise - 0.05).atan2(16.0), 1e-3)
+}
+
+test "fingers that exactly fit two facing notches are found, however the part is turned" {
+  angle = F64(each(0..20)) * 0.3
+  corners = [
+    (0, 0),
+    (20, 0),
+    (20, 9),
+    (28, 9),
+    (28, 0),
+    (60, 0),
+    (60, 22),
+    (28, 22),
+    (28, 13),
+    (20, 13),
+    (20, 22),
+    (0, 22),
+  ]
+  right = Vec2 { x: angle.cos(), y: angle.sin() }
+  points = corners.map(((x, y)) => right * F64(x) + right.left() * F64(y))
+  text = points.map(point => "{point.x} {point.y}").join("\n")
+  expect best_of(text, 3, 9, Gripper { ..roomy, finger_diameter: 8.0, clearance: 2.0 }) is not none
+}
+
 test "the search ends, though a slanted comb's critical turns differ only by rounding" {
   comb = outline.parse("""
     121.24129267326555 23.450945696772774
@@ -147,4 +193,82 @@ fn check_against_model(seed: Int) {
 
 test "the grip meets the ticket's rules, and a grid of contacts has none better" (seed: Int) {
   check_against_model(seed)
+}
+
+// Returns the grip again, with one of its gripper's lengths grown until it only just fits.
+fn grown(grip: Grasp, shape: Outline, length: Int) -> Grasp {
+  var fitting = copy grip, step = 16.0
+  for _ in 0..30 {
+    var gripper = copy fitting.gripper
+    match length {
+      0 => gripper.finger_diameter += step
+      1 => (gripper.clearance, gripper.max_width) =
+        (gripper.clearance + step, gripper.max_width + 2.0 * step)
+      else => gripper.corner_margin += step
+    }
+
+    if grasp.accept(gripper, shape, grip.first, grip.second) is some(again) { fitting = again }
+    step /= 2.0
+  }
+
+  fitting
+}
+
+test "a grip whose fingers only just fit is found, or else a better one" (seed: Int) {
+  var rng = random.new(seed)
+  shape = samples.outline_with_corners(edit rng, 12, around: (each(0.0, 1e4), 0.0))
+  for i, first in shape.edges {
+    for j in i + 1..shape.edges.size {
+      var known = samples.tight_grip(edit rng, shape, first, shape.edges[j], 0.01) else continue
+      for _ in 0..3 { known = grown(known, shape, rng.below(3)) }
+
+      // This leaves the grip about as much room as README.md asks for.
+      room = shape.radius / 1000.0
+      gripper = Gripper {
+        ..known.gripper,
+        finger_diameter: max(known.gripper.finger_diameter - room, 0.0),
+        clearance: max(known.gripper.clearance - room, 0.0),
+        corner_margin: max(known.gripper.corner_margin - room, 0.0),
+      }
+
+      if not has_room_to_move(gripper, shape, known) { continue }
+      all_seats = Seats.of(gripper, shape)
+      found = best_on_edges(gripper, shape, all_seats, i, j) else panic("no grip")
+      expect found.quality > known.quality - 1e-6 and is_never_ruled_out(shape, all_seats, found)
+    }
+  }
+}
+
+// True if the grip is accepted, and still is if either contact slides one way or the other by a
+// thousandth of the part's radius.
+fn has_room_to_move(gripper: Gripper, shape: Outline, grip: Grasp) -> Bool {
+  grasp.accept(gripper, shape, grip.first, grip.second) is not none
+    and [(grip.first, grip.second), (grip.second, grip.first)].all(((moving, fixed)) => {
+      step = moving.edge.normal.left() * shape.radius / 1000.0
+      [step, -step].any(by => {
+        moved = Contact.at(moving.edge, moving.point + by) else return false
+        grasp.accept(gripper, shape, moved, fixed) is not none
+      })
+    })
+}
+
+test "extreme fingers and sizes give an answer" {
+  size = each(1e-90, 1.0, 1e100)
+  length = each(5e-324, 0.1 * size, 1e300)
+  wide = Gripper { min_width: 0.0, max_width: F64.max_value(), friction: each(0.0, 0.5, 1e300) }
+  gripper = each(Gripper { ..wide, finger_diameter: length }, Gripper { ..wide, clearance: length })
+  shape = outline.parse(
+    "0 0\n{size} 0\n{size} {size / 4.0}\n{size / 4.0} {size / 4.0}\n{size / 4.0} {size}\n0 {size}"
+  )
+  all_seats = Seats.of(gripper, shape)
+  for i in 0..6 {
+    for j in i + 1..6 {
+      found = best_on_edges(gripper, shape, all_seats, i, j) else continue
+      (one, other) = found.fingers()
+      expect [one.x, one.y, other.x, other.y].all(coordinate => coordinate.is_finite())
+      expect is_never_ruled_out(shape, all_seats, found)
+    }
+  }
+
+  expect best_on_edges(gripper, shape, all_seats, 0, 4) is not none
 }
