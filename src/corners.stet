@@ -39,8 +39,9 @@ spec fn is_bent(edges: [Edge], index: Int, offset: Int) -> Bool {
 // The distance along the outline from the contact to the edge that's `count` steps from its own.
 spec fn distance_along(edges: [Edge], index: Int, step: Int, lead: F64, count: Int) -> F64 {
   if count <= 1 { return lead }
-  passed = edge_at(edges, index + step * (count - 1)) else return lead
-  distance_along(edges, index, step, lead, count - 1) + distance(passed.start, passed.end)
+  so_far = distance_along(edges, index, step, lead, count - 1)
+  passed = edge_at(edges, index + step * (count - 1)) else return so_far
+  so_far + distance(passed.start, passed.end)
 }
 
 // Counts round the outline.
@@ -76,11 +77,61 @@ pub fn corner_within(edges: [Edge], index: Size, way: Way, lead: F64, margin: F6
 
   var gap = lead
   for count in 1..edges.size {
-    if not (gap < margin) { break }
+    invariant identical(gap, distance_along(edges, index, way.step, lead, count))
+    invariant every passed in 1..count { not is_bent(edges, index, way.step * passed) }
+
+    if not (gap < margin) {
+      prove every later in count..edges.size {
+        not (distance_along(edges, index, way.step, lead, later) < margin)
+      } by {
+        distance_only_grows(edges, index, way.step, lead, margin, count, later)
+      }
+
+      break
+    }
+
     other = edges[(index + way.step * count).floor_mod(edges.size)]
+    prove identical(edge_at(edges, index + way.step * count), other)
     if edges[index].normal.dot(other.normal) < min_cosine { return gap }
     gap += other.length()
   }
 
   none
+}
+
+proof fn distance_only_grows(
+  edges: [Edge],
+  index: Int,
+  step: Int,
+  lead: F64,
+  margin: F64,
+  count: Int,
+  later: Int,
+) {
+  require 1 <= count <= later, not (distance_along(edges, index, step, lead, count) < margin)
+  claim not (distance_along(edges, index, step, lead, later) < margin)
+
+  if count < later {
+    distance_only_grows(edges, index, step, lead, margin, count, later - 1)
+  }
+}
+
+// A contact is never nearer than the margin to a square or sharper corner of its own edge.
+pub proof fn sharp_corners_are_avoided(edges: [Edge], index: Size, touch: Contact, margin: F64) {
+  require 2 <= edges.size, index < edges.size, identical(touch.edge, edges[index])
+  require margin > 0.0, keeps_margin(edges, touch, margin)
+  claim if touch.edge.normal.dot(edges[if index + 1 == edges.size { 0 } else { index + 1 }].normal)
+      <= 0.0 {
+    not (distance(touch.point, touch.edge.end) < margin)
+  }
+
+  claim if touch.edge.normal.dot(edges[if index == 0 { edges.size - 1 } else { index - 1 }].normal)
+      <= 0.0 {
+    not (distance(touch.point, touch.edge.start) < margin)
+  }
+
+  prove not (is_bent(edges, index, 1)
+    and distance_along(edges, index, 1, distance(touch.point, touch.edge.end), 1) < margin)
+  prove not (is_bent(edges, index, -1)
+    and distance_along(edges, index, -1, distance(touch.point, touch.edge.start), 1) < margin)
 }

@@ -45,6 +45,9 @@ pub fn best_on_edges(
     grasp.is_accepted_on(found, gripper, shape, shape.edges[i], shape.edges[j])
   }
 
+  claim gripper.needs_room()
+    or identical(result, search.best_on_edges(gripper, shape, shape.edges[i], shape.edges[j]))
+
   (first, second) = (shape.edges[i], shape.edges[j])
   if not gripper.needs_room() { return search.best_on_edges(gripper, shape, first, second) }
   if all_seats.on(i).is_empty() or all_seats.on(j).is_empty() { return none }

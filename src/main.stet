@@ -36,11 +36,16 @@ Options is cli.Cli {
 }
 
 // The table is what the search gave for all of the loaded parts, with the command line's gripper.
-claim before table_json.render(gripper, all_parts, entries, _) {
+claim before table_json.render(gripper, all_parts, entries, all_reasons) {
   is_asked_for(gripper)
     and any parts.load(_) returned loaded { identical(loaded, all_parts) }
     and any survey.best_grasps(used, searched) returned found {
       identical(used, gripper) and identical(searched, all_parts) and identical(found, entries)
+    }
+    and any reasons.explain(used, explained, table) returned given {
+      identical((used, table), (gripper, entries))
+        and identical(explained, all_parts)
+        and identical(given, all_reasons)
     }
 }
 
@@ -89,10 +94,8 @@ fn main() -> u8 {
   }
 
   all_reasons = reasons.explain(gripper, all_parts, entries)
-  io.save_or_print(
-    out,
-    add => add(table_json.render(gripper, all_parts, entries, all_reasons)),
-  ) catch e {
+  text = table_json.render(gripper, all_parts, entries, all_reasons)
+  io.save_or_print(out, add => add(text)) catch e {
     return io.report(3, "{program}: couldn't write the table: {e}")
   }
 

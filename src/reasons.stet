@@ -16,6 +16,14 @@ pub table Reason | message: Str {
 // Returns a reason for each usable part that has no entry, and none for the others.
 pub fn explain(gripper: Gripper, all_parts: [Part], entries: [Grasp?]) -> List<Reason?> {
   require entries.size == all_parts.size
+  claim result.size == all_parts.size
+  claim every index, part in all_parts {
+    if part.content is :usable(shape) and entries[index] is none {
+      result[index] is some(reason) and is_first_to_fail(reason, gripper, shape)
+    } else {
+      result[index] is none
+    }
+  }
 
   indexes = List.filled_by(all_parts.size, index => index)
   if not gripper.needs_room() {
@@ -23,6 +31,28 @@ pub fn explain(gripper: Gripper, all_parts: [Part], entries: [Grasp?]) -> List<R
   }
 
   cores.map(indexes, index => reason_for(gripper, all_parts[index], entries[index]))
+}
+
+// The search finds a grip under the rules before this one, and none once it's added. A rule whose
+// length is 0 changes nothing, and the last is what's left, since the part has no entry.
+spec fn is_first_to_fail(reason: Reason, gripper: Gripper, shape: Outline) -> Bool {
+  bare = Gripper {
+    min_width: gripper.min_width,
+    max_width: gripper.max_width,
+    friction: gripper.friction,
+  }
+
+  if not (gripper.needs_room() and has_grip(bare, shape)) { return reason == :no_pair }
+  narrowed = gripper.without_fingers() else return reason == :clearance
+  with_margin = Gripper { ..narrowed, corner_margin: gripper.corner_margin }
+  opens_enough = gripper.clearance == 0.0 or has_grip(narrowed, shape)
+  clears_corners = gripper.corner_margin == 0.0 or has_grip(with_margin, shape)
+  match reason {
+    :no_pair => false
+    :clearance => not opens_enough
+    :corners => opens_enough and not clears_corners
+    :room => opens_enough and clears_corners
+  }
 }
 
 fn reason_for(gripper: Gripper, part: Part, entry: Grasp?) -> Reason? {

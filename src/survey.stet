@@ -34,6 +34,12 @@ pub fn best_grasps(gripper: Gripper, all_parts: [Part]) -> List<Grasp?> {
     }
   }
 
+  claim before evaluate(_, _, given, _) {
+    any seat_parts(used, seated) returned made {
+      identical(used, gripper) and identical(seated, all_parts) and identical(made, given)
+    }
+  }
+
   claim if succeeds { evaluate.calls.size == plan_jobs(all_parts).size }
 
   jobs = plan_jobs(all_parts)
@@ -57,6 +63,11 @@ pub fn best_grasps(gripper: Gripper, all_parts: [Part]) -> List<Grasp?> {
 
 // Works out each part's seats once, for all of its jobs.
 fn seat_parts(gripper: Gripper, all_parts: [Part]) -> List<Seats> {
+  claim result.size == all_parts.size
+  claim every index, part in all_parts {
+    if part.content is :usable(shape) { identical(result[index], Seats.of(gripper, shape)) }
+  }
+
   if not gripper.needs_room() { return List.filled(all_parts.size, Seats.unlisted()) }
   cores.map(all_parts, part => match part.content {
     :usable(shape) => Seats.of(gripper, shape)

@@ -71,7 +71,9 @@ fn rows(all_parts: [Part], entries: [Grasp?], all_reasons: [Reason?]) -> List<Ro
     match result[index] {
       :grasp(row) =>
         row.part == part.name and entries[index] is some(found) and describes(row, found)
-      :ungraspable(row) => row.part == part.name and entries[index] is none
+      :ungraspable(row) => row.part == part.name
+        and entries[index] is none
+        and (part.content is :unusable(_) or all_reasons[index]?.message == row.reason)
     }
   }
 
