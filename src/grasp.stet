@@ -100,8 +100,9 @@ spec fn distance(from: Vec2, to: Vec2) -> F64 {
   ((to.x - from.x) * (to.x - from.x) + (to.y - from.y) * (to.y - from.y)).sqrt()
 }
 
-// Scores a pair of contacts on a part, or returns none if the gripper can't hold it by them.
-pub fn accept(gripper: Gripper, shape: Outline, first: Contact, second: Contact) -> Grasp? {
+// Scores a pair of contacts on a part, or returns none if the gripper can't hold it by them. Most
+// of the search's time goes here, and it's a tenth slower if this isn't inlined.
+pub inline fn accept(gripper: Gripper, shape: Outline, first: Contact, second: Contact) -> Grasp? {
   claim (result is not none)
     == (can_hold(gripper, first, second)
       and has_part_between(first, second)
@@ -186,7 +187,7 @@ fn Gripper.sticks(self, normal: Vec2, push: Vec2) -> Bool {
 
 // Returns the larger of two acute angles, each between a pair of directions. Comparing their
 // tangents saves working out both.
-fn larger_angle(one: (Vec2, Vec2), other: (Vec2, Vec2)) -> F64 {
+inline fn larger_angle(one: (Vec2, Vec2), other: (Vec2, Vec2)) -> F64 {
   (from, to) = if tangent(one.0, one.1) >= tangent(other.0, other.1) { one } else { other }
   from.angle_to(to)
 }

@@ -83,7 +83,9 @@ pub fn least_tilt(first: Edge, second: Edge) -> F64 { first.normal.angle_to(-sec
 // This is negative if no jaw line is in both friction cones.
 pub fn Pair.max_turn(self) -> F64 { @gripper.half_angle() - least_tilt(@first, @second) }
 
-pub fn Pair.direction_at(self, turn: F64) -> Vec2 { @axis * turn.cos() + @axis.left() * turn.sin() }
+pub inline fn Pair.direction_at(self, turn: F64) -> Vec2 {
+  @axis * turn.cos() + @axis.left() * turn.sin()
+}
 
 // Returns the critical turns, in order.
 pub fn Pair.turns(self) -> List<F64> {
@@ -167,7 +169,7 @@ fn Pair.best_between(self, low: F64, high: F64) -> Grasp? {
   for index, turn in turns {
     if not is_better(grips[index], if index == 0 { none } else { grips[index - 1] }) { continue }
     if index + 1 < count and is_better(grips[index + 1], grips[index]) { continue }
-    found = @climb(turn, max(low, turn - spacing), min(high, turn + spacing))
+    found = @climb(turn, grips[index], max(low, turn - spacing), min(high, turn + spacing))
     if is_better(found, best) { best = found }
   }
 
@@ -175,10 +177,11 @@ fn Pair.best_between(self, low: F64, high: F64) -> Grasp? {
 }
 
 // Closes in on a peak that's between the turns `low` and `high`, starting from one between them.
-fn Pair.climb(self, start: F64, low: F64, high: F64) -> Grasp? {
+fn Pair.climb(self, start: F64, at_start: Grasp?, low: F64, high: F64) -> Grasp? {
+  proved require @is_own(at_start)
   claim @is_own(result)
 
-  var best = @best_at(start), peak = start, near = low, far = high
+  var best = copy at_start, peak = start, near = low, far = high
   for _ in 0..climbing_steps {
     if (near - peak).abs() > (far - peak).abs() { swap(edit near, edit far) }
     turn = (peak + far) / 2.0
