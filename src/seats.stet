@@ -92,8 +92,9 @@ pub fn Surroundings.free(self, spans: [Span], one: Vec2, other: Vec2) -> List<Sp
   var left = copy spans, before = (nowhere, nowhere)
   for index, wall in @walls {
     if left.is_empty() { break }
-    by_one = @blocked_by(wall, ways[0])
-    by_other = if one == other { by_one } else { @blocked_by(wall, ways[1]) }
+    all_left = Span { low: left[0].low, high: left[left.size - 1].high }
+    by_one = @blocked_by(wall, ways[0], all_left)
+    by_other = if one == other { by_one } else { @blocked_by(wall, ways[1], all_left) }
     @take_out(edit left, by_one.overlap(by_other))
 
     // So do two walls, if the corner that joins them is between the paths. Otherwise a thin finger
@@ -137,11 +138,22 @@ fn Surroundings.take_out(self, edit spans: List<Span>, blocked: Span) {
 }
 
 // Returns the places from which a path in this direction overlaps the wall. Sliding the wall back
-// along the path sweeps out a parallelogram, and they're within the finger's radius of that.
-fn Surroundings.blocked_by(self, wall: Wall, way: Vec2) -> Span {
+// along the path sweeps out a parallelogram, and they're within the finger's radius of that. It may
+// return nowhere if none of them is in `wanted`.
+fn Surroundings.blocked_by(self, wall: Wall, way: Vec2, wanted: Span) -> Span {
   path = way * @travel
   var blocked = nowhere
   if min(wall.start.y, wall.end.y) - path.y >= @radius - @slack { return blocked }
+
+  // Most walls are far to one side of the path, over the heights at which it could touch them.
+  below = max(min(wall.start.y, wall.end.y) - @radius, 0.0)
+  above = min(max(wall.start.y, wall.end.y) + @radius, path.y)
+  leans = (below * way.x / way.y, above * way.x / way.y)
+  reach = @radius + @slack
+  if min(wall.start.x, wall.end.x) - reach > wanted.high + max(leans.0, leans.1)
+      or max(wall.start.x, wall.end.x) + reach < wanted.low + min(leans.0, leans.1) {
+    return blocked
+  }
 
   for corner in [wall.start, wall.end, wall.start - path, wall.end - path] {
     if corner.y.abs() > @radius { continue }
