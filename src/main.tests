@@ -6,7 +6,10 @@ import server/scenarios {
   CommandResult, check_all_or_nothing, check_concurrent, read_file, run_command, start_command,
   write_file,
 }
+import ./contact { Contact }
+import ./outline { Outline }
 import ./samples
+import ./vector { Vec2 }
 
 const plate = "0 0\n80 0\n80 20\n0 20\n"
 const command = "parts --min-opening 5 --max-opening 30 --friction 0.4"
@@ -88,6 +91,30 @@ fn check_grasp_row(row: json.Node, corners: [(F64, F64)], gripper: Gripper) {
   expect 0.0 <= row.at("score").float() <= 1.0
 }
 
+// Checks where a printed grasp's fingers come down, and that they hit nothing from there on.
+fn check_fingers(row: json.Node, shape: Outline, gripper: Gripper) {
+  (contacts, fingers) = (points_at(row, "contacts"), points_at(row, "fingers"))
+  expect row.at("opening").float() == row.at("width").float() + 2.0 * gripper.clearance
+  expect row.at("opening").float() <= gripper.max_width
+  radius = gripper.finger_diameter / 2.0
+  var closed = List<Vec2>()
+  for jaw, point in contacts {
+    number = row.at("edges").item(jaw).int()
+    edge = shape.edges.first_where(each => each.number == number) else panic("no such edge")
+    touch = Contact.at(edge, point) else panic("not on the edge")
+    closed.push(fingers[jaw] + (contacts[1 - jaw] - point).unit() * gripper.clearance)
+    expect (closed[jaw] + edge.normal * radius - point).length() < 1e-9
+    expect samples.deepest_overlap(shape, closed[jaw], fingers[jaw], radius) < 1e-9
+    expect samples.distance_to_corner(shape, touch) > gripper.corner_margin - 1e-9
+  }
+
+  expect (closed[0] - closed[1]).length() > gripper.finger_diameter - 1e-9
+}
+
+fn points_at(row: json.Node, name: Str) -> List<Vec2> {
+  row.at(name).list(f: point => Vec2 { x: point.item(0).float(), y: point.item(1).float() })
+}
+
 fn distance(from: (F64, F64), to: (F64, F64)) -> F64 { (to.0 - from.0).hypot(to.1 - from.1) }
 fn heading(from: (F64, F64), to: (F64, F64)) -> F64 { (to.1 - from.1).atan2(to.0 - from.0) }
 
@@ -117,6 +144,34 @@ test "each printed grasp is on its own file's edges, fits the jaws and doesn't s
       row = table.at("parts").item(index)
       expect row.at("part").text() == "{index}"
       if row.at("status").text() == "grasp" { check_grasp_row(row, corners, gripper) }
+    }
+  })
+}
+
+test "no printed finger hits its part or the other finger, or is near a corner" (seed: Int)
+    with scenarios {
+  var rng = random.new(seed), shapes = List<Outline>()
+  gripper = samples.with_fingers(edit rng, samples.random_gripper(edit rng))
+  if not gripper.needs_room() { return }
+  for _ in 0..5 { shapes.push(samples.random_outline(edit rng, 24)) }
+
+  with_tool(() => {
+    for index, shape in shapes {
+      write_file(
+        "empty/{index}",
+        shape.edges.map(edge => "{edge.start.x} {edge.start.y}").join("\n"),
+      )
+    }
+
+    options = "--min-opening {gripper.min_width} --max-opening {gripper.max_width}"
+      + " --friction {gripper.friction} --finger-diameter {gripper.finger_diameter}"
+      + " --clearance {gripper.clearance} --corner-margin {gripper.corner_margin}"
+    table = json.parse(run_command("empty {options}").stdout)
+    for index, shape in shapes {
+      row = table.at("parts").item(index)
+      if row.at("status").text() != "grasp" { continue }
+      check_grasp_row(row, shape.edges.map(edge => (edge.start.x, edge.start.y)), gripper)
+      check_fingers(row, shape, gripper)
     }
   })
 }
