@@ -3,10 +3,11 @@
 ## Open questions
 - **Does the corner margin allow for rounding?** The ticket allows for it only in an overlap, and
   says that no contact is nearer a corner than the margin. So it's taken as no, and on an edge
-  that's drawn exactly twice the margin long, rounding decides whether there's a grip.
-- **What is a grip's room to move in?** Taken as how far one contact can slide along its edge while
-  the other stays put. A grip with less than a thousandth of the part's radius may be missed, and
-  then the reason names a rule that only nearly leaves no grip.
+  that's drawn exactly twice the margin long, rounding decides whether there's a grip. That often
+  goes against a slanted one. The alternative is to allow what an overlap is allowed.
+- **What is a grip's room to move in?** Taken as how far each contact can slide along its edge while
+  the other stays put. If that's under a thousandth of the part's radius for either, the grip may be
+  missed, and then the reason may name a rule that only nearly leaves no grip.
 
 ## Rules that must always hold
 1. No grip in the table slips: both edge normals lie within the friction cone of the jaw line.

@@ -31,6 +31,34 @@ range. Its score, from 0 to 1, is the mean of:
 - **how square it is:** 1 - tilt / arctan(friction). The tilt is the larger of the two angles
   between a normal and the jaw line.
 
+## Fingers
+By default the fingers are points that can go anywhere. Three options, each a length in the
+outlines' unit, give them a size and room:
+
+| Option | Meaning |
+|-|-|
+| `--finger-diameter D` | Each finger is round. When closed, its centre is D/2 straight out from its contact. |
+| `--clearance C` | Each finger comes down C further out, parallel to the jaw line, and closes in a straight line. |
+| `--corner-margin M` | Room for a part that lies a little out of place. |
+
+A grip then has to meet these rules too. Each includes its limit.
+
+| Rule | The reason, if it's the first to leave no grip |
+|-|-|
+| 1. The width plus 2C is at most `--max-opening`. `--min-opening` applies to the width alone. | the jaws don't open far enough for the clearance |
+| 2. For M each way along the outline from each contact, the outline runs within 25 degrees of that contact's edge. | every grip is too near a corner |
+| 3. Neither finger overlaps the part or the other finger, from coming down to closing. They may touch. | no room for the fingers |
+
+A part gets its best grip among those that meet every rule. **The search may miss a grip only where
+the rules leave it less than a thousandth of the part's radius to move in.** An example is a slanted
+edge that's exactly 2M long.
+
+If any of the three is above 0, `gripper` ends with them, and a grasp's row ends with `opening`, the
+width plus 2C, and `fingers`, the two centres where they come down, in the contacts' order. With
+`--finger-diameter 8 --clearance 2 --corner-margin 3`, the plate's row above ends
+
+    "tilt_degrees":0,"opening":24,"fingers":[[40,-6],[40,26]]}
+
 ## Exit codes
 | Code | Meaning |
 |-|-|
@@ -50,32 +78,43 @@ Proved:
   area says is the inside.
 - **Grasps.** Both contacts are on their edges, to within rounding, and have those edges' normals.
   Both normals are in the friction cone, the width is in the opening range, and each contact is on
-  the inner side of the other's edge by more than rounding. The check refuses no pair that meets all
-  of that.
+  the inner side of the other's edge by more than rounding. The width plus twice the clearance is at
+  most the widest opening. No edge that starts within the margin of a contact, along the outline, is
+  more than 25 degrees from the contact's. Both fingers pass the test for room in src/room.stet,
+  against every edge of the part and each other. The check refuses no pair that meets all of that.
 - **No pair is forgotten.** A part's edges are split into jobs, and each edge is in exactly one. A
   job's grip is on its own part, by the gripper that was asked for. It's as good as what the search
-  finds on each of the job's pairs, unless a quick estimate rules that pair out. Every job is run,
+  finds on each of the job's pairs, unless an estimate rules that pair out. Every job is run,
   and sends its grip, if it has one, once.
 - **The table.** An entry only ever changes to a strictly better score. Each report that arrives is
   recorded, and a part ends with the best that was recorded for it. Swapping any two jobs' reports
   doesn't change the table, so their order doesn't matter.
 - **Rows.** Loading passes over only folders, and hidden files that it tried and found unusable.
   Every loaded part gets one row, under its name, which is a grasp exactly when the table holds one
-  for it. The row has that grasp's own edges, contacts, width, offset, tilt and score. The rows are
-  made from the search's result for all of the loaded parts, with the command line's gripper.
+  for it. The row has that grasp's own edges, contacts, width, offset, tilt and score. If the
+  gripper needs room, it also has an opening that the jaws can reach, and the very fingers that were
+  tested for room. The rows are made from the search's result for all of the loaded parts, with the
+  command line's gripper.
+- **Reasons.** A usable part with no grasp has a reason, which names the first rule under which the
+  search finds no grip.
 - **Files.** Files are only read, apart from one call to save or print, after the search has
   succeeded.
 
 Checked on every run:
 - The proofs can't see through the mailbox that carries the reports. So the table's owner checks
-  that each one is on its own part's edges, with the right gripper, and stops the run if it isn't.
-  It's proved that no entry gets past that check.
+  that each one is on its own part's edges, with the right gripper, clear of that part's corners and
+  with room for the fingers, and stops the run if it isn't. It's proved that no entry gets past that
+  check.
 
 Only tested:
-- That the search finds the best grip on a pair of edges, and that the estimate never rules out a
-  better one, and so that a part with a grip isn't called ungraspable. They're compared with grids
-  of contacts, and with grips that are at or near the gripper's limits, on random parts, to a
-  millionth of a score. A grip may be missed where a limit leaves no room on either side (NOTES.md).
+- That the search finds the best grip on a pair of edges, and that the estimates never rule out a
+  better one, and so that a part with a grip isn't called ungraspable, or given the wrong reason.
+  They're compared with grids of contacts, and with grips that are at or near the gripper's limits,
+  on random parts, to a millionth of a score. A grip may be missed where a limit leaves no room on
+  either side (NOTES.md), or where the fingers have less room than is given above.
+- That the test for room really finds every overlap, and so that no finger hits anything. It's
+  compared with a model that measures how deep a finger gets, and so are printed fingers.
+- That a gripper which is narrowed by twice the clearance stands for rule 1, in finding a reason.
 - That the mailbox delivers each report as it was sent, whatever order the tasks run in, and that
   an interrupted search gives no table.
 - That each of FOLDER's files is loaded once, in order and under its own name. Reading its corners,
@@ -90,3 +129,6 @@ Only tested:
 The time grows with the square of an outline's corners. On four cores, 5,000 parts of up to 100
 corners take about a second, and a smooth one of 20,000 corners takes about four. Many long edges
 that face each other are slower: a comb or a star of 4,000 corners takes five to ten seconds.
+With fingers, 5,000 parts of 100 corners take 2 to 10 seconds. The slowest that were found are
+regular stars of 50 long spikes, with thin fingers and a long clearance: 5,000 take up to 25 seconds
+at a friction of 1, and up to 90 at a friction of 5.
