@@ -1,6 +1,5 @@
 // Works out where on an edge a finger can go. This only guides the search, and `grasp.accept`
 // decides.
-import arrays
 import ./corners
 import ./finger
 import ./grasp { Gripper }
@@ -88,7 +87,7 @@ pub fn Surroundings.of(gripper: Gripper, shape: Outline, edge: Edge) -> Surround
 // to `other`. That's exact if they're the same, and otherwise may leave too much. It takes out the
 // places where one wall blocks both, since that wall then blocks every path between them.
 pub fn Surroundings.free(self, spans: [Span], one: Vec2, other: Vec2) -> List<Span> {
-  ways = arrays.map([one, other], way => Vec2 { x: way.dot(@along), y: way.dot(@outward) })
+  ways = [@seen(one), @seen(other)]
   var left = copy spans, before = (nowhere, nowhere)
   for index, wall in @walls {
     if left.is_empty() { break }
@@ -108,6 +107,10 @@ pub fn Surroundings.free(self, spans: [Span], one: Vec2, other: Vec2) -> List<Sp
   }
 
   left
+}
+
+fn Surroundings.seen(self, direction: Vec2) -> Vec2 {
+  Vec2 { x: direction.dot(@along), y: direction.dot(@outward) }
 }
 
 // Returns the places from which paths in these two directions pass on either side of a corner.

@@ -1,4 +1,3 @@
-import arrays
 import random
 import ./contact { Contact }
 import ./outline
@@ -67,7 +66,7 @@ test "a place is free for a direction if the finger has room, and then it's in a
     expect has(free, at) == has_room
 
     // A place is never taken out for a range of directions that includes one with room.
-    spread = arrays.map([-1.0, 1.0], sign => {
+    spread = [-1.0, 1.0].map(sign => {
       turn = angle + sign * rng.float() * rng.float() * (gripper.half_angle() - sign * angle)
       -edge.normal * turn.cos() + edge.normal.left() * turn.sin()
     })
