@@ -79,9 +79,10 @@ Proved:
 - **Grasps.** Both contacts are on their edges, to within rounding, and have those edges' normals.
   Both normals are in the friction cone, the width is in the opening range, and each contact is on
   the inner side of the other's edge by more than rounding. The width plus twice the clearance is at
-  most the widest opening. No edge that starts within the margin of a contact, along the outline, is
-  more than 25 degrees from the contact's. Both fingers pass the test for room in src/room.stet,
-  against every edge of the part and each other. The check refuses no pair that meets all of that.
+  most the widest opening. No edge that's nearer a contact than the margin, along the outline, is
+  more than 25 degrees from the contact's, apart from rounding. Both fingers pass the test for room
+  in src/room.stet, against every edge of the part and each other. The check refuses no pair that
+  meets all of that.
 - **No pair is forgotten.** A part's edges are split into jobs, and each edge is in exactly one. A
   job's grip is on its own part, by the gripper that was asked for. It's as good as what the search
   finds on each of the job's pairs, unless an estimate rules that pair out. Every job is run,

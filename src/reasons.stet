@@ -78,6 +78,10 @@ fn first_rule_to_fail(gripper: Gripper, shape: Outline) -> Reason {
 
 // Any grip will do, so this stops at the first edge that has one.
 fn has_grip(gripper: Gripper, shape: Outline) -> Bool {
+  claim result == any index in 0..shape.edges.size {
+    shortlist.best_from(gripper, shape, Seats.of(gripper, shape), index, index + 1) is not none
+  }
+
   all_seats = Seats.of(gripper, shape)
   for index in 0..shape.edges.size {
     if shortlist.best_from(gripper, shape, all_seats, index, index + 1) is not none { return true }

@@ -1,6 +1,6 @@
 #!/bin/sh
 # Runs the built program with sized fingers on 5,000 parts of 100 corners, which has to take under a
-# minute. Most are rough stars, gears and combs, where walls are in the way of the best-looking grips.
+# minute. Most are rough stars, gears and combs, whose walls are in the way of the likeliest grips.
 set -eu
 
 mkdir parts
