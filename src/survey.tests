@@ -108,6 +108,15 @@ test "with fingers too, the table is the same in whatever order the evaluators f
   simulate(() => { expect best_grasps(gripper, all_parts) == expected })
 }
 
+// This is short enough to be run in many orders.
+test "small parts with fingers keep their own grips, in whatever order they finish" {
+  gripper = Gripper { min_width: 1.0, max_width: 50.0, friction: 0.01, corner_margin: 9.0 }
+  all_parts = [disc(4), disc(8), disc(6)]
+  simulate(() => {
+    expect best_grasps(gripper, all_parts).map(entry => entry?.edges()) == [(1, 3), none, (1, 4)]
+  })
+}
+
 test "a grasp doesn't belong to a part that has the same edges but no room for the fingers" {
   gripper = Gripper { min_width: 1.0, max_width: 15.0, friction: 0.1, finger_diameter: 8.0 }
   wide = part_of(outline.parse("0 0\n30 0\n30 90\n20 90\n20 1\n10 1\n10 90\n0 90"))
