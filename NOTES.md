@@ -1,13 +1,13 @@
 # Notes
 
 ## Open questions
-- **Does the corner margin allow for rounding?** The ticket allows for it only in an overlap, and
-  says that no contact is nearer a corner than the margin. So it's taken as no, and on an edge
-  that's drawn exactly twice the margin long, rounding decides whether there's a grip. That often
-  goes against a slanted one. The alternative is to allow what an overlap is allowed.
-- **What is a grip's room to move in?** Taken as how far each contact can slide along its edge while
-  the other stays put. If that's under a thousandth of the part's radius for either, the grip may be
-  missed, and then the reason may name a rule that only nearly leaves no grip.
+- **What if rounding up to a step opens the jaws too far, or brings a finger down on the part?** The
+  ticket doesn't say, but rules 9 and 11 forbid both. So such a grip is refused, and the part gets
+  its best grip that's safe at its rounded opening, or none. A step can therefore move the contacts
+  and lower the score, though it never rounds them.
+- **Should the step have a reason of its own?** Taken as no, since the cell may know the reasons by
+  their text. If every grip's opening rounds up past `--max-opening`, the reason is "the jaws don't
+  open far enough for the clearance", even with no clearance.
 
 ## Rules that must always hold
 1. No grip in the table slips: both edge normals lie within the friction cone of the jaw line.
@@ -17,17 +17,21 @@
 5. Every outline in the folder is in the table once, as a grasp or as ungraspable.
 6. A part with a grip that meets every rule gets its best one, and isn't called ungraspable. The
    search may miss a grip only where the rules leave it less than a thousandth of the part's radius
-   to move in.
+   to move in. That room is how far each contact can slide along its edge while the other stays put.
 7. The cell never loads half a table.
 8. Both contacts are on the part's own edges, and each is on the inner side of the other's. The jaws
    never close on nothing, as they would at the bottom of a notch.
 9. The jaws are never asked to open further than they go: the width plus twice the clearance is at
-   most `--max-opening`.
+   most `--max-opening`, and so is the opening once it's rounded up to a step.
 10. No contact is nearer a corner than the margin, measured along the outline. A corner is wherever
-    the outline first runs more than 25 degrees from the direction of the contact's edge.
+    the outline first runs more than 25 degrees from the direction of the contact's edge. The
+    margin has no tolerance for rounding.
 11. No finger in the table hits the part or the other finger, coming down or closing. It may touch.
-12. With no finger diameter, clearance or corner margin, the table has nothing about them, and
-    they cost no time.
+12. With no finger diameter, clearance, corner margin or step, the table has nothing about them, and
+    they cost no time. With no step, it has nothing about one.
+13. With a step, every `opening` in the table is a whole number of steps, and is never less than the
+    width plus twice the clearance.
+14. A row's `fingers` are where the fingers really are at that row's `opening`.
 
 ## Other rules
 - Of two equally good grips, the one on the lower-numbered edges has the better score.
@@ -42,7 +46,13 @@
 - An overlap is only rounding, and so is touching, if it's within 2e-14 times the sum of the part's
   radius, its centre's distance from the origin and the finger's radius.
 - No bend can be drawn at exactly 25 degrees, so one that's within 1e-9 radians of it is allowed.
-- Scores are compared after rounding to six places. Nothing else in the table is rounded.
+- Scores are compared after rounding to six places. Nothing else in the table is rounded, apart from
+  an opening to its step.
+- Steps are counted exactly, in the decimals that the table prints, with no tolerance. So with a step
+  of 0.1, a width of 0.1 and a clearance of 0.1 open to 0.3. With a step of 1, a slanted part whose
+  width comes out as 16.000000000000004 opens to 17. An opening in steps is written with all of its
+  digits, and no exponent.
+- Where the search may miss a grip (rule 6), the reason may name a rule that only nearly leaves none.
 - A part's name is its whole file name, and the table is sorted by name. A byte of a name that isn't
   UTF-8 is written as a private-use character.
 - Subfolders aren't searched. An empty folder gives an empty table.
@@ -53,8 +63,8 @@
   It's a repeat if it's within 1e-13 times the farthest corner's distance from the origin.
 - A coordinate must be within 1e100 of 0, and the area at least 1e-200, for the arithmetic to work.
   An outline that's a trillion times longer than it's thick counts as having no area.
-- The openings, the friction, the finger diameter, the clearance and the corner margin can't be
-  negative. With no friction, any accepted grip is fully square.
+- The openings, the friction, the finger diameter, the clearance, the corner margin and the step
+  can't be negative. With no friction, any accepted grip is fully square.
 - With `--min-opening 0` the contacts may be at a sharp tip, a hair apart. But each must be on the
   inner side of the other's edge by more than rounding, which is taken as 2e-15 times the sum of the
   absolute values of both edges' coordinates.
