@@ -13,11 +13,11 @@ pub data Finger {
 }
 
 // Returns the finger that closes on `touch` while the other one closes on `opposite`.
-pub fn Finger.on(touch: Contact, opposite: Contact, diameter: F64, clearance: F64) -> Finger {
+pub fn Finger.on(touch: Contact, opposite: Contact, diameter: F64, travel: F64) -> Finger {
   Finger {
     closed: touch.point - touch.edge.normal * (diameter / 2.0),
     outward: (touch.point - opposite.point).unit(),
-    travel: clearance,
+    travel,
     radius: diameter / 2.0,
   }
 }
@@ -34,13 +34,13 @@ pub fn have_room(
   first: Contact,
   second: Contact,
   diameter: F64,
-  clearance: F64,
+  travel: F64,
 ) -> Bool {
-  claim result == room.has_room(shape, first, second, diameter, clearance)
+  claim result == room.has_room(shape, first, second, diameter, travel)
 
-  if diameter == 0.0 and clearance == 0.0 { return true }
-  one = Finger.on(first, second, diameter, clearance)
-  other = Finger.on(second, first, diameter, clearance)
+  if diameter == 0.0 and travel == 0.0 { return true }
+  one = Finger.on(first, second, diameter, travel)
+  other = Finger.on(second, first, diameter, travel)
 
   // The fingers only get nearer as they close. Unlike `length`, `hypot` can't overflow.
   gap = other.closed - one.closed

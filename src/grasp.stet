@@ -5,6 +5,7 @@ import ./finger { Finger }
 import ./outline { Edge, Outline }
 import ./room
 import ./score { Score }
+import ./steps { Opening }
 import ./vector { Vec2 }
 
 pub type Width = F64 where it >= 0.0 and it.is_finite(), "must be 0 or more"
@@ -17,25 +18,41 @@ pub data Gripper {
   finger_diameter: Width = 0.0,
   clearance: Width = 0.0,      // How much further out than its closed place a finger comes down.
   corner_margin: Width = 0.0,  // How far a contact stays from any corner.
+  opening_step: Width = 0.0,   // The jaws only open to multiples of this, unless it's 0.
 }
 
 // Returns false if the fingers are points that need no room at all.
 pub fn Gripper.needs_room(self) -> Bool {
-  @finger_diameter > 0.0 or @clearance > 0.0 or @corner_margin > 0.0
+  @finger_diameter > 0.0 or @clearance > 0.0 or @corner_margin > 0.0 or @opening_step > 0.0
 }
 
-// Returns how far the jaws open before they close on a grip of this width.
+// Returns how far the jaws have to open for a grip of this width, before any rounding to a step.
 pub fn Gripper.opening(self, width: F64) -> F64 { width + 2.0 * @clearance }
+
+// Returns none if there's no step, or if the jaws don't open that many steps.
+pub fn Gripper.opening_in_steps(self, width: F64) -> Opening? {
+  Opening.of(width, @clearance, @opening_step, @max_width)
+}
+
+// Returns how far each finger moves as it closes on a grip of this width, or none if the jaws don't
+// open enough steps for it.
+pub fn Gripper.travel(self, width: F64) -> F64? {
+  if @opening_step == 0.0 { @clearance } else { @opening_in_steps(width)?.travel }
+}
 
 // Returns the friction cone's half-angle, in radians.
 pub fn Gripper.half_angle(self) -> F64 { @friction.atan() }
 
 // Returns a gripper that needs no room, and only opens as far as the widest grip that leaves this
-// one its clearance. Returns none if even the narrowest doesn't.
+// one its clearance, in whole steps. Returns none if even the narrowest doesn't.
 pub fn Gripper.without_fingers(self) -> Gripper? {
-  if @opening(@min_width) > @max_width { return none }
+  if @opening(@min_width) > @max_width or @travel(@min_width) is none { return none }
   var widest = @max_width - 2.0 * @clearance
   if @opening(widest) > @max_width { widest = widest.nextafter(0.0) }
+  if @opening_step > 0.0 {
+    widest = min(widest, try steps.widest(@clearance, @opening_step, @max_width))
+  }
+
   Gripper { min_width: @min_width, max_width: max(widest, @min_width), friction: @friction }
 }
 
@@ -57,6 +74,7 @@ pub type Grasp {
   // The cell is never asked to open the jaws further than they go, or to close them further.
   claim @gripper.min_width <= @width <= @gripper.max_width
   claim @width + 2.0 * @gripper.clearance <= @gripper.max_width
+  claim @gripper.opening_step == 0.0 or @gripper.opening_in_steps(@width) is not none
   // The jaws never close on a single point, which would have no jaw line.
   claim @first.point != @second.point
 
@@ -68,11 +86,13 @@ spec fn can_hold(gripper: Gripper, first: Contact, second: Contact) -> Bool {
     and distance(first.point, second.point) + 2.0 * gripper.clearance <= gripper.max_width
 }
 
-// Both contacts keep the margin from this part's corners, and both fingers have room beside it.
+// Both contacts keep the margin from this part's corners, and both fingers have room beside it,
+// all the way from an opening that the jaws can take.
 pub spec fn suits_part(gripper: Gripper, shape: Outline, first: Contact, second: Contact) -> Bool {
   corners.keeps_margin(shape.edges, first, gripper.corner_margin)
     and corners.keeps_margin(shape.edges, second, gripper.corner_margin)
-    and room.has_room(shape, first, second, gripper.finger_diameter, gripper.clearance)
+    and gripper.travel(distance(first.point, second.point)) is some(travel)
+    and room.has_room(shape, first, second, gripper.finger_diameter, travel)
 }
 
 // An angle is at most the arctangent of the coefficient when it's acute, and its tangent is at most
@@ -145,7 +165,8 @@ pub fn Gripper.fits(self, shape: Outline, first: Contact, second: Contact) -> Bo
 
   corners.is_clear(shape, first, @corner_margin)
     and corners.is_clear(shape, second, @corner_margin)
-    and finger.have_room(shape, first, second, @finger_diameter, @clearance)
+    and @travel((second.point - first.point).length()) is some(travel)
+    and finger.have_room(shape, first, second, @finger_diameter, travel)
 }
 
 proof fn pressing_needs_a_gap(normal: Vec2, from: Vec2, to: Vec2) {
@@ -173,10 +194,10 @@ pub fn Grasp.edges(self) -> (Int, Int) { (@first.edge.number, @second.edge.numbe
 
 // Returns where the fingers' centres come down, in the contacts' order.
 pub fn Grasp.fingers(self) -> (Vec2, Vec2) {
-  (diameter, clearance) = (@gripper.finger_diameter, @gripper.clearance)
+  travel = @gripper.travel(@width) else panic("the jaws open far enough for a grasp")
   (
-    Finger.on(@first, @second, diameter, clearance).down(),
-    Finger.on(@second, @first, diameter, clearance).down(),
+    Finger.on(@first, @second, @gripper.finger_diameter, travel).down(),
+    Finger.on(@second, @first, @gripper.finger_diameter, travel).down(),
   )
 }
 

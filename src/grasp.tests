@@ -93,6 +93,44 @@ test "a finger stands out at right angles to its edge, and comes down along the 
   expect (top - Vec2 { x: 58.0, y: 68.0 }).length() < 1e-12
 }
 
+test "an opening that's rounded up to a step has to be one that the jaws reach" {
+  gripper = Gripper { ..gripper_of(0.0, 63.0, 0.5), clearance: each(0.0, 1.0), opening_step: 7.0 }
+  expect across_plate(gripper, 40.0, 40.0) is not none
+  expect across_plate(Gripper { ..gripper, max_width: 62.999999 }, 40.0, 40.0) is none
+  expect gripper.without_fingers()?.max_width == 63.0 - 2.0 * gripper.clearance
+  expect Gripper { ..gripper, max_width: 62.0 }.without_fingers()?.max_width
+    == 56.0 - 2.0 * gripper.clearance
+  expect Gripper { ..gripper, min_width: 57.0, max_width: 62.0 }.without_fingers() is none
+}
+
+test "the fingers need room to come down at the rounded opening" {
+  // The prong is 10 wide, and so is the slot beside it.
+  fork = outline.parse("0 0\n30 0\n30 30\n20 30\n20 10\n10 10\n10 30\n0 30")
+  (inner, outer) = (contact_on(fork.edges[3], 0.5), contact_on(fork.edges[1], 2.0 / 3.0))
+  (finger_diameter, clearance, opening_step, fits) = each(
+    (6.0, 3.5, 6.0, true),
+    (6.0, 3.5, 6.1, false),
+    (6.0, 4.0, 0.1, true),
+    (0.0, 0.0, 30.0, true),
+    (0.0, 0.0, 31.0, false),
+  )
+  gripper = Gripper { ..gripper_of(0.0, 100.0, 0.5), finger_diameter, clearance, opening_step }
+  expect (accept(gripper, fork, inner, outer) is not none) == fits
+}
+
+test "each finger comes down half of a step's extra further out, along the jaw line" {
+  gripper = Gripper {
+    ..gripper_of(0.0, 100.0, 1.0),
+    finger_diameter: 8.0,
+    clearance: 1.0,
+    opening_step: 17.0,
+  }
+
+  (bottom, top) = across_plate(gripper, 10.0, 55.0)?.fingers() else panic("refused")
+  expect (bottom - Vec2 { x: 7.0, y: -8.0 }).length() < 1e-12
+  expect (top - Vec2 { x: 58.0, y: 68.0 }).length() < 1e-12
+}
+
 type Step = Int where 0 <= it <= 80
 type Percent = Int where 0 <= it <= 150
 

@@ -11,20 +11,20 @@ pub spec fn has_room(
   first: Contact,
   second: Contact,
   diameter: F64,
-  clearance: F64,
+  travel: F64,
 ) -> Bool {
   radius = diameter / 2.0
   doubt = 2e-14 * (shape.radius + norm(shape.centre.x, shape.centre.y)) + 2e-14 * radius
   (one, other) = (closed_at(first, radius), closed_at(second, radius))
-  (diameter == 0.0 and clearance == 0.0)
+  (diameter == 0.0 and travel == 0.0)
     or ((other.x - one.x).hypot(other.y - one.y) >= radius + radius - doubt
-      and is_path_clear(shape.edges, one, away_from(second, first), clearance, radius, doubt)
-      and is_path_clear(shape.edges, other, away_from(first, second), clearance, radius, doubt))
+      and is_path_clear(shape.edges, one, away_from(second, first), travel, radius, doubt)
+      and is_path_clear(shape.edges, other, away_from(first, second), travel, radius, doubt))
 }
 
 // Where the centre of the finger on `touch` comes down.
-pub spec fn down_at(touch: Contact, opposite: Contact, diameter: F64, clearance: F64) -> Vec2 {
-  moved(closed_at(touch, diameter / 2.0), away_from(opposite, touch), clearance)
+pub spec fn down_at(touch: Contact, opposite: Contact, diameter: F64, travel: F64) -> Vec2 {
+  moved(closed_at(touch, diameter / 2.0), away_from(opposite, touch), travel)
 }
 
 // The path starts at `from`, where the finger is closed, and runs for `travel` along `way`.
