@@ -53,22 +53,28 @@ fn seats_on(gripper: Gripper, shape: Outline, index: Size) -> List<Span> {
 // The walls that a finger on one edge could reach. They're seen from the line that its closed
 // centre can slide on: x is along the edge, and y is outward from that line.
 pub type Surroundings {
+  start: Vec2,
   along: Vec2,
   outward: Vec2,
   walls: List<Wall>,
   radius: F64,
-  travel: F64,
-  slack: F64,  // An overlap this shallow is only touching.
+  travel: F64,  // This is the clearance, which is the least that a finger travels.
+  slack: F64,   // An overlap this shallow is only touching.
 }
 
 // `side` is at right angles to the wall, and as long as the finger's radius.
 data Wall { start: Vec2, end: Vec2, side: Vec2 }
 
+// From the place x, the finger's path runs out along `way` for `travel + growth * x`.
+data Path { way: Vec2, travel: F64, growth: F64 = 0.0 }
+
+fn Path.travel_at(self, x: F64) -> F64 { @travel + @growth * x }
+
 pub fn Surroundings.of(gripper: Gripper, shape: Outline, edge: Edge) -> Surroundings {
   (along, outward) = ((edge.end - edge.start).unit(), -edge.normal)
   (radius, travel) = (gripper.finger_diameter / 2.0, gripper.clearance)
   slack = finger.rounding(shape, radius) / 2.0
-  (reach, length) = (radius + travel, edge.length())
+  (reach, length) = (radius + travel + gripper.opening_step / 2.0, edge.length())
   var walls = List<Wall>()
   for other in shape.edges {
     (from, to) = (other.start - edge.start, other.end - edge.start)
@@ -80,27 +86,57 @@ pub fn Surroundings.of(gripper: Gripper, shape: Outline, edge: Edge) -> Surround
     walls.push(Wall { start, end, side })
   }
 
-  Surroundings { along, outward, walls, radius, travel, slack }
+  Surroundings { start: edge.start, along, outward, walls, radius, travel, slack }
 }
 
 // Returns what's left of these spans for a finger whose path runs out in some direction from `one`
 // to `other`. That's exact if they're the same, and otherwise may leave too much. It takes out the
 // places where one wall blocks both, since that wall then blocks every path between them.
 pub fn Surroundings.free(self, spans: [Span], one: Vec2, other: Vec2) -> List<Span> {
-  ways = [@seen(one), @seen(other)]
+  @free_between(
+    spans,
+    Path { way: @seen(one), travel: @travel },
+    Path { way: @seen(other), travel: @travel },
+  )
+}
+
+// The same, for jaws that close from this opening, with the other finger on `opposite`.
+pub fn Surroundings.free_from(
+  self,
+  opening: F64,
+  opposite: Edge,
+  spans: [Span],
+  one: Vec2,
+  other: Vec2,
+) -> List<Span> {
+  @free_between(spans, @path_from(opening, opposite, one), @path_from(opening, opposite, other))
+}
+
+// A finger travels half of what the grip's width leaves of the opening, and that width changes
+// evenly along the edge. As the jaw line turns, the path's end follows a curve that bulges outward,
+// so a wall that blocks two paths still blocks those between them.
+fn Surroundings.path_from(self, opening: F64, opposite: Edge, direction: Vec2) -> Path {
+  (way, facing) = (@seen(direction), opposite.normal.dot(direction))
+  if not (facing > 0.0) { return Path { way, travel: 0.0 } }
+  travel = (opening - opposite.normal.dot(@start - opposite.start) / facing) / 2.0
+  growth = -opposite.normal.dot(@along) / facing / 2.0
+  Path { way, travel: if growth == 0.0 { max(travel, 0.0) } else { travel }, growth }
+}
+
+fn Surroundings.free_between(self, spans: [Span], one: Path, other: Path) -> List<Span> {
   var left = copy spans, before = (nowhere, nowhere)
   for index, wall in @walls {
     if left.is_empty() { break }
     all_left = Span { low: left[0].low, high: left[left.size - 1].high }
-    by_one = @blocked_by(wall, ways[0], all_left)
-    by_other = if one == other { by_one } else { @blocked_by(wall, ways[1], all_left) }
+    by_one = @blocked_by(wall, one, all_left)
+    by_other = if one == other { by_one } else { @blocked_by(wall, other, all_left) }
     @take_out(edit left, by_one.overlap(by_other))
 
     // So do two walls, if the corner that joins them is between the paths. Otherwise a thin finger
     // would seem to have a way through every corner.
     if index > 0 and @walls[index - 1].end == wall.start {
       by_either = before.0.joined(by_one).overlap(before.1.joined(by_other))
-      @take_out(edit left, by_either.overlap(@straddling(wall.start, ways[0], ways[1])))
+      @take_out(edit left, by_either.overlap(straddling(wall.start, one, other)))
     }
 
     before = (by_one, by_other)
@@ -113,11 +149,19 @@ fn Surroundings.seen(self, direction: Vec2) -> Vec2 {
   Vec2 { x: direction.dot(@along), y: direction.dot(@outward) }
 }
 
-// Returns the places from which paths in these two directions pass on either side of a corner.
-fn Surroundings.straddling(self, corner: Vec2, one: Vec2, other: Vec2) -> Span {
-  if not (0.0 < corner.y <= min(one.y, other.y) * @travel) { return nowhere }
+// Returns the places from which these two paths pass on either side of a corner.
+fn straddling(corner: Vec2, one: Path, other: Path) -> Span {
+  if not (corner.y > 0.0) { return nowhere }
   var places = nowhere
-  for way in [one, other] { places.include(corner.x - corner.y * way.x / way.y) }
+  for path in [one, other] {
+    places.include(corner.x - corner.y * path.way.x / path.way.y)
+  }
+
+  for path in [one, other] {
+    shortest = min(path.travel_at(places.low), path.travel_at(places.high))
+    if not (corner.y <= path.way.y * shortest) { return nowhere }
+  }
+
   places
 }
 
@@ -140,11 +184,12 @@ fn Surroundings.take_out(self, edit spans: List<Span>, blocked: Span) {
   }
 }
 
-// Returns the places from which a path in this direction overlaps the wall. Sliding the wall back
-// along the path sweeps out a parallelogram, and they're within the finger's radius of that. It may
-// return nowhere if none of them is in `wanted`.
-fn Surroundings.blocked_by(self, wall: Wall, way: Vec2, wanted: Span) -> Span {
-  path = way * @travel
+// Returns the places from which the path overlaps the wall. If it's equally long from all of them,
+// then sliding the wall back along it sweeps out a parallelogram, and they're within the finger's
+// radius of that. It may return nowhere if none of them is in `wanted`.
+fn Surroundings.blocked_by(self, wall: Wall, route: Path, wanted: Span) -> Span {
+  way = route.way
+  path = way * max(route.travel_at(wanted.low), route.travel_at(wanted.high))
   var blocked = nowhere
   if min(wall.start.y, wall.end.y) - path.y >= @radius - @slack { return blocked }
 
@@ -158,11 +203,9 @@ fn Surroundings.blocked_by(self, wall: Wall, way: Vec2, wanted: Span) -> Span {
     return blocked
   }
 
+  if route.growth != 0.0 { return @blocked_on_slant(wall, route) }
   for corner in [wall.start, wall.end, wall.start - path, wall.end - path] {
-    if corner.y.abs() > @radius { continue }
-    half_chord = ((@radius - corner.y) * (@radius + corner.y)).sqrt()
-    blocked.include(corner.x - half_chord)
-    blocked.include(corner.x + half_chord)
+    blocked.include_circle(corner, @radius)
   }
 
   for sign in [-1.0, 1.0] {
@@ -174,6 +217,60 @@ fn Surroundings.blocked_by(self, wall: Wall, way: Vec2, wanted: Span) -> Span {
   }
 
   blocked
+}
+
+// The same, where the path's length changes along the edge, so that the finger comes down on a
+// slanted line. At the first and the last place that's blocked, it touches the wall as it comes
+// down or as it closes, or else it grazes an end of the wall on the way.
+fn Surroundings.blocked_on_slant(self, wall: Wall, path: Path) -> Span {
+  (origin, along) = (Vec2 { x: 0.0, y: 0.0 }, Vec2 { x: 1.0, y: 0.0 })
+  (down, slant) = (path.way * path.travel, along + path.way * path.growth)
+  var blocked = nowhere
+  beyond = min(slant.cross(wall.start - down), slant.cross(wall.end - down)) / slant.length()
+  if beyond >= @radius - @slack { return blocked }
+
+  // Past the place where it has no length, there's no path.
+  last = -path.travel / path.growth
+  with_path = if path.growth > 0.0 {
+    Span { low: last, high: F64.infinity() }
+  } else {
+    Span { low: -F64.infinity(), high: last }
+  }
+
+  for (from, rate) in [(origin, along), (down, slant)] {
+    places = @overlapping(wall, from, rate).overlap(with_path)
+    if places.low <= places.high { blocked = blocked.joined(places) }
+  }
+
+  aside = path.way.left() * @radius
+  for centre in [wall.start + aside, wall.start - aside, wall.end + aside, wall.end - aside] {
+    distance = centre.y / path.way.y
+    place = centre.x - distance * path.way.x
+    if 0.0 <= distance <= path.travel_at(place) + @slack { blocked.include(place) }
+  }
+
+  blocked
+}
+
+// Returns each x for which a finger at `from + rate * x` overlaps or touches the wall.
+fn Surroundings.overlapping(self, wall: Wall, from: Vec2, rate: Vec2) -> Span {
+  along = rate.unit()
+  (start, end) = ((wall.start - from).seen_from(along), (wall.end - from).seen_from(along))
+  side = wall.side.seen_from(along)
+  var places = nowhere
+  places.include_circle(start, @radius)
+  places.include_circle(end, @radius)
+  places.include_crossing(start + side, end + side)
+  places.include_crossing(start - side, end - side)
+  Span { low: places.low / rate.length(), high: places.high / rate.length() }
+}
+
+// Includes each x at which this circle crosses y = 0, if it does.
+fn Span.include_circle(edit self, centre: Vec2, radius: F64) {
+  if centre.y.abs() > radius { return }
+  half_chord = ((radius - centre.y) * (radius + centre.y)).sqrt()
+  @include(centre.x - half_chord)
+  @include(centre.x + half_chord)
 }
 
 // Includes the x at which the line between two points crosses y = 0, if it does.

@@ -82,3 +82,41 @@ test "a place is free for a direction if the finger has room, and then it's in a
     }
   }
 }
+
+test "from a fixed opening, a finger needs less room where its grip is wider" {
+  // The prong widens from 10 at its tip to 20 at its root, beside a slot that's 6 wide.
+  shape = outline.parse("0 0\n36 0\n26 50\n16 50\n16 0.5\n10 0.5\n10 50\n0 50")
+  gripper = Gripper { ..plain, finger_diameter: 2.0, opening_step: 22.0 }
+  (around, out) = (Surroundings.of(gripper, shape, shape.edges[3]), Vec2 { x: -1.0, y: 0.0 })
+  free = around.free_from(22.0, shape.edges[1], [Span { low: 0.0, high: 40.0 }], out, out)
+  expect free.size == 1 and free[0].low.is_near(20.0, 1e-12) and free[0].high == 40.0
+}
+
+test "a place is free from an opening if the finger has room to close from it" (seed: Int) {
+  var rng = random.new(seed)
+  shape = samples.random_outline(edit rng, 16)
+  radius = if rng.below(3) == 0 { 0.0 } else { rng.float() * 5.0 }
+  gripper = Gripper { ..plain, finger_diameter: 2.0 * radius, opening_step: 60.0 }
+  for edge in shape.edges {
+    around = Surroundings.of(gripper, shape, edge)
+    for opposite in shape.edges {
+      at = rng.float() * edge.length()
+      point = edge.start + (edge.end - edge.start).unit() * at
+      line = point - opposite.start.toward(opposite.end, rng.float())
+      if edge.normal.dot(line) > -0.1 or opposite.normal.dot(line) < 0.1 { continue }
+      (direction, travel) = (line.unit(), rng.float() * rng.float() * 30.0)
+      closed = point - edge.normal * radius
+      has_room = samples.deepest_overlap(shape, closed, closed + direction * travel, radius) < 1e-9
+
+      (opening, whole) = (line.length() + 2.0 * travel, Span { low: 0.0, high: edge.length() })
+      seats = around.free([whole], direction, direction)
+      free = around.free_from(opening, opposite, seats, direction, direction)
+      expect has(free, at) == has_room
+
+      // A place is never taken out for a range of directions that includes one with room.
+      spread = [-1.0, 1.0].map(sign => (direction + direction.left() * sign * rng.float()).unit())
+      if not has_room or spread.any(way => edge.normal.dot(way) >= 0.0) { continue }
+      expect has(around.free_from(opening, opposite, [whole], spread[0], spread[1]), at)
+    }
+  }
+}

@@ -16,6 +16,11 @@ pub fn Vec2.unit(self) -> Vec2 { self / @length() }
 // Returns this vector after a quarter turn counterclockwise.
 pub fn Vec2.left(self) -> Vec2 { Vec2 { x: -@y, y: @x } }
 
+// Returns this vector in axes whose x runs along a direction of length 1.
+pub fn Vec2.seen_from(self, direction: Vec2) -> Vec2 {
+  Vec2 { x: direction.dot(self), y: direction.cross(self) }
+}
+
 // Returns the angle between two directions, from 0 to pi.
 pub fn Vec2.angle_to(self, other: Vec2) -> F64 { @cross(other).abs().atan2(@dot(other)) }
 
@@ -30,5 +35,6 @@ test "lengths, turns and angles" {
   expect v.cross(v.left()) == 25.0
   expect v.angle_to(v - v.left()).to_degrees().is_near(45.0, 1e-12)
   expect v.angle_to(-v).to_degrees().is_near(180.0, 1e-12)
+  expect v.seen_from(Vec2 { x: 0.0, y: 1.0 }) == Vec2 { x: 4.0, y: -3.0 }
   expect v.toward(-v, 0.25) == v / 2
 }
