@@ -4,6 +4,8 @@
 // again over the jaw line's turn, since the best place for a line in one direction still has a
 // closed form. But now a wall can cut off any range of turns. So this keeps halving the ranges, and
 // drops one when it can show that no grip there beats the best so far.
+// A step can only lengthen the fingers' paths, so places are first found as if there were none, and
+// are then split by their opening.
 // All of this only proposes contacts, and `grasp.accept` decides.
 import ./grasp { Grasp, Gripper }
 import ./outline { Edge, Outline }
@@ -125,8 +127,10 @@ spec fn Fitting.is_own(self, grip: Grasp?) -> Bool {
 data Range { low: F64, high: F64, hope: F64 }
 
 fn Range.middle(self) -> F64 { (@low + @high) / 2.0 }
-fn Range.least_turn(self) -> F64 { min(@low.abs(), @high.abs()) }
 fn Range.most_turn(self) -> F64 { max(@low.abs(), @high.abs()) }
+
+// The grips that have a contact in each of two spans, and one of these widths.
+data Patch { one: Span, other: Span, widths: Span }
 
 fn Fitting.best(self) -> Grasp? {
   claim @is_own(result)
@@ -193,14 +197,11 @@ fn Fitting.best_at(self, turn: F64, floor: F64) -> Grasp? {
   var best: Grasp? = none
   for one in on_first {
     for other in on_second {
-      // Rounding may put a contact that's exactly at a limit just over it, so then this backs off.
-      for inset in [0.0, @shape.blur()] {
-        chord =
-          @centred_chord(direction, one.widened(-inset), other.widened(-inset), widths) else break
-        rough = @pair.accept_at(chord, direction, is_critical: true) else continue
-        if not (rough.quality > max(floor, to_beat(best))) { break }
-        best = grasp.accept(@gripper, @shape, rough.first, rough.second) else continue
-        break
+      patch = Patch { one, other, widths }
+      if @best_in(@pair, patch, direction, max(floor, to_beat(best))) is some(found) {
+        best = found
+      } else if @best_in_steps(patch, turn, max(floor, to_beat(best))) is some(found) {
+        best = found
       }
     }
   }
@@ -208,33 +209,138 @@ fn Fitting.best_at(self, turn: F64, floor: F64) -> Grasp? {
   best
 }
 
-// Take any grip in the range, and swing its jaw line about its middle until it has the range's
-// middle turn. Its contacts slide by at most `shift`, and along the line by at most `drift`. So it
-// can't be much more centred than the best chord with that turn, given that much more room.
+// Returns the patch's most centred chord as a grip, if it's accepted and its quality is above
+// `floor`.
+fn Fitting.best_in(self, pair: Pair, patch: Patch, direction: Vec2, floor: F64) -> Grasp? {
+  proved require identical((pair.first, pair.second), (@pair.first, @pair.second))
+  claim @is_own(result)
+
+  // Rounding may put a contact that's exactly at a limit just over it, so then this backs off.
+  for inset in [0.0, @shape.blur()] {
+    chord = try @centred_chord(
+      direction,
+      patch.one.widened(-inset),
+      patch.other.widened(-inset),
+      patch.widths,
+    )
+    rough = pair.accept_at(chord, direction, is_critical: true) else continue
+    if not (rough.quality > floor) { return none }
+    if grasp.accept(@gripper, @shape, rough.first, rough.second) is some(found) { return found }
+  }
+
+  none
+}
+
+// Returns the best grip in a patch whose most centred chord has no room for a step's extra travel.
+fn Fitting.best_in_steps(self, patch: Patch, turn: F64, floor: F64) -> Grasp? {
+  claim @is_own(result)
+
+  if @gripper.opening_step == 0.0 { return none }
+  swing = @swing(turn, turn)
+  direction = swing.direction
+  chord = try @loosest_chord(patch, swing)
+  if not (@hope_for(chord, swing) > floor) { return none }
+
+  // Rounding may put a chord just over a step. This pair tries moving it back.
+  pair = Pair.new(@gripper, @shape, @pair.first, @pair.second)
+  var best: Grasp? = none
+  for piece in @split(patch, chord.width(direction), direction, direction) {
+    if not (@hope_in(piece, swing) > max(floor, to_beat(best))) { continue }
+    if @best_in(pair, piece, direction, max(floor, to_beat(best))) is some(found) { best = found }
+  }
+
+  best
+}
+
+// Splits a patch into the grips that have the same opening as this width, those that are narrower
+// and those that are wider. Only the first are cut down to where the fingers have room from that
+// opening. That's enough if the width is the most centred chord's: the others are then at their
+// best on a step, where there's no extra travel.
+fn Fitting.split(self, patch: Patch, width: F64, one: Vec2, other: Vec2) -> List<Patch> {
+  // A width that's on a step, to within rounding, is left to the narrower piece.
+  past = width + @pair.first.blur() + @pair.second.blur()
+  low = past - @gripper.opening(past).floor_mod(@gripper.opening_step)
+  high = low + @gripper.opening_step
+  (opening, widths) = (@gripper.opening(high), patch.widths.overlap(Span { low, high }))
+  on_first = @around.0.free_from(opening, @pair.second, [patch.one], -one, -other)
+  on_second = @around.1.free_from(opening, @pair.first, [patch.other], one, other)
+  var pieces = List<Patch>()
+  for first in on_first {
+    for second in on_second { pieces.push(Patch { one: first, other: second, widths }) }
+  }
+
+  pieces.push(Patch { ..patch, widths: Span { ..patch.widths, high: min(low, patch.widths.high) } })
+  pieces.push(Patch { ..patch, widths: Span { ..patch.widths, low: max(high, patch.widths.low) } })
+  pieces.retain(piece => piece.widths.low <= piece.widths.high)
+  pieces
+}
+
 fn Fitting.range(self, low: F64, high: F64) -> Range {
   var range = Range { low, high, hope: -F64.infinity() }
-  (direction, tilt) = (@pair.direction_at(range.middle()), @tilt_at(range.middle()))
-  swing = (high - low) / 2.0
-  shift = @longest / 2.0 * swing / tilt.cos()
-  drift = shift * tilt.sin()
-  widths = Span { low: @narrowest_at(range.least_turn()) * swing.cos(), high: @longest }
-
-  (on_first, on_second) = @free_spans(@pair.direction_at(low), @pair.direction_at(high))
+  swing = @swing(low, high)
+  widths = Span { low: @narrowest_at(swing.least_turn), high: @longest }
+  (from, to) = (@pair.direction_at(low), @pair.direction_at(high))
+  (on_first, on_second) = @free_spans(from, to)
   for one in on_first {
     for other in on_second {
-      chord = @centred_chord(
-        direction,
-        one.widened(shift),
-        other.widened(shift),
-        widths.widened(2.0 * drift),
-      ) else continue
-      offset = max((chord.middle() - @shape.centre).length() - drift, 0.0)
-      quality = grasp.quality_of(@gripper, @shape, @tilt_at(range.least_turn()), offset)
-      range.hope = max(range.hope, quality)
+      patch = Patch { one, other, widths }
+      chord = @loosest_chord(patch, swing) else continue
+      hope = @hope_for(chord, swing)
+      if @gripper.opening_step == 0.0 {
+        range.hope = max(range.hope, hope)
+      } else if hope > range.hope {
+        for piece in @split(patch, chord.width(swing.direction), from, to) {
+          range.hope = max(range.hope, @hope_in(piece, swing))
+        }
+      }
     }
   }
 
   range
+}
+
+// Take any grip in a range of turns, and swing its jaw line about its middle until it has the
+// range's middle turn. Its contacts slide by at most `shift`, and along the line by at most
+// `drift`. So it can't be much more centred than the best chord with that turn, given that much
+// more room.
+data Swing { direction: Vec2, angle: F64, shift: F64, drift: F64, least_turn: F64 }
+
+fn Fitting.swing(self, low: F64, high: F64) -> Swing {
+  (middle, angle) = ((low + high) / 2.0, (high - low) / 2.0)
+  tilt = @tilt_at(middle)
+  shift = @longest / 2.0 * angle / tilt.cos()
+  Swing {
+    direction: @pair.direction_at(middle),
+    angle,
+    shift,
+    drift: shift * tilt.sin(),
+    least_turn: min(low.abs(), high.abs()),
+  }
+}
+
+// Returns the most centred chord that a grip in the patch could be swung to.
+fn Fitting.loosest_chord(self, patch: Patch, swing: Swing) -> Chord? {
+  widths = Span { ..patch.widths, low: patch.widths.low * swing.angle.cos() }
+  @centred_chord(
+    swing.direction,
+    patch.one.widened(swing.shift),
+    patch.other.widened(swing.shift),
+    widths.widened(2.0 * swing.drift),
+  )
+}
+
+// Returns a quality that no grip can beat, if it can be swung to this chord.
+fn Fitting.hope_for(self, chord: Chord, swing: Swing) -> F64 {
+  offset = max((chord.middle() - @shape.centre).length() - swing.drift, 0.0)
+  grasp.quality_of(@gripper, @shape, @tilt_at(swing.least_turn), offset)
+}
+
+fn Fitting.hope_in(self, patch: Patch, swing: Swing) -> F64 {
+  if @loosest_chord(patch, swing) is some(chord) {
+    @hope_for(chord, swing)
+  } else {
+    -F64.infinity()
+  }
 }
 
 // Returns where on each edge its finger may have room, with a jaw line from `one` to `other`.

@@ -52,6 +52,49 @@ test "a slot that's too narrow to come down in squarely is gripped at a slant" {
   expect found.tilt.is_near(((4.0 - gripper.finger_diameter) / 5.0).acos(), 1e-6)
 }
 
+test "a wedge is gripped as near its centre as a whole number of steps allows" {
+  gripper = Gripper { ..roomy, max_width: 15.9, clearance: 2.0, opening_step: 2.0 }
+  expect is_at(best_of("0 -10\n90 0\n0 10", 1, 2, gripper), [45.0, -5.0, 45.0, 5.0])
+}
+
+const narrow_fork = [(0, 0), (30, 0), (30, 120), (14, 120), (14, 5), (10, 5), (10, 90), (0, 90)]
+
+fn turned(corners: [(Int, Int)], angle: F64) -> Text {
+  right = Vec2 { x: angle.cos(), y: angle.sin() }
+  points = corners.map(((x, y)) => right * F64(x) + right.left() * F64(y))
+  points.map(point => "{point.x} {point.y}").join("\n")
+}
+
+test "a slot that's too narrow for a step's extra travel is gripped at a slant" {
+  // The prong is 10 wide and the slot 4. The opening of 19 has to span 18 across them.
+  gripper = Gripper { ..roomy, clearance: 3.5, opening_step: 9.5 }
+  found = best_of(turned(narrow_fork, each(0.0, 1.0)), 6, 8, gripper) else panic("no grip")
+  expect found.tilt.is_near(F64(18.0 / 19.0).acos(), 1e-6)
+  expect best_of(turned(narrow_fork, 0.0), 6, 8, Gripper { ..gripper, friction: 0.3 }) is none
+}
+
+test "a grip that's drawn on a step isn't lost to rounding, however the part is turned" {
+  gripper = Gripper { ..roomy, friction: 0.1, clearance: 3.5, opening_step: 8.5 }
+  found = best_of(turned(narrow_fork, F64(each(0..40)) * 0.15), 6, 8, gripper) else panic("no grip")
+  expect found.tilt < 1e-6 and gripper.opening_in_steps(found.width)?.text() == "17"
+}
+
+test "a step that's as fine as rounding, or finer, hardly changes a score" (seed: Int) {
+  var rng = random.new(seed)
+  shape = samples.random_outline(edit rng, 14)
+  smooth = samples.with_fingers(edit rng, samples.random_gripper(edit rng))
+  stepped = Gripper { ..smooth, opening_step: F64(10.0).pow(-9.0 - 6.0 * rng.float()) }
+  (smooth_seats, stepped_seats) = (Seats.of(smooth, shape), Seats.of(stepped, shape))
+  for i in 0..shape.edges.size {
+    for j in i + 1..shape.edges.size {
+      known = best_on_edges(smooth, shape, smooth_seats, i, j) else continue
+      if not has_room_to_move(smooth, shape, known) { continue }
+      found = best_on_edges(stepped, shape, stepped_seats, i, j) else panic("no grip")
+      expect found.quality > known.quality - 1e-6
+    }
+  }
+}
+
 test "a finger is threaded through a gap that's a thousandth of the part's radius wide" {
   // A bar stands in a frame. The only way to its right side is a slanted hole in the frame.
   rise = each(5.0, 11.3, 17.77)
@@ -92,9 +135,7 @@ test "fingers that exactly fit two facing notches are found, however the part is
     (20, 22),
     (0, 22),
   ]
-  right = Vec2 { x: angle.cos(), y: angle.sin() }
-  points = corners.map(((x, y)) => right * F64(x) + right.left() * F64(y))
-  text = points.map(point => "{point.x} {point.y}").join("\n")
+  text = turned(corners, angle)
   expect best_of(text, 3, 9, Gripper { ..roomy, finger_diameter: 8.0, clearance: 2.0 }) is not none
 }
 
@@ -125,8 +166,9 @@ test "the search ends, though a slanted comb's critical turns differ only by rou
 fn model_allows(gripper: Gripper, shape: Outline, grip: Grasp) -> Bool {
   radius = gripper.finger_diameter / 2.0
   closed = [grip.first, grip.second].map(touch => touch.point - touch.edge.normal * radius)
-  out = (grip.second.point - grip.first.point).unit() * gripper.clearance
-  grip.width + 2.0 * gripper.clearance <= gripper.max_width
+  opening = samples.model_opening(gripper, grip.width)
+  out = (grip.second.point - grip.first.point).unit() * (opening - grip.width) / 2.0
+  opening <= gripper.max_width
     and samples.distance_to_corner(shape, grip.first) >= gripper.corner_margin - 1e-9
     and samples.distance_to_corner(shape, grip.second) >= gripper.corner_margin - 1e-9
     and (closed[1] - closed[0]).length() >= gripper.finger_diameter - 1e-9
@@ -136,7 +178,12 @@ fn model_allows(gripper: Gripper, shape: Outline, grip: Grasp) -> Bool {
 
 // Tries a grid of contacts on the two edges, and then finer grids around the best so far.
 fn model_best(gripper: Gripper, shape: Outline, first: Edge, second: Edge) -> F64? {
-  bare = Gripper { ..gripper, finger_diameter: 0.0, clearance: 0.0, corner_margin: 0.0 }
+  bare = Gripper {
+    min_width: gripper.min_width,
+    max_width: gripper.max_width,
+    friction: gripper.friction,
+  }
+
   var best: F64? = none, around = (0.5, 0.5)
   for reach in [0.5, 0.1, 0.02, 0.004, 0.0008] {
     (s0, t0) = around
@@ -171,10 +218,11 @@ fn is_never_ruled_out(shape: Outline, all_seats: Seats, grip: Grasp) -> Bool {
   rivals.all(rival => may_beat(grip.gripper, shape, all_seats, first - 1, second - 1, rival))
 }
 
-fn check_against_model(seed: Int) {
+fn check_against_model(seed: Int, has_step: Bool = false) {
   var rng = random.new(seed)
   shape = samples.random_outline(edit rng, 14)
-  gripper = samples.with_fingers(edit rng, samples.random_gripper(edit rng))
+  var gripper = samples.with_fingers(edit rng, samples.random_gripper(edit rng))
+  if has_step { gripper = samples.with_step(edit rng, gripper) }
   all_seats = Seats.of(gripper, shape)
   for i, first in shape.edges {
     for j in i + 1..shape.edges.size {
@@ -193,6 +241,12 @@ fn check_against_model(seed: Int) {
 
 test "the grip meets the ticket's rules, and a grid of contacts has none better" (seed: Int) {
   check_against_model(seed)
+}
+
+test "with a step, the grip meets the rules at its opening, and a grid has none better" (
+  seed: Int,
+) {
+  check_against_model(seed, has_step: true)
 }
 
 // Returns the grip again, with one of its gripper's lengths grown until it only just fits.
@@ -214,12 +268,18 @@ fn grown(grip: Grasp, shape: Outline, length: Int) -> Grasp {
   fitting
 }
 
-test "a grip whose fingers only just fit is found, or else a better one" (seed: Int) {
+fn check_tight_fits(seed: Int, has_step: Bool) {
   var rng = random.new(seed)
   shape = samples.outline_with_corners(edit rng, 12, around: (each(0.0, 1e4), 0.0))
   for i, first in shape.edges {
     for j in i + 1..shape.edges.size {
       var known = samples.tight_grip(edit rng, shape, first, shape.edges[j], 0.01) else continue
+      if has_step {
+        stepped = samples.with_step(edit rng, known.gripper)
+        wider = Gripper { ..stepped, max_width: stepped.max_width + stepped.opening_step }
+        known = grasp.accept(wider, shape, known.first, known.second) else continue
+      }
+
       for _ in 0..3 { known = grown(known, shape, rng.below(3)) }
 
       // This leaves the grip about as much room as README.md asks for.
@@ -239,6 +299,14 @@ test "a grip whose fingers only just fit is found, or else a better one" (seed: 
   }
 }
 
+test "a grip whose fingers only just fit is found, or else a better one" (seed: Int) {
+  check_tight_fits(seed, has_step: false)
+}
+
+test "so is one whose fingers only just fit at its opening in steps" (seed: Int) {
+  check_tight_fits(seed, has_step: true)
+}
+
 // True if the grip is accepted, and still is if either contact slides one way or the other by a
 // thousandth of the part's radius.
 fn has_room_to_move(gripper: Gripper, shape: Outline, grip: Grasp) -> Bool {
@@ -256,7 +324,11 @@ test "extreme fingers and sizes give an answer" {
   size = each(1e-90, 1.0, 1e100)
   length = each(5e-324, 0.1 * size, 1e300)
   wide = Gripper { min_width: 0.0, max_width: F64.max_value(), friction: each(0.0, 0.5, 1e300) }
-  gripper = each(Gripper { ..wide, finger_diameter: length }, Gripper { ..wide, clearance: length })
+  gripper = each(
+    Gripper { ..wide, finger_diameter: length },
+    Gripper { ..wide, clearance: length },
+    Gripper { ..wide, opening_step: length },
+  )
   shape = outline.parse(
     "0 0\n{size} 0\n{size} {size / 4.0}\n{size / 4.0} {size / 4.0}\n{size / 4.0} {size}\n0 {size}"
   )

@@ -49,6 +49,24 @@ pub fn with_fingers(edit rng: random.Rng, gripper: Gripper) -> Gripper {
   Gripper { ..gripper, max_width, finger_diameter, clearance, corner_margin }
 }
 
+// Gives a gripper a step, which may be far finer or coarser than the parts' details.
+pub fn with_step(edit rng: random.Rng, gripper: Gripper) -> Gripper {
+  opening_step = if rng.below(2) == 0 {
+    rng.float() * 30.0
+  } else {
+    F64(10.0).pow(1.0 - rng.float() * 5.0)
+  }
+
+  Gripper { ..gripper, opening_step }
+}
+
+// A model of how far the jaws open, in floats. It takes a width that's a hair over a step for one
+// that's on it.
+pub fn model_opening(gripper: Gripper, width: F64) -> F64 {
+  (needed, step) = (width + 2.0 * gripper.clearance, gripper.opening_step)
+  if step == 0.0 { needed } else { max(((needed - 1e-12) / step).ceil() * step, needed) }
+}
+
 // Returns a grip at random places on these edges, often their ends, by a gripper that's made to
 // only just hold it. Its limits are looser than they need to be by the fraction `room`.
 pub fn tight_grip(
