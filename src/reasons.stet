@@ -45,7 +45,8 @@ spec fn is_first_to_fail(reason: Reason, gripper: Gripper, shape: Outline) -> Bo
   if not (gripper.needs_room() and has_grip(bare, shape)) { return reason == :no_pair }
   narrowed = gripper.without_fingers() else return reason == :clearance
   with_margin = Gripper { ..narrowed, corner_margin: gripper.corner_margin }
-  opens_enough = gripper.clearance == 0.0 or has_grip(narrowed, shape)
+  opens_enough =
+    (gripper.clearance == 0.0 and gripper.opening_step == 0.0) or has_grip(narrowed, shape)
   clears_corners = gripper.corner_margin == 0.0 or has_grip(with_margin, shape)
   match reason {
     :no_pair => false
@@ -64,12 +65,21 @@ fn reason_for(gripper: Gripper, part: Part, entry: Grasp?) -> Reason? {
 // Adds the rules in turn, and returns the first that leaves no grip. All of them together are known
 // to leave none.
 fn first_rule_to_fail(gripper: Gripper, shape: Outline) -> Reason {
-  bare = Gripper { ..gripper, finger_diameter: 0.0, clearance: 0.0, corner_margin: 0.0 }
+  bare = Gripper {
+    ..gripper,
+    finger_diameter: 0.0,
+    clearance: 0.0,
+    corner_margin: 0.0,
+    opening_step: 0.0,
+  }
+
   if not gripper.needs_room() or not has_grip(bare, shape) { return :no_pair }
 
-  // This gripper has the clearance's rule for the opening, and not its rule for room.
+  // This gripper has the clearance's and the step's rule for the opening, and not their rule for
+  // room.
   narrowed = gripper.without_fingers() else return :clearance
-  if gripper.clearance > 0.0 and not has_grip(narrowed, shape) { return :clearance }
+  opens_further = gripper.clearance > 0.0 or gripper.opening_step > 0.0
+  if opens_further and not has_grip(narrowed, shape) { return :clearance }
 
   with_margin = Gripper { ..narrowed, corner_margin: gripper.corner_margin }
   if gripper.corner_margin > 0.0 and not has_grip(with_margin, shape) { return :corners }

@@ -42,3 +42,11 @@ test "the rules add up, so a grip that's far from corners has to fit the jaws to
   expect reason_of("0 -10\n90 0\n0 10", gripper) is none
   expect reason_of("0 -10\n90 0\n0 10", Gripper { ..gripper, clearance: 7.0 }) == :corners
 }
+
+test "a step can leave the jaws too little opening, or the fingers too little room" {
+  gripper = Gripper { min_width: 5.0, max_width: 30.0, friction: 0.1, clearance: each(0.0, 2.0) }
+  expect reason_of(slotted, Gripper { ..gripper, opening_step: 13.0 }) is none
+  expect reason_of(slotted, Gripper { ..gripper, opening_step: 14.0 }) == :room
+  expect reason_of(slotted, Gripper { ..gripper, opening_step: each(15.5, 31.0) }) == :clearance
+  expect reason_of(slotted, Gripper { ..gripper, max_width: 15.0, opening_step: 31.0 }) == :no_pair
+}
