@@ -1,5 +1,5 @@
 // grasp-finder FOLDER --min-opening W --max-opening W --friction MU [--out FILE]
-//   [--finger-diameter D] [--clearance C] [--corner-margin M]
+//   [--finger-diameter D] [--clearance C] [--corner-margin M] [--opening-step S]
 import cli
 import file_details
 import io
@@ -21,6 +21,7 @@ data Options {
   finger_diameter: Width = 0.0,  // how wide each round finger is
   clearance: Width = 0.0,        // how far from the part each finger comes down
   corner_margin: Width = 0.0,    // how far each contact stays from a corner
+  opening_step: Width = 0.0,     // round each opening up to a multiple of this
   out: cli.File?,                // save the table here, instead of printing it
 } where min_opening <= max_opening, "--min-opening is above --max-opening"
 
@@ -32,6 +33,7 @@ Options is cli.Cli {
   finger_diameter as "--finger-diameter D"
   clearance as "--clearance C"
   corner_margin as "--corner-margin M"
+  opening_step as "--opening-step S"
   out as "-o --out FILE"
 }
 
@@ -57,6 +59,7 @@ spec fn is_asked_for(gripper: Gripper) -> Bool {
       and gripper.finger_diameter == options.finger_diameter
       and gripper.clearance == options.clearance
       and gripper.corner_margin == options.corner_margin
+      and gripper.opening_step == options.opening_step
   }
 }
 
@@ -77,6 +80,7 @@ fn main() -> u8 {
     finger_diameter: options.finger_diameter,
     clearance: options.clearance,
     corner_margin: options.corner_margin,
+    opening_step: options.opening_step,
   }
 
   // The table could replace an outline there, or be taken for one by the next run.

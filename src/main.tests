@@ -94,15 +94,24 @@ fn check_grasp_row(row: json.Node, corners: [(F64, F64)], gripper: Gripper) {
 // Checks where a printed grasp's fingers come down, and that they hit nothing from there on.
 fn check_fingers(row: json.Node, shape: Outline, gripper: Gripper) {
   (contacts, fingers) = (points_at(row, "contacts"), points_at(row, "fingers"))
-  expect row.at("opening").float() == row.at("width").float() + 2.0 * gripper.clearance
-  expect row.at("opening").float() <= gripper.max_width
+  (opening, width) = (row.at("opening").float(), row.at("width").float())
+  if gripper.opening_step == 0.0 {
+    expect opening == width + 2.0 * gripper.clearance
+  } else {
+    // The step is in hundredths, and `decimal` refuses a number with more places.
+    hundredths = row.at("opening").decimal(0, 100_000, 2)
+    expect F64(hundredths) % (gripper.opening_step * 100.0).round() == 0.0
+    expect -1e-13 < opening - width - 2.0 * gripper.clearance < gripper.opening_step + 1e-13
+  }
+
+  expect opening <= gripper.max_width
   radius = gripper.finger_diameter / 2.0
   var closed = List<Vec2>()
   for jaw, point in contacts {
     number = row.at("edges").item(jaw).int()
     edge = shape.edges.first_where(each => each.number == number) else panic("no such edge")
     touch = Contact.at(edge, point) else panic("not on the edge")
-    closed.push(fingers[jaw] + (contacts[1 - jaw] - point).unit() * gripper.clearance)
+    closed.push(fingers[jaw] + (contacts[1 - jaw] - point).unit() * (opening - width) / 2.0)
     expect (closed[jaw] + edge.normal * radius - point).length() < 1e-9
     expect samples.deepest_overlap(shape, closed[jaw], fingers[jaw], radius) < 1e-9
     expect samples.distance_to_corner(shape, touch) > gripper.corner_margin - 1e-9
@@ -151,7 +160,8 @@ test "each printed grasp is on its own file's edges, fits the jaws and doesn't s
 test "no printed finger hits its part or the other finger, or is near a corner" (seed: Int)
     with scenarios {
   var rng = random.new(seed), shapes = List<Outline>()
-  gripper = samples.with_fingers(edit rng, samples.random_gripper(edit rng))
+  var gripper = samples.with_fingers(edit rng, samples.random_gripper(edit rng))
+  if each(false, true) { gripper.opening_step = F64(1 + rng.below(1500)) / 100.0 }
   if not gripper.needs_room() { return }
   for _ in 0..5 { shapes.push(samples.random_outline(edit rng, 24)) }
 
@@ -166,6 +176,7 @@ test "no printed finger hits its part or the other finger, or is near a corner" 
     options = "--min-opening {gripper.min_width} --max-opening {gripper.max_width}"
       + " --friction {gripper.friction} --finger-diameter {gripper.finger_diameter}"
       + " --clearance {gripper.clearance} --corner-margin {gripper.corner_margin}"
+      + " --opening-step {gripper.opening_step}"
     table = json.parse(run_command("empty {options}").stdout)
     for index, shape in shapes {
       row = table.at("parts").item(index)
@@ -325,6 +336,144 @@ test "with no size, clearance or margin, the table is as it is without those opt
   )
 }
 
+test "with a step, each opening is rounded up, and the fingers come down further out"
+    with scenarios {
+  check_table(
+    "--max-opening 30 --finger-diameter 8 --clearance 2 --corner-margin 3 --opening-step 1",
+    [
+      ("even.txt", "0 0\n64 0\n64 16\n0 16\n"),
+      ("odd.txt", "0 0\n64 0\n64 16.5\n0 16.5\n"),
+      ("triangle.txt", "0 0\n40 0\n20 35\n"),
+    ],
+    [
+      `{"gripper":{"min_opening":5,"max_opening":30,"friction":0.4,"finger_diameter":8,`
+        + `"clearance":2,"corner_margin":3,"opening_step":1},"parts":[`,
+      `{"status":"grasp","part":"even.txt","score":1,"edges":[1,3],`
+        + `"contacts":[[32,0],[32,16]],"width":16,"offset":0,"tilt_degrees":0,"opening":20,`
+        + `"fingers":[[32,-6],[32,22]]},`,
+      `{"status":"grasp","part":"odd.txt","score":1,"edges":[1,3],`
+        + `"contacts":[[32,0],[32,16.5]],"width":16.5,"offset":0,"tilt_degrees":0,"opening":21,`
+        + `"fingers":[[32,-6.25],[32,22.75]]},`,
+      `{"status":"ungraspable","part":"triangle.txt",`
+        + `"reason":"no contact pair fits the friction cone and the opening range"}`,
+    ],
+  )
+}
+
+test "a step alone is enough for the table to have openings and fingers" with scenarios {
+  check_table(
+    "--max-opening 30 --opening-step 5",
+    [("plate.txt", "0 0\n64 0\n64 16\n0 16\n"), ("strip.txt", "0 0\n64 0\n64 10\n0 10\n")],
+    [
+      `{"gripper":{"min_opening":5,"max_opening":30,"friction":0.4,"finger_diameter":0,`
+        + `"clearance":0,"corner_margin":0,"opening_step":5},"parts":[`,
+      `{"status":"grasp","part":"plate.txt","score":1,"edges":[1,3],`
+        + `"contacts":[[32,0],[32,16]],"width":16,"offset":0,"tilt_degrees":0,"opening":20,`
+        + `"fingers":[[32,-2],[32,18]]},`,
+      `{"status":"grasp","part":"strip.txt","score":1,"edges":[1,3],`
+        + `"contacts":[[32,0],[32,10]],"width":10,"offset":0,"tilt_degrees":0,"opening":10,`
+        + `"fingers":[[32,0],[32,10]]}`,
+    ],
+  )
+}
+
+test "a step may be a fraction" with scenarios {
+  check_table(
+    "--max-opening 30 --clearance 1 --opening-step 0.25",
+    [("upright.txt", "0 0\n16.125 0\n16.125 64\n0 64\n")],
+    [
+      `{"gripper":{"min_opening":5,"max_opening":30,"friction":0.4,"finger_diameter":0,`
+        + `"clearance":1,"corner_margin":0,"opening_step":0.25},"parts":[`,
+      `{"status":"grasp","part":"upright.txt","score":1,"edges":[2,4],`
+        + `"contacts":[[16.125,32],[0,32]],"width":16.125,"offset":0,"tilt_degrees":0,`
+        + `"opening":18.25,"fingers":[[17.1875,32],[-1.0625,32]]}`,
+    ],
+  )
+}
+
+test "a step needn't move a grip that's against a wall" with scenarios {
+  check_table(
+    "--max-opening 24 --finger-diameter 8 --opening-step 3",
+    [
+      (
+        "plus.txt",
+        "0 24\n48 24\n48 0\n80 0\n80 24\n128 24\n128 40\n80 40\n80 64\n48 64\n48 40\n0 40\n",
+      ),
+    ],
+    [
+      `{"gripper":{"min_opening":5,"max_opening":24,"friction":0.4,"finger_diameter":8,`
+        + `"clearance":0,"corner_margin":0,"opening_step":3},"parts":[`,
+      `{"status":"grasp","part":"plus.txt","score":0.844957,"edges":[1,11],`
+        + `"contacts":[[44,24],[44,40]],"width":16,"offset":20,"tilt_degrees":0,"opening":18,`
+        + `"fingers":[[44,19],[44,45]]}`,
+    ],
+  )
+}
+
+test "a step of 0 leaves the table with fingers as it is" with scenarios {
+  check_table(
+    "--max-opening 30 --finger-diameter 8 --clearance 2 --corner-margin 3 --opening-step 0",
+    [("odd.txt", "0 0\n64 0\n64 16.5\n0 16.5\n")],
+    [
+      `{"gripper":{"min_opening":5,"max_opening":30,"friction":0.4,"finger_diameter":8,`
+        + `"clearance":2,"corner_margin":3},"parts":[`,
+      `{"status":"grasp","part":"odd.txt","score":1,"edges":[1,3],`
+        + `"contacts":[[32,0],[32,16.5]],"width":16.5,"offset":0,"tilt_degrees":0,"opening":20.5,`
+        + `"fingers":[[32,-6],[32,22.5]]}`,
+    ],
+  )
+}
+
+test "a step of 0 leaves the table without fingers as it is" with scenarios {
+  check_table(
+    "--max-opening 30 --opening-step 0",
+    [("odd.txt", "0 0\n64 0\n64 16.5\n0 16.5\n")],
+    [
+      `{"gripper":{"min_opening":5,"max_opening":30,"friction":0.4},"parts":[`,
+      `{"status":"grasp","part":"odd.txt","score":1,"edges":[1,3],`
+        + `"contacts":[[32,0],[32,16.5]],"width":16.5,"offset":0,"tilt_degrees":0}`,
+    ],
+  )
+}
+
+test "an opening is written as the decimal that its steps stand for" with scenarios {
+  (height, options, opening) = each(
+    ("0.25", "--opening-step 0.1", "0.3"),
+    ("0.1", "--clearance 0.1 --opening-step 0.1", "0.3"),
+    ("16.1", "--opening-step 0.3333333333333333", "16.3333333333333317"),
+  )
+
+  with_tool(() => {
+    write_file("empty/plate", "0 0\n64 0\n64 {height}\n0 {height}")
+    printed = run_command("empty --min-opening 0 --max-opening 30 --friction 0.4 {options}").stdout
+    expect printed.contains(`"opening":` + opening + ",")
+  })
+}
+
+test "a step never opens the jaws too far, or brings a finger down on the part" with scenarios {
+  check_table(
+    "--max-opening 23.5 --finger-diameter 4 --clearance 0.5 --opening-step 11.5",
+    [
+      ("plate22.txt", "0 0\n64 0\n64 22\n0 22\n"),
+      ("plate22half.txt", "0 0\n64 0\n64 22.5\n0 22.5\n"),
+      (
+        "slot5.txt",
+        "56 4\n56 68\n128 68\n128 0\n77 0\n77 64\n72 64\n72 0\n0 0\n0 68\n51 68\n51 4\n",
+      ),
+    ],
+    [
+      `{"gripper":{"min_opening":5,"max_opening":23.5,"friction":0.4,"finger_diameter":4,`
+        + `"clearance":0.5,"corner_margin":0,"opening_step":11.5},"parts":[`,
+      `{"status":"grasp","part":"plate22.txt","score":1,"edges":[1,3],`
+        + `"contacts":[[32,0],[32,22]],"width":22,"offset":0,"tilt_degrees":0,"opening":23,`
+        + `"fingers":[[32,-2.5],[32,24.5]]},`,
+      `{"status":"ungraspable","part":"plate22half.txt",`
+        + `"reason":"the jaws don't open far enough for the clearance"},`,
+      `{"status":"ungraspable","part":"slot5.txt","reason":"no room for the fingers"}`,
+    ],
+  )
+}
+
 test "a triangle that's closed with a rounding error is still ungraspable" with scenarios {
   with_tool(() => {
     // A script that goes once round a circle writes this.
@@ -367,6 +516,9 @@ test "a wrong command line is refused, and changes nothing" with scenarios {
     ("{command} --clearance nan", "--clearance"),
     ("{command} --finger-diameter inf", "--finger-diameter"),
     ("{command} --corner-margin wide", "--corner-margin"),
+    ("{command} --opening-step -0.5", "--opening-step: must be 0 or more"),
+    ("{command} --opening-step nan", "--opening-step"),
+    ("{command} --opening-step inf", "--opening-step"),
     (command.replace("parts", "nowhere"), "no such file or folder"),
     ("parts --min-opening 5 --max-opening 30", "--friction"),
   )

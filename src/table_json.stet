@@ -4,6 +4,7 @@ import ./grasp { Grasp, Gripper }
 import ./parts { Part }
 import ./reasons { Reason }
 import ./room
+import ./steps { Opening }
 import ./survey
 
 // Here and in a row, the optional fields are left out unless the gripper needs room.
@@ -14,13 +15,14 @@ data Settings is Json {
   finger_diameter: F64? = none,
   clearance: F64? = none,
   corner_margin: F64? = none,
+  opening_step: F64? = none,  // This is left out unless it's above 0.
 }
 
 type Row = grasp(GraspRow) | ungraspable(UngraspableRow)
 
 Row is Json { tag = :member("status") }
 
-// Only the score is rounded, so the cell gets the very numbers that were accepted.
+// Only the score is rounded here, so the cell gets the very numbers that were accepted.
 data GraspRow {
   part: Text,
   score: F64,
@@ -29,7 +31,7 @@ data GraspRow {
   width: F64,
   offset: F64,
   tilt_degrees: F64,
-  opening: F64? = none,
+  opening: json.Number? = none,  // A whole number of steps may have more digits than a float.
   fingers: ((F64, F64), (F64, F64))? = none,
 }
 
@@ -57,6 +59,8 @@ pub fn render(
     settings.clearance = gripper.clearance
     settings.corner_margin = gripper.corner_margin
   }
+
+  if gripper.opening_step > 0.0 { settings.opening_step = gripper.opening_step }
 
   lines = rows(all_parts, entries, all_reasons).map(row => "\n{json.encode(row)}")
   `{"gripper":` + json.encode(settings) + `,"parts":[` + lines.join(",") + "\n]}\n"
@@ -98,18 +102,28 @@ spec fn describes(row: GraspRow, found: Grasp) -> Bool {
 
 // The opening is one that the jaws can reach, and the fingers come down where room was checked.
 spec fn describes_fingers(row: GraspRow, found: Grasp) -> Bool {
-  (diameter, clearance) = (found.gripper.finger_diameter, found.gripper.clearance)
-  if diameter == 0.0 and clearance == 0.0 and found.gripper.corner_margin == 0.0 {
+  gripper = found.gripper
+  (diameter, clearance, step) = (gripper.finger_diameter, gripper.clearance, gripper.opening_step)
+  if diameter == 0.0 and clearance == 0.0 and gripper.corner_margin == 0.0 and step == 0.0 {
     return row.opening is none and row.fingers is none
   }
 
-  one = room.down_at(found.first, found.second, diameter, clearance)
-  other = room.down_at(found.second, found.first, diameter, clearance)
-  row.opening is some(opening)
-    and identical(opening, found.width + 2.0 * clearance)
-    and opening <= found.gripper.max_width
-    and row.fingers is some(fingers)
-    and identical(fingers, ((one.x, one.y), (other.x, other.y)))
+  written = row.opening else return false
+  if step == 0.0 {
+    return written.source == json.encode(found.width + 2.0 * clearance)
+      and found.width + 2.0 * clearance <= gripper.max_width
+      and has_fingers_at(row, found, clearance)
+  }
+
+  Opening.of(found.width, clearance, step, gripper.max_width) is some(opening)
+    and written.source == opening.text()
+    and has_fingers_at(row, found, opening.travel)
+}
+
+spec fn has_fingers_at(row: GraspRow, found: Grasp, travel: F64) -> Bool {
+  one = room.down_at(found.first, found.second, found.gripper.finger_diameter, travel)
+  other = room.down_at(found.second, found.first, found.gripper.finger_diameter, travel)
+  row.fingers is some(fingers) and identical(fingers, ((one.x, one.y), (other.x, other.y)))
 }
 
 fn row_of(part: Part, entry: Grasp?, why_not: Reason?) -> Row {
@@ -135,9 +149,18 @@ fn row_of(part: Part, entry: Grasp?, why_not: Reason?) -> Row {
 
   if found.gripper.needs_room() {
     (one, other) = found.fingers()
-    row.opening = found.gripper.opening(found.width)
+    row.opening = opening_of(found)
     row.fingers = ((one.x, one.y), (other.x, other.y))
   }
 
   :grasp(row)
+}
+
+fn opening_of(found: Grasp) -> json.Number {
+  text = match found.gripper.opening_in_steps(found.width) {
+    some(opening) => opening.text()
+    none => json.encode(found.gripper.opening(found.width))
+  }
+
+  json.Number.of(text) else panic("an opening is a finite number")
 }
