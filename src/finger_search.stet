@@ -96,6 +96,7 @@ type Fitting {
   seats: ([Span], [Span]),
   around: (Surroundings, Surroundings),
   longest: F64,  // No grip on these edges is wider.
+  least_tilt: F64,
 }
 
 // `bare` is the gripper without its fingers.
@@ -115,6 +116,7 @@ fn Fitting.new(
     seats: (all_seats.on(i), all_seats.on(j)),
     around: (Surroundings.of(gripper, shape, first), Surroundings.of(gripper, shape, second)),
     longest: min(bare.max_width, farthest_apart(first, second)),
+    least_tilt: search.least_tilt(first, second),
   }
 }
 
@@ -183,9 +185,7 @@ fn Fitting.is_narrow(self, range: Range) -> Bool {
     <= resolution * @shape.radius * @tilt_at(range.most_turn()).cos()
 }
 
-fn Fitting.tilt_at(self, turn: F64) -> F64 {
-  search.least_tilt(@pair.first, @pair.second) + turn.abs()
-}
+fn Fitting.tilt_at(self, turn: F64) -> F64 { @least_tilt + turn.abs() }
 
 // Returns the best grip whose jaw line has this turn, if its quality is above `floor`.
 fn Fitting.best_at(self, turn: F64, floor: F64) -> Grasp? {
@@ -277,10 +277,12 @@ fn Fitting.split(self, patch: Patch, width: F64, one: Vec2, other: Vec2) -> List
 
 fn Fitting.range(self, low: F64, high: F64) -> Range {
   var range = Range { low, high, hope: -F64.infinity() }
-  swing = @swing(low, high)
-  widths = Span { low: @narrowest_at(swing.least_turn), high: @longest }
   (from, to) = (@pair.direction_at(low), @pair.direction_at(high))
   (on_first, on_second) = @free_spans(from, to)
+  if on_first.is_empty() or on_second.is_empty() { return range }
+
+  swing = @swing(low, high)
+  widths = Span { low: @narrowest_at(swing.least_turn), high: @longest }
   for one in on_first {
     for other in on_second {
       patch = Patch { one, other, widths }
@@ -303,15 +305,15 @@ fn Fitting.range(self, low: F64, high: F64) -> Range {
 // range's middle turn. Its contacts slide by at most `shift`, and along the line by at most
 // `drift`. So it can't be much more centred than the best chord with that turn, given that much
 // more room.
-data Swing { direction: Vec2, angle: F64, shift: F64, drift: F64, least_turn: F64 }
+data Swing { direction: Vec2, cosine: F64, shift: F64, drift: F64, least_turn: F64 }
 
-fn Fitting.swing(self, low: F64, high: F64) -> Swing {
+inline fn Fitting.swing(self, low: F64, high: F64) -> Swing {
   (middle, angle) = ((low + high) / 2.0, (high - low) / 2.0)
   tilt = @tilt_at(middle)
   shift = @longest / 2.0 * angle / tilt.cos()
   Swing {
     direction: @pair.direction_at(middle),
-    angle,
+    cosine: angle.cos(),
     shift,
     drift: shift * tilt.sin(),
     least_turn: min(low.abs(), high.abs()),
@@ -320,7 +322,7 @@ fn Fitting.swing(self, low: F64, high: F64) -> Swing {
 
 // Returns the most centred chord that a grip in the patch could be swung to.
 fn Fitting.loosest_chord(self, patch: Patch, swing: Swing) -> Chord? {
-  widths = Span { ..patch.widths, low: patch.widths.low * swing.angle.cos() }
+  widths = Span { ..patch.widths, low: patch.widths.low * swing.cosine }
   @centred_chord(
     swing.direction,
     patch.one.widened(swing.shift),

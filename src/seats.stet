@@ -68,6 +68,13 @@ data Wall { start: Vec2, end: Vec2, side: Vec2 }
 // From the place x, the finger's path runs out along `way` for `travel + growth * x`.
 data Path { way: Vec2, travel: F64, growth: F64 = 0.0 }
 
+// Returns the least and the most that the finger travels from these places.
+fn Path.travels(self, places: Span) -> Span {
+  if @growth == 0.0 { return Span { low: @travel, high: @travel } }
+  (from, to) = (@travel_at(places.low), @travel_at(places.high))
+  Span { low: min(from, to), high: max(from, to) }
+}
+
 fn Path.travel_at(self, x: F64) -> F64 { @travel + @growth * x }
 
 pub fn Surroundings.of(gripper: Gripper, shape: Outline, edge: Edge) -> Surroundings {
@@ -123,7 +130,8 @@ fn Surroundings.path_from(self, opening: F64, opposite: Edge, direction: Vec2) -
   Path { way, travel: if growth == 0.0 { max(travel, 0.0) } else { travel }, growth }
 }
 
-fn Surroundings.free_between(self, spans: [Span], one: Path, other: Path) -> List<Span> {
+// This and its helpers are inlined so that paths which don't grow pay nothing for those that do.
+inline fn Surroundings.free_between(self, spans: [Span], one: Path, other: Path) -> List<Span> {
   var left = copy spans, before = (nowhere, nowhere)
   for index, wall in @walls {
     if left.is_empty() { break }
@@ -150,19 +158,12 @@ fn Surroundings.seen(self, direction: Vec2) -> Vec2 {
 }
 
 // Returns the places from which these two paths pass on either side of a corner.
-fn straddling(corner: Vec2, one: Path, other: Path) -> Span {
+inline fn straddling(corner: Vec2, one: Path, other: Path) -> Span {
   if not (corner.y > 0.0) { return nowhere }
   var places = nowhere
-  for path in [one, other] {
-    places.include(corner.x - corner.y * path.way.x / path.way.y)
-  }
-
-  for path in [one, other] {
-    shortest = min(path.travel_at(places.low), path.travel_at(places.high))
-    if not (corner.y <= path.way.y * shortest) { return nowhere }
-  }
-
-  places
+  for way in [one.way, other.way] { places.include(corner.x - corner.y * way.x / way.y) }
+  reach = min(one.way.y * one.travels(places).low, other.way.y * other.travels(places).low)
+  if corner.y <= reach { places } else { nowhere }
 }
 
 // The finger touches the wall at each end of `blocked`, so those are kept. A round finger may just
@@ -187,9 +188,9 @@ fn Surroundings.take_out(self, edit spans: List<Span>, blocked: Span) {
 // Returns the places from which the path overlaps the wall. If it's equally long from all of them,
 // then sliding the wall back along it sweeps out a parallelogram, and they're within the finger's
 // radius of that. It may return nowhere if none of them is in `wanted`.
-fn Surroundings.blocked_by(self, wall: Wall, route: Path, wanted: Span) -> Span {
+inline fn Surroundings.blocked_by(self, wall: Wall, route: Path, wanted: Span) -> Span {
   way = route.way
-  path = way * max(route.travel_at(wanted.low), route.travel_at(wanted.high))
+  path = way * route.travels(wanted).high
   var blocked = nowhere
   if min(wall.start.y, wall.end.y) - path.y >= @radius - @slack { return blocked }
 
