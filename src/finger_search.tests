@@ -76,7 +76,7 @@ test "a slot that's too narrow for a step's extra travel is gripped at a slant" 
 test "a grip that's drawn on a step isn't lost to rounding, however the part is turned" {
   gripper = Gripper { ..roomy, friction: 0.1, clearance: 3.5, opening_step: 8.5 }
   found = best_of(turned(narrow_fork, F64(each(0..40)) * 0.15), 6, 8, gripper) else panic("no grip")
-  expect found.tilt < 1e-6 and gripper.opening_in_steps(found.width)?.text() == "17"
+  expect found.tilt < 1e-6 and gripper.opening_in_steps(found.width())?.text() == "17"
 }
 
 test "a step that's as fine as rounding, or finer, hardly changes a score" (seed: Int) {
@@ -166,8 +166,8 @@ test "the search ends, though a slanted comb's critical turns differ only by rou
 fn model_allows(gripper: Gripper, shape: Outline, grip: Grasp) -> Bool {
   radius = gripper.finger_diameter / 2.0
   closed = [grip.first, grip.second].map(touch => touch.point - touch.edge.normal * radius)
-  opening = samples.model_opening(gripper, grip.width)
-  out = (grip.second.point - grip.first.point).unit() * (opening - grip.width) / 2.0
+  opening = samples.model_opening(gripper, grip.width())
+  out = (grip.second.point - grip.first.point).unit() * (opening - grip.width()) / 2.0
   opening <= gripper.max_width
     and samples.distance_to_corner(shape, grip.first) >= gripper.corner_margin - 1e-9
     and samples.distance_to_corner(shape, grip.second) >= gripper.corner_margin - 1e-9
@@ -193,7 +193,7 @@ fn model_best(gripper: Gripper, shape: Outline, first: Edge, second: Edge) -> F6
         one = Contact.at(first, first.start.toward(first.end, s)) else continue
         other = Contact.at(second, second.start.toward(second.end, t)) else continue
         grip = grasp.accept(bare, shape, one, other) else continue
-        if grip.width < 1e-6 { continue }  // Rounding would choose this line's direction.
+        if grip.width() < 1e-6 { continue }  // Rounding would choose this line's direction.
         if grip.quality > (best else -1.0) and model_allows(gripper, shape, grip) {
           (best, around) = (grip.quality, (s, t))
         }

@@ -56,12 +56,12 @@ pub fn Gripper.without_fingers(self) -> Gripper? {
   Gripper { min_width: @min_width, max_width: max(widest, @min_width), friction: @friction }
 }
 
-// A pair of contacts that its gripper can hold. Only `accept` makes one.
+// A pair of contacts that its gripper can hold. Only `accept` makes one. The search copies a
+// great many, and is slower if they grow past 256 bytes, which is why the width isn't a field.
 pub type Grasp {
   pub readonly gripper: Gripper,
   pub readonly first: Contact,
   pub readonly second: Contact,
-  pub readonly width: F64,
   pub readonly tilt: F64,     // The larger angle from the jaw line to a normal, in radians.
   pub readonly offset: F64,   // How far the middle of the grip is from the centre of the part.
   pub readonly quality: F64,  // This is 1 for a centred, square grip, and 0 at worst.
@@ -70,11 +70,11 @@ pub type Grasp {
   claim can_hold(@gripper, @first, @second)
   claim has_part_between(@first, @second)
   claim @score.first_edge == @first.edge.number and @score.second_edge == @second.edge.number
-  claim @width == distance(@first.point, @second.point)
+  claim @width() == distance(@first.point, @second.point)
   // The cell is never asked to open the jaws further than they go, or to close them further.
-  claim @gripper.min_width <= @width <= @gripper.max_width
-  claim @width + 2.0 * @gripper.clearance <= @gripper.max_width
-  claim @gripper.opening_step == 0.0 or @gripper.opening_in_steps(@width) is not none
+  claim @gripper.min_width <= @width() <= @gripper.max_width
+  claim @width() + 2.0 * @gripper.clearance <= @gripper.max_width
+  claim @gripper.opening_step == 0.0 or @gripper.opening_in_steps(@width()) is not none
   // The jaws never close on a single point, which would have no jaw line.
   claim @first.point != @second.point
 
@@ -156,7 +156,7 @@ pub inline fn accept(gripper: Gripper, shape: Outline, first: Contact, second: C
   offset = (first.point.toward(second.point, 0.5) - shape.centre).length()
   quality = quality_of(gripper, shape, tilt, offset)
   score = Score.of(quality, first.edge.number, second.edge.number)
-  Grasp { gripper, first, second, width, tilt, offset, quality, score }
+  Grasp { gripper, first, second, tilt, offset, quality, score }
 }
 
 // Returns true if these contacts are clear of the part's corners, and leave room for the fingers.
@@ -190,11 +190,13 @@ pub spec fn is_accepted_on(
     and identical(again, found)
 }
 
+pub fn Grasp.width(self) -> F64 { (@second.point - @first.point).length() }
+
 pub fn Grasp.edges(self) -> (Int, Int) { (@first.edge.number, @second.edge.number) }
 
 // Returns where the fingers' centres come down, in the contacts' order.
 pub fn Grasp.fingers(self) -> (Vec2, Vec2) {
-  travel = @gripper.travel(@width) else panic("the jaws open far enough for a grasp")
+  travel = @gripper.travel(@width()) else panic("the jaws open far enough for a grasp")
   (
     Finger.on(@first, @second, @gripper.finger_diameter, travel).down(),
     Finger.on(@second, @first, @gripper.finger_diameter, travel).down(),

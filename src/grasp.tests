@@ -19,7 +19,7 @@ fn across_plate(gripper: Gripper, bottom: F64, top: F64) -> Grasp? {
 
 test "a centred, square grip is perfect, even with no friction" {
   found = across_plate(gripper_of(0.0, 100.0, each(0.0, 0.5)), 40.0, 40.0) else panic("refused")
-  expect (found.width, found.tilt, found.offset, found.quality) == (60.0, 0.0, 0.0, 1.0)
+  expect (found.width(), found.tilt, found.offset, found.quality) == (60.0, 0.0, 0.0, 1.0)
 }
 
 test "a grip loses quality by its offset and by its tilt" {

@@ -93,7 +93,7 @@ spec fn describes(row: GraspRow, found: Grasp) -> Bool {
   row.edges == (first.edge.number, second.edge.number)
     and identical(row.contacts.0, (first.point.x, first.point.y))
     and identical(row.contacts.1, (second.point.x, second.point.y))
-    and identical(row.width, found.width)
+    and identical(row.width, found.width())
     and identical(row.offset, found.offset)
     and identical(row.tilt_degrees, found.tilt.to_degrees())
     and identical(row.score, F64(found.score.millionths) / 1e6)
@@ -110,12 +110,12 @@ spec fn describes_fingers(row: GraspRow, found: Grasp) -> Bool {
 
   written = row.opening else return false
   if step == 0.0 {
-    return written.source == json.encode(found.width + 2.0 * clearance)
-      and found.width + 2.0 * clearance <= gripper.max_width
+    return written.source == json.encode(found.width() + 2.0 * clearance)
+      and found.width() + 2.0 * clearance <= gripper.max_width
       and has_fingers_at(row, found, clearance)
   }
 
-  Opening.of(found.width, clearance, step, gripper.max_width) is some(opening)
+  Opening.of(found.width(), clearance, step, gripper.max_width) is some(opening)
     and written.source == opening.text()
     and has_fingers_at(row, found, opening.travel)
 }
@@ -142,7 +142,7 @@ fn row_of(part: Part, entry: Grasp?, why_not: Reason?) -> Row {
     score: found.score.value(),
     edges: found.edges(),
     contacts: ((first.x, first.y), (second.x, second.y)),
-    width: found.width,
+    width: found.width(),
     offset: found.offset,
     tilt_degrees: found.tilt.to_degrees(),
   }
@@ -157,9 +157,9 @@ fn row_of(part: Part, entry: Grasp?, why_not: Reason?) -> Row {
 }
 
 fn opening_of(found: Grasp) -> json.Number {
-  text = match found.gripper.opening_in_steps(found.width) {
+  text = match found.gripper.opening_in_steps(found.width()) {
     some(opening) => opening.text()
-    none => json.encode(found.gripper.opening(found.width))
+    none => json.encode(found.gripper.opening(found.width()))
   }
 
   json.Number.of(text) else panic("an opening is a finite number")
