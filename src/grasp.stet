@@ -37,6 +37,8 @@ pub fn Gripper.opening_in_steps(self, width: F64) -> Opening? {
 // Returns how far each finger moves as it closes on a grip of this width, or none if the jaws don't
 // open enough steps for it.
 pub fn Gripper.travel(self, width: F64) -> F64? {
+  claim if @opening_step == 0.0 { result is some(travel) and identical(travel, @clearance) }
+
   if @opening_step == 0.0 { @clearance } else { @opening_in_steps(width)?.travel }
 }
 
@@ -196,6 +198,10 @@ pub fn Grasp.edges(self) -> (Int, Int) { (@first.edge.number, @second.edge.numbe
 
 // Returns where the fingers' centres come down, in the contacts' order.
 pub fn Grasp.fingers(self) -> (Vec2, Vec2) {
+  claim @gripper.travel(@width()) is some(way)
+    and identical(result.0, room.down_at(@first, @second, @gripper.finger_diameter, way))
+    and identical(result.1, room.down_at(@second, @first, @gripper.finger_diameter, way))
+
   travel = @gripper.travel(@width()) else panic("the jaws open far enough for a grasp")
   (
     Finger.on(@first, @second, @gripper.finger_diameter, travel).down(),

@@ -116,6 +116,7 @@ spec fn describes_fingers(row: GraspRow, found: Grasp) -> Bool {
   }
 
   Opening.of(found.width(), clearance, step, gripper.max_width) is some(opening)
+    and opening.is_next_step(found.width(), clearance, step, gripper.max_width)
     and written.source == opening.text()
     and has_fingers_at(row, found, opening.travel)
 }
@@ -127,6 +128,8 @@ spec fn has_fingers_at(row: GraspRow, found: Grasp, travel: F64) -> Bool {
 }
 
 fn row_of(part: Part, entry: Grasp?, why_not: Reason?) -> Row {
+  claim if entry is some(found) { result is :grasp(row) and describes(row, found) }
+
   found = entry else {
     reason: Text = match part.content {
       :usable(_) => why_not?.message else panic("a usable part with no grasp has a reason")
@@ -157,9 +160,11 @@ fn row_of(part: Part, entry: Grasp?, why_not: Reason?) -> Row {
 }
 
 fn opening_of(found: Grasp) -> json.Number {
-  text = match found.gripper.opening_in_steps(found.width()) {
-    some(opening) => opening.text()
-    none => json.encode(found.gripper.opening(found.width()))
+  (gripper, width) = (found.gripper, found.width())
+  text = if gripper.opening_step == 0.0 {
+    json.encode(gripper.opening(width))
+  } else {
+    gripper.opening_in_steps(width)?.text() else panic("the jaws open far enough for a grasp")
   }
 
   json.Number.of(text) else panic("an opening is a finite number")
