@@ -142,6 +142,7 @@ fn ceiling(gripper: Gripper, shape: Outline, first: Edge, second: Edge) -> Score
   distance = line.length()
   if gripper.opening(distance - play) > gripper.max_width { return none }
   if distance + play < gripper.min_width { return none }
+  if gripper.opening_step > 0.0 and is_past_last_step(gripper, distance - play) { return none }
 
   var tilt = search.least_tilt(first, second)
   if tilt - angle_slack > gripper.half_angle() { return none }
@@ -154,4 +155,10 @@ fn ceiling(gripper: Gripper, shape: Outline, first: Edge, second: Edge) -> Score
   if tilt > gripper.half_angle() { return none }
   offset = max((from.toward(to, 0.5) - shape.centre).length() - play / 2.0, 0.0)
   Score.of(grasp.quality_of(gripper, shape, tilt, offset), first.number, second.number)
+}
+
+// Returns true if a grip this wide needs more steps than the jaws have, by more than rounding.
+fn is_past_last_step(gripper: Gripper, width: F64) -> Bool {
+  (step, generous) = (gripper.opening_step, 1.0 + 1e-12)
+  gripper.opening(width) > (gripper.max_width * generous / step).floor() * step * generous
 }

@@ -49,3 +49,13 @@ test "a wedge that's exactly as steep as the friction allows isn't ruled out" {
 
   expect accepted > 32
 }
+
+test "a pair is ruled out if it's past the jaws' last step, and not if it's on it" {
+  strip = outline.parse("0 0\n0.01 0\n0.01 0.3\n0 0.3")
+  (opening_step, max_width, has_hope) =
+    each((0.1, 0.3, true), (5e-324, 0.3, true), (0.2, 0.4, true), (0.2, 0.39, false))
+
+  gripper = Gripper { min_width: 0.0, max_width, friction: 0.4, opening_step }
+  expect (ceiling(gripper, strip, strip.edges[0], strip.edges[2]) is not none) == has_hope
+  expect (best_from(gripper, strip, Seats.of(gripper, strip), 0, 1) is not none) == has_hope
+}

@@ -31,7 +31,8 @@ BEGIN {
 
 find_grasps() { "$PROGRAM" parts --min-opening 5 --max-opening 45 --friction 0.4 "$@"; }
 
-for fingers in '--finger-diameter 3 --clearance 2 --corner-margin 0.5' '--clearance 4'; do
+for fingers in '--finger-diameter 3 --clearance 2 --corner-margin 0.5' '--clearance 4' \
+  '--finger-diameter 3 --clearance 2 --opening-step 2'; do
   started=$(date +%s)
   find_grasps $fingers --out table.json
   seconds=$(($(date +%s) - started))
@@ -40,3 +41,6 @@ for fingers in '--finger-diameter 3 --clearance 2 --corner-margin 0.5' '--cleara
   [ "$(grep -c '"part":' table.json)" = 5000 ]
   [ "$(grep -c '"opening":.*"fingers":' table.json)" -gt 4000 ]
 done
+
+# The last of those tables is in steps of 2, and its gripper only opens to 45.
+if grep '"opening":' table.json | grep -Ev '"opening":([1-3]?[02468]|4[024]),'; then exit 1; fi

@@ -34,3 +34,9 @@ sed -n 's/.*"part":"\([^"]*\)".*/\1/p' 4.json > listed
 LC_ALL=C ls parts | diff - listed
 grep -qF '"part":"disc","score":1,"edges":[1,5001]' 4.json
 grep -q '"part":"fan",.*"edges":\[5002,5004\]' 4.json
+
+# Millions of the disc's pairs fit the jaws, and none fits their last step.
+mkdir alone
+cp parts/disc alone/
+timeout 60 "$PROGRAM" alone --min-opening 5 --max-opening 45 --friction 0.4 --opening-step 12 > table
+grep -qF "the jaws don't open far enough" table
