@@ -137,6 +137,9 @@ fn own_table(gripper: Gripper, all_parts: [Part]) -> BestTable {
 
 fn receive(edit table: BestTable, gripper: Gripper, all_parts: [Part], report: Report) {
   claim BestTable.record(part: report.part, found: report.found) returned _
+  claim if are_grasps_of(old table.entries, gripper, all_parts) {
+    are_grasps_of(table.entries, gripper, all_parts)
+  }
 
   // `evaluate` is proved to send the right part, but a proof can't see through the mailbox.
   if not is_grasp_of(report.found, gripper, all_parts[report.part]) {
