@@ -59,6 +59,24 @@ width plus 2C, and `fingers`, the two centres where they come down, in the conta
 
     "tilt_degrees":0,"opening":24,"fingers":[[40,-6],[40,26]]}
 
+## Opening in steps
+If the gripper's controller only takes whole steps, give their length as `--opening-step S`. It's 0
+by default, which means no steps. If it's above 0:
+
+- A row's `opening` is the smallest whole multiple of S that's at least the width plus 2C. It's
+  written as an exact decimal, so three steps of 0.1 are `0.3`.
+- Each finger comes down half of the extra further out, parallel to the jaw line, and `fingers`
+  gives those places. The contacts, width, offset, tilt and score aren't rounded to the step.
+- **Rules 1 and 3 apply at that opening.** It's at most `--max-opening`, and the fingers have room
+  all the way in from it. So a step can give a part another grip, or leave it none, with that rule's
+  reason.
+- `gripper` ends with the three options above and then `opening_step`, and a grasp's row has
+  `opening` and `fingers`, even if those three are 0.
+
+With `--opening-step 5` as well, the plate's row ends
+
+    "tilt_degrees":0,"opening":25,"fingers":[[40,-6.5],[40,26.5]]}
+
 ## Exit codes
 | Code | Meaning |
 |-|-|
@@ -81,8 +99,12 @@ Proved:
   the inner side of the other's edge by more than rounding. The width plus twice the clearance is at
   most the widest opening. No edge that's nearer a contact than the margin, along the outline, is
   more than 25 degrees from the contact's, apart from rounding. Both fingers pass the test for room
-  in src/room.stet, against every edge of the part and each other. The check refuses no pair that
-  meets all of that.
+  in src/room.stet, against every edge of the part and each other, from where they come down. With
+  a step, the rounding below gave the grip an opening. The check refuses no pair that meets all of
+  that.
+- **Steps.** With a step, a row's opening is a whole number of steps, and the fewest that come to
+  the width plus twice the clearance. It's at most the widest opening. That's exact, in the decimals
+  that those lengths print as.
 - **No pair is forgotten.** A part's edges are split into jobs, and each edge is in exactly one. A
   job's grip is on its own part, by the gripper that was asked for. It's as good as what the search
   finds on each of the job's pairs, unless an estimate rules that pair out. Every job is run,
@@ -115,7 +137,11 @@ Only tested:
   either side (NOTES.md), or where the fingers have less room than is given above.
 - That the test for room really finds every overlap, and so that no finger hits anything. It's
   compared with a model that measures how deep a finger gets, and so are printed fingers.
-- That a gripper which is narrowed by twice the clearance stands for rule 1, in finding a reason.
+- That rounding up to a step only refuses an opening that's past the widest, that each finger's
+  travel is half of what the width leaves of that opening, and writing the opening's digits. They're
+  compared with counting steps one at a time, and printed fingers with printed openings.
+- That a gripper which is narrowed to its last step, less twice the clearance, stands for rule 1, in
+  finding a reason.
 - That the mailbox delivers each report as it was sent, whatever order the tasks run in, and that
   an interrupted search gives no table.
 - That each of FOLDER's files is loaded once, in order and under its own name. Reading its corners,
@@ -132,4 +158,6 @@ corners take about a second, and a smooth one of 20,000 corners takes about four
 that face each other are slower: a comb or a star of 4,000 corners takes five to ten seconds.
 With fingers, 5,000 parts of 100 corners take 2 to 10 seconds. The slowest that were found are
 regular stars of 50 long spikes, with thin fingers and a long clearance: 5,000 take up to 25 seconds
-at a friction of 1, and up to 90 at a friction of 5.
+at a friction of 1, and up to 90 at a friction of 5. A step makes these two to three times as slow.
+The slowest that was found is those stars at a friction of 5, with no finger size and a step as long
+as their radius: 500 take 40 seconds.
