@@ -279,7 +279,7 @@ fn Fitting.range(self, low: F64, high: F64) -> Range {
   var range = Range { low, high, hope: -F64.infinity() }
   (from, to) = (@pair.direction_at(low), @pair.direction_at(high))
   (on_first, on_second) = @free_spans(from, to)
-  if on_first.is_empty() or on_second.is_empty() { return range }
+  if on_second.is_empty() { return range }
 
   swing = @swing(low, high)
   widths = Span { low: @narrowest_at(swing.least_turn), high: @longest }
@@ -345,9 +345,12 @@ fn Fitting.hope_in(self, patch: Patch, swing: Swing) -> F64 {
   }
 }
 
-// Returns where on each edge its finger may have room, with a jaw line from `one` to `other`.
+// Returns where on each edge its finger may have room, with a jaw line from `one` to `other`. If
+// the first finger has none, the second's doesn't matter.
 fn Fitting.free_spans(self, one: Vec2, other: Vec2) -> (List<Span>, List<Span>) {
-  (@around.0.free(@seats.0, -one, -other), @around.1.free(@seats.1, one, other))
+  on_first = @around.0.free(@seats.0, -one, -other)
+  if on_first.is_empty() { return ([], []) }
+  (on_first, @around.1.free(@seats.1, one, other))
 }
 
 // Returns the least width at which the jaws close and the fingers don't meet. The fingers' centres
