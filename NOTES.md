@@ -48,11 +48,11 @@
 - No bend can be drawn at exactly 25 degrees, so one that's within 1e-9 radians of it is allowed.
 - Scores are compared after rounding to six places. Nothing else in the table is rounded, apart from
   an opening to its step.
-- Steps are counted exactly, in the decimals that the table prints, with no tolerance. So with a step
-  of 0.1, a width of 0.1 and a clearance of 0.1 open to 0.3. With a step of 1, a slanted part whose
-  width comes out as 16.000000000000004 opens to 17. An opening in steps is written with all of its
-  digits, and no exponent.
-- Where the search may miss a grip (rule 6), the reason may name a rule that only nearly leaves none.
+- Steps are counted exactly, in the decimals that the table prints, with no tolerance. So with a
+  step of 0.1, a width of 0.1 and a clearance of 0.1 open to 0.3. With a step of 1, a slanted part
+  whose width comes out as 16.000000000000004 opens to 17. An opening in steps is written with all
+  of its digits, and no exponent.
+- Where the search may miss a grip (rule 6), the reason may name a rule that nearly leaves none.
 - A part's name is its whole file name, and the table is sorted by name. A byte of a name that isn't
   UTF-8 is written as a private-use character.
 - Subfolders aren't searched. An empty folder gives an empty table.
