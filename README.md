@@ -90,59 +90,60 @@ With `--opening-step 5` as well, the plate's row ends
 The proofs are about 64-bit floats, and about runs that finish. They assume that Stet's libraries
 keep their own claims.
 
+**It isn't proved that the fingers miss the part, or that a part gets its best grip.** REVIEWS.md has
+two known cases in which a finger comes down inside the part. One has a step, but no finger diameter,
+clearance or corner margin. The other is an outline that doubles back on itself.
+
 Proved:
-- **Outlines.** An outline's edges are the sides between the corners that parsing gives, each with
-  its own number. Each normal is at right angles to its edge, on the side that the polygon's signed
-  area says is the inside.
-- **Grasps.** Both contacts are on their edges, to within rounding, and have those edges' normals.
-  Both normals are in the friction cone, the width is in the opening range, and each contact is on
-  the inner side of the other's edge by more than rounding. The width plus twice the clearance is at
-  most the widest opening. No edge that's nearer a contact than the margin, along the outline, is
-  more than 25 degrees from the contact's, apart from rounding. Both fingers pass the test for room
-  in src/room.stet, against every edge of the part and each other, from where they come down. With
-  a step, the rounding below gave the grip an opening. The check refuses no pair that meets all of
-  that.
-- **Steps.** With a step, a row's opening is a whole number of steps, and the fewest that come to
-  the width plus twice the clearance. It's at most the widest opening. That's exact, in the decimals
-  that those lengths print as.
-- **No pair is forgotten.** A part's edges are split into jobs, and each edge is in exactly one. A
-  job's grip is on its own part, by the gripper that was asked for. It's as good as what the search
-  finds on each of the job's pairs, unless an estimate rules that pair out. Every job is run,
-  and sends its grip, if it has one, once.
-- **The table.** An entry only ever changes to a strictly better score. Each report that arrives is
-  recorded, and a part ends with the best that was recorded for it. Swapping any two jobs' reports
-  doesn't change the table, so their order doesn't matter.
-- **Rows.** Loading passes over only folders, and hidden files that it tried and found unusable.
-  Every loaded part gets one row, under its name, which is a grasp exactly when the table holds one
-  for it. The row has that grasp's own edges, contacts, width, offset, tilt and score. If the
-  gripper needs room, it also has an opening that the jaws can reach, and the very fingers that were
-  tested for room. The rows are made from the search's result for all of the loaded parts, with the
-  command line's gripper.
+- **Outlines.** Once a file's corners are read, its edges are the sides between them, each with its
+  own number. Each normal is at right angles to its edge, on the side that the polygon's signed area
+  says is the inside.
+- **Grasps.** A pair of contacts is accepted if, and only if, it meets all of these:
+  - Both contacts are on their edges, to within rounding, and each is on the inner side of the
+    other's edge by more than rounding.
+  - Both edges' normals are in the friction cone, and the width is in the opening range.
+  - The width plus twice the clearance is at most `--max-opening`. With a step, rounding that up
+    gives an opening.
+  - For the corner margin each way from a contact, the outline runs within 25 degrees of its edge.
+  - Both fingers pass the program's test for room, against the part and each other. That test can
+    miss an overlap, as in the two cases above.
+- **Steps.** With a step, a grasp's opening is the fewest whole steps that cover the width plus twice
+  the clearance, and is at most `--max-opening`. The width is the one in the row, which rounding can
+  put a hair above the one that was drawn. So a part that's drawn exactly on a step may take one more.
+- **No pair is forgotten.** The search is split into jobs. Every pair of a part's edges is in exactly
+  one, and every job is run and reports its grip, if it has one, once. That grip is as good as what
+  the search finds on each of the job's pairs, unless a quick estimate rules the pair out.
+- **The table.** An entry only ever changes to a strictly better score, and a part ends with the best
+  that was reported for it. The order of the reports doesn't matter.
+- **Rows.** Loading skips only subfolders, and hidden files that it tried and couldn't use. Every
+  loaded part gets one row, under its name. The row is a grasp exactly when the search found one,
+  with the command line's gripper, and has that grasp's edges, contacts, width, offset, tilt and
+  score. If any finger option or a step is above 0, it also has an opening that the jaws can reach,
+  and the very fingers that were tested for room.
 - **Reasons.** A usable part with no grasp has a reason, which names the first rule under which the
   search finds no grip.
 - **Files.** Files are only read, apart from one call to save or print, after the search has
   succeeded.
 
 Checked on every run:
-- The proofs can't see through the mailbox that carries the reports. So the table's owner checks
-  that each one is on its own part's edges, with the right gripper, clear of that part's corners and
-  with room for the fingers, and stops the run if it isn't. It's proved that no entry gets past that
-  check.
+- The proofs can't follow a report from its job to the table. So as each arrives, the program checks
+  that it's on its own part's edges, is by the right gripper, keeps the corner margin and passes the
+  test for room, and stops the run if not. It's proved that no entry gets past that check.
 
 Only tested:
 - That the search finds the best grip on a pair of edges, and that the estimates never rule out a
   better one, and so that a part with a grip isn't called ungraspable, or given the wrong reason.
   They're compared with grids of contacts, and with grips that are at or near the gripper's limits,
   on random parts, to a millionth of a score. A grip may be missed where a limit leaves no room on
-  either side (NOTES.md), or where the fingers have less room than is given above.
-- That the test for room really finds every overlap, and so that no finger hits anything. It's
-  compared with a model that measures how deep a finger gets, and so are printed fingers.
-- That rounding up to a step only refuses an opening that's past the widest, that each finger's
-  travel is half of what the width leaves of that opening, and writing the opening's digits. They're
-  compared with counting steps one at a time, and printed fingers with printed openings.
-- That a gripper which is narrowed to its last step, less twice the clearance, stands for rule 1, in
-  finding a reason.
-- That the mailbox delivers each report as it was sent, whatever order the tasks run in, and that
+  either side (NOTES.md), or where it has less than a thousandth of the part's radius to move in.
+- That the test for room finds overlaps. It's compared with a model that measures how deep a finger
+  gets, and so are printed fingers.
+- With a step, that a row's `fingers` are where the fingers really are at its `opening`, that the
+  opening's digits are written correctly, and that rounding up only refuses an opening that's past
+  `--max-opening`.
+- That "the jaws don't open far enough for the clearance" is the reason just when rule 1 is the first
+  to leave no grip.
+- That each job's report reaches the table as it was sent, whatever order the tasks run in, and that
   an interrupted search gives no table.
 - That each of FOLDER's files is loaded once, in order and under its own name. Reading its corners,
   merging those that differ only by rounding, refusing outlines that cross themselves, and that the
@@ -153,11 +154,12 @@ Only tested:
 - That a kill, a power cut or a failing disk leaves the old table or the new one in the `--out`
   file.
 
-The time grows with the square of an outline's corners. On four cores, 5,000 parts of up to 100
-corners take about a second, and a smooth one of 20,000 corners takes about four. Many long edges
-that face each other are slower: a comb or a star of 4,000 corners takes five to ten seconds.
+The time usually grows with the square of an outline's corners. On four cores, 5,000 parts of up to
+100 corners take about a second, and a smooth one of 20,000 corners takes about four. Many long
+edges that face each other are slower: a comb or a star of 4,000 corners takes five to ten seconds.
 With fingers, 5,000 parts of 100 corners take 2 to 10 seconds. The slowest that were found are
 regular stars of 50 long spikes, with thin fingers and a long clearance: 5,000 take up to 25 seconds
 at a friction of 1, and up to 90 at a friction of 5. A step makes these two to three times as slow.
-The slowest that was found is those stars at a friction of 5, with no finger size and a step as long
-as their radius: 500 take 40 seconds.
+It can be far worse: 500 of those stars take 40 seconds at a friction of 5, with no finger size and
+a step as long as their radius. One ring of 6,000 corners, where the step leaves the fingers no
+room, takes four minutes (REVIEWS.md).
