@@ -68,3 +68,64 @@ These follow NOTES.md or README.md, but could hurt a user.
   margin of 3, 139 of 200 slanted plates whose gripped edges are exactly 6 long got no grip.
 - **Should an outline have to mark its end?** A file that's cut short can be another polygon. The
   plate `0 0 / 64 0 / 64 16 / 0 16` without its last line is gripped as a triangle, with no warning.
+
+## 2027-01-07, a second review, of commit 71042c2
+Two more bugs were found. Both are about time, and no new wrong answer was found. The program hasn't
+changed since the review above, so bugs 1 to 3 are still open. `$G` and `/` are as above.
+
+### What was tried
+- About 167,000 parts drawn on a grid, full of ties and exact fits, each in five forms: as drawn,
+  reversed, with extra corners along its edges, mirrored and moved, and turned. For 2,780 the forms
+  differed in reason, or by over 0.0001 in score. Each of those agreed once the gripper was a hair
+  tighter, and none then did better, so they're the limits with no room that NOTES.md describes.
+- About 1,500,000 more, rounded as an export would round them, and up to a million from the origin,
+  with frictions from 0.001 to 3, very small fingers and a `--min-opening` of 0. None panicked. A
+  separate check found no finger in a part, except with bug 1's options. Timing them showed bug 4.
+- Finely drawn discs, plates, gears, rings, spirals and pixel outlines, with fingers and no step.
+  That showed bug 5.
+- Stopping a run by a signal, pausing one for a minute, 100,000 files with 64 descriptors, a 300 MB
+  stray file, private-use characters and line breaks in names, links to and within the folder, and
+  `--out` as a hard link, a link to another folder or another user's file. Nothing was lost.
+
+### Bug 4: with a step and `--min-opening 0`, a part of eight corners takes half a minute
+- **Input:** a square U bracket, turned by each whole degree and written to three places:
+
+      awk 'BEGIN { n = split("0 0 60 0 60 60 40 60 40 20 20 20 20 60 0 60", p)
+        for (d = 0; d < 90; d++) for (i = 1; i < n; i += 2) {
+          c = cos(d / 57.29578); s = sin(d / 57.29578); x = p[i]; y = p[i + 1]
+          printf "%.3f %.3f\n", x * c - y * s, x * s + y * c > ("parts/u" d) } }'
+      tmp/main parts --min-opening 0 --max-opening 16 --friction 1 --opening-step 1
+
+- **Right answer:** the table, at once. With `--min-opening 0.001` the very same rows take 0.02
+  seconds, and so does a run with no step. README.md only warns of parts with many corners.
+- **What it did:** it took 58 seconds on four cores, and `u16` alone takes 27. The same folder of L
+  brackets, `0 0 60 0 60 20 20 20 20 60 0 60`, takes 34.
+- **How often:** often on these brackets, but not at a friction of 0.9 or 1.1. About 1 random part
+  in 30,000 took from 1.5 to 15 seconds, at a friction of 0.5 or 1. It wasn't seen with a finger
+  diameter, a clearance or a `--min-opening` above 0.
+
+### Bug 5: a finely drawn part takes minutes with no step, too
+- **Input:** the ring of bug 3, which blames the step. Run `tmp/main parts --min-opening 5
+  --max-opening 30 --friction 0.8 --finger-diameter 4 --clearance 3.2`.
+- **Right answer:** "no room for the fingers", in seconds. With `--clearance 2` it takes 2 seconds.
+  README.md says that the time usually grows with the square of the corners, and its only warning of
+  minutes for one part is about a step.
+- **What it did:** it gave that answer after 146 seconds on four cores, and after 79 with
+  `--clearance 4`. With 1,500 and 3,000 corners it takes 3 and 18 seconds, which grows with the cube.
+- **It isn't only rings, or parts with no grip:** a gear of radius `12 + 1.5 cos(20t)`, with
+  `$G --clearance 8`, gets its grasp after 1, 11 and 38 seconds for 2,000, 4,000 and 6,000 corners.
+  With `$G` alone, the largest takes 0.2.
+
+### For the owner to decide
+These follow NOTES.md or README.md, but could hurt a user.
+- **Should a file with two loops be refused?** A blank line means nothing, so a plate and its hole
+  can be read as one polygon, with a slot that isn't there. Take `0 0 / 100 0 / 100 40 / 0 40`, a
+  blank line, and `70 25 / 80 25 / 80 15 / 70 15`, with `$G --finger-diameter 8 --clearance 2
+  --corner-margin 3`. It exits with 0, and a finger comes down at `[70,21]`, half on the real plate.
+- **Should corners that differ in their last printed digit be merged?** Only those within 1e-13 of
+  the part's reach are. With `$G`, the triangle `0 0 / 50 0 / 25 28` is ungraspable. Add the corner
+  `24.999999 28`, and it's gripped by its tip, on an edge a millionth long, with a score of 0.912561.
+  A corner margin prevents that, but a finger diameter doesn't. And the plate
+  `0 0 / 64 0 / 64 16 / 0 16 / 0.000001 0` is refused as touching itself.
+- **Should an empty folder replace a good table?** If FOLDER has no files, as when a share isn't
+  mounted, `--out` is replaced by a table with no parts, with no message and exit code 0.
