@@ -474,6 +474,44 @@ test "a step never opens the jaws too far, or brings a finger down on the part" 
   )
 }
 
+test "a point finger doesn't slip into the part at an inner corner" with scenarios {
+  with_tool(() => {
+    dart = "50 45\n25 45\n25 35\n10 50\n40 10"
+    write_file("parts/dart.txt", dart)
+    table = json.parse(run_command("{command} --opening-step 5").stdout)
+    row = table.at("parts").item(0)
+    gripper = Gripper { min_width: 5.0, max_width: 30.0, friction: 0.4, opening_step: 5.0 }
+    check_fingers(row, outline.parse(dart), gripper)
+    expect row.at("edges").json() == "[2,5]" and row.at("score").float().is_near(0.7825, 1e-3)
+  })
+}
+
+test "a notch is too narrow for a step's travel, right down to its tip" with scenarios {
+  check_table(
+    "--max-opening 20 --opening-step 10",
+    [
+      ("notch.txt", "0 0\n60 0\n60 90\n14 90\n12 30\n12 60\n0 60\n"),
+      ("plate.txt", "0 0\n64 0\n64 16\n0 16\n"),
+    ],
+    [
+      `{"gripper":{"min_opening":5,"max_opening":20,"friction":0.4,"finger_diameter":0,`
+        + `"clearance":0,"corner_margin":0,"opening_step":10},"parts":[`,
+      `{"status":"ungraspable","part":"notch.txt","reason":"no room for the fingers"},`,
+      `{"status":"grasp","part":"plate.txt","score":1,"edges":[1,3],`
+        + `"contacts":[[32,0],[32,16]],"width":16,"offset":0,"tilt_degrees":0,"opening":20,`
+        + `"fingers":[[32,-2],[32,18]]}`,
+    ],
+  )
+}
+
+test "a round finger doesn't stand on the part at the end of a hairline slit" with scenarios {
+  with_tool(() => {
+    write_file("empty/slit", "0 0\n80 0\n80 80\n0 80\n0 30\n5 20.5000001\n14 21.4\n0 20")
+    outcome = run_command(command.replace("parts", "empty") + " --finger-diameter 8")
+    expect outcome.exit_code == 0 and outcome.stdout.contains("no room for the fingers")
+  })
+}
+
 test "a triangle that's closed with a rounding error is still ungraspable" with scenarios {
   with_tool(() => {
     // A script that goes once round a circle writes this.
