@@ -38,6 +38,13 @@ pub fn have_room(
 ) -> Bool {
   claim result == room.has_room(shape, first, second, diameter, travel)
 
+  // However the edges are tested, no finger that has a size or moves comes down inside the part.
+  claim if result and not (diameter == 0.0 and travel == 0.0) {
+    doubt = rounding(shape, diameter / 2.0)
+    not room.is_buried(shape.edges, room.down_at(first, second, diameter, travel), doubt)
+      and not room.is_buried(shape.edges, room.down_at(second, first, diameter, travel), doubt)
+  }
+
   if diameter == 0.0 and travel == 0.0 { return true }
   one = Finger.on(first, second, diameter, travel)
   other = Finger.on(second, first, diameter, travel)

@@ -86,3 +86,47 @@ test "a finger misses the part if stepping along its path finds no overlap" (see
       == (samples.deepest_overlap(shape, finger.closed, finger.down(), radius) < 1e-9)
   }
 }
+
+// Returns a random part with a slit toward its middle, from a hundredth wide to a billionth.
+fn slit_outline(edit rng: random.Rng) -> Outline {
+  edges = samples.random_outline(edit rng, 12).edges
+  (mouth, width) = (edges[0], F64(10.0).pow(-3.0 - 5.0 * rng.float()))
+  tip = mouth.start.toward(Vec2 { x: 200.0, y: -70.0 }, 0.5)
+  corners =
+    [mouth.start, tip, mouth.start.toward(mouth.end, width)] + edges[1..].map(edge => edge.start)
+  outline.parse(corners.map(corner => "{corner.x} {corner.y}").join("\n"))
+}
+
+// Returns a length that's about as small as rounding, or a little too large to be that.
+fn near_rounding(edit rng: random.Rng, shape: Outline) -> F64 {
+  shape.blur()
+    * if rng.below(4) == 0 { F64(10.0).pow(rng.float() * 6.0) } else { rng.float() * 3.0 }
+}
+
+test "a finger that's let past a corner by a hair never gets into the part" (seed: Int) {
+  var rng = random.new(seed)
+  shape = slit_outline(edit rng)
+  for edge in shape.edges {
+    along = (edge.end - edge.start).unit()
+    for _ in 0..30 {
+      lead = along * min(near_rounding(edit rng, shape), edge.length())
+      touch = [edge.start + lead, edge.end - lead, edge.middle()][rng.below(3)]
+      radius = [0.0, near_rounding(edit rng, shape), rng.float() * 3.0][rng.below(3)]
+      closed = touch - edge.normal * radius
+
+      // It goes out any way at all, or very nearly along its edge, or just past some corner.
+      aside = along.left() * near_rounding(edit rng, shape) + along * near_rounding(edit rng, shape)
+      outward = [
+        along * (rng.float() - 0.5) - edge.normal * rng.float() * 0.5,
+        along * (rng.float() - 0.5) - edge.normal * F64(10.0).pow(-6.0 * rng.float()),
+        shape.edges[rng.below(shape.edges.size)].start + aside - closed,
+      ][rng.below(3)].unit()
+
+      if not (edge.normal.dot(outward) < 0.0) { continue }
+      finger = Finger { closed, outward, travel: rng.float() * rng.float() * 100.0, radius }
+      if finger.misses(shape) {
+        expect samples.deepest_overlap(shape, closed, finger.down(), radius) < 1e-9
+      }
+    }
+  }
+}

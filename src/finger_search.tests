@@ -249,6 +249,23 @@ test "with a step, the grip meets the rules at its opening, and a grid has none 
   check_against_model(seed, has_step: true)
 }
 
+test "with only a step, no grip on any pair of edges puts a finger in the part" (seed: Int) {
+  var rng = random.new(seed)
+  for _ in 0..10 {
+    shape = samples.random_outline(edit rng, 9)
+    gripper = samples.with_step(edit rng, samples.random_gripper(edit rng))
+    all_seats = Seats.of(gripper, shape)
+    for i in 0..shape.edges.size {
+      for j in i + 1..shape.edges.size {
+        found = best_on_edges(gripper, shape, all_seats, i, j) else continue
+        (one, other) = found.fingers()
+        expect samples.deepest_overlap(shape, found.first.point, one, 0.0) < 1e-9
+        expect samples.deepest_overlap(shape, found.second.point, other, 0.0) < 1e-9
+      }
+    }
+  }
+}
+
 // Returns the grip again, with one of its gripper's lengths grown until it only just fits.
 fn grown(grip: Grasp, shape: Outline, length: Int) -> Grasp {
   var fitting = copy grip, step = 16.0

@@ -27,6 +27,24 @@ pub spec fn down_at(touch: Contact, opposite: Contact, diameter: F64, travel: F6
   moved(closed_at(touch, diameter / 2.0), away_from(opposite, touch), travel)
 }
 
+// True if the point is inside the part, and further than `doubt` from its outline. A ray from
+// inside crosses the outline an odd number of times.
+pub spec fn is_buried(edges: [Edge], point: Vec2, doubt: F64) -> Bool {
+  edges.count(edge => is_right_of(edge, point)) % 2 == 1
+    and every edge in edges { gap_to_edge(point, edge) > doubt }
+}
+
+spec fn is_right_of(edge: Edge, point: Vec2) -> Bool {
+  (start, end) = (edge.start, edge.end)
+  (start.y > point.y) != (end.y > point.y)
+    and start.x + (end.x - start.x) * ((point.y - start.y) / (end.y - start.y)) > point.x
+}
+
+spec fn gap_to_edge(point: Vec2, edge: Edge) -> F64 {
+  (x, y) = (edge.end.x - edge.start.x, edge.end.y - edge.start.y)
+  gap(point, edge.start, Vec2 { x: x / norm(x, y), y: y / norm(x, y) }, norm(x, y))
+}
+
 // The path starts at `from`, where the finger is closed, and runs for `travel` along `way`.
 pub spec fn is_path_clear(
   edges: [Edge],
