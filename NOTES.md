@@ -1,13 +1,7 @@
 # Notes
 
 ## Open questions
-- **What if rounding up to a step opens the jaws too far, or brings a finger down on the part?** The
-  ticket doesn't say, but rules 9 and 11 forbid both. So such a grip is refused, and the part gets
-  its best grip that's safe at its rounded opening, or none. A step can therefore move the contacts
-  and lower the score, though it never rounds them.
-- **Should the step have a reason of its own?** Taken as no, since the cell may know the reasons by
-  their text. If every grip's opening rounds up past `--max-opening`, the reason is "the jaws don't
-  open far enough for the clearance", even with no clearance.
+None.
 
 ## Rules that must always hold
 1. No grip in the table slips: both edge normals lie within the friction cone of the jaw line.
@@ -26,12 +20,15 @@
 10. No contact is nearer a corner than the margin, measured along the outline. A corner is wherever
     the outline first runs more than 25 degrees from the direction of the contact's edge. The
     margin has no tolerance for rounding.
-11. No finger in the table hits the part or the other finger, coming down or closing. It may touch.
+11. No finger in the table hits the part or the other finger, coming down or closing, whatever the
+    options. It may touch.
 12. With no finger diameter, clearance, corner margin or step, the table has nothing about them, and
     they cost no time. With no step, it has nothing about one.
 13. With a step, every `opening` in the table is a whole number of steps, and is never less than the
     width plus twice the clearance.
 14. A row's `fingers` are where the fingers really are at that row's `opening`.
+15. With a step, a grip has to be safe at its rounded opening, by rules 9 and 11. The part gets its
+    best grip that is, or none. So a step can move the contacts and lower the score.
 
 ## Other rules
 - Of two equally good grips, the one on the lower-numbered edges has the better score.
@@ -52,6 +49,8 @@
   step of 0.1, a width of 0.1 and a clearance of 0.1 open to 0.3. With a step of 1, a slanted part
   whose width comes out as 16.000000000000004 opens to 17. An opening in steps is written with all
   of its digits, and no exponent.
+- The step has no reason of its own. If every grip's opening rounds up past `--max-opening`, the
+  reason is "the jaws don't open far enough for the clearance", even with no clearance.
 - Where the search may miss a grip (rule 6), the reason may name a rule that nearly leaves none.
 - A part's name is its whole file name, and the table is sorted by name. A byte of a name that isn't
   UTF-8 is written as a private-use character.
