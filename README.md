@@ -90,9 +90,8 @@ With `--opening-step 5` as well, the plate's row ends
 The proofs are about 64-bit floats, and about runs that finish. They assume that Stet's libraries
 keep their own claims.
 
-**It isn't proved that the fingers miss the part, or that a part gets its best grip.** REVIEWS.md has
-two known cases in which a finger comes down inside the part. One has a step, but no finger diameter,
-clearance or corner margin. The other is an outline that doubles back on itself.
+**It's only partly proved that the fingers miss the part, and it isn't proved that a part gets its
+best grip.**
 
 Proved:
 - **Outlines.** Once a file's corners are read, its edges are the sides between them, each with its
@@ -105,8 +104,11 @@ Proved:
   - The width plus twice the clearance is at most `--max-opening`. With a step, rounding that up
     gives an opening.
   - For the corner margin each way from a contact, the outline runs within 25 degrees of its edge.
-  - Both fingers pass the program's test for room, against the part and each other. That test can
-    miss an overlap, as in the two cases above.
+  - Both fingers pass the program's test for room, against the part and each other.
+- **Fingers.** If a finger has a size or any way to travel, its centre doesn't come down inside the
+  part by more than rounding. Inside means that a ray from there crosses the outline an odd number
+  of times. The test for room asks the same at some places on its way in. That those places are
+  enough is only tested.
 - **Steps.** With a step, a grasp's opening is the fewest whole steps that cover the width plus twice
   the clearance, and is at most `--max-opening`. The width is the one in the row, which rounding can
   put a hair above the one that was drawn. So a part that's drawn exactly on a step may take one more.
@@ -136,8 +138,8 @@ Only tested:
   They're compared with grids of contacts, and with grips that are at or near the gripper's limits,
   on random parts, to a millionth of a score. A grip may be missed where a limit leaves no room on
   either side (NOTES.md), or where it has less than a thousandth of the part's radius to move in.
-- That the test for room finds overlaps. It's compared with a model that measures how deep a finger
-  gets, and so are printed fingers.
+- That the test for room finds every overlap, even within rounding of a corner or in a hairline slit.
+  It's compared with a model that measures how deep a finger gets, and so are printed fingers.
 - With a step, that a row's `fingers` are where the fingers really are at its `opening`, that the
   opening's digits are written correctly, and that rounding up only refuses an opening that's past
   `--max-opening`.

@@ -56,7 +56,53 @@ pub fn have_room(
     and other.misses(shape)
 }
 
-fn Finger.misses(self, shape: Outline) -> Bool {
+fn Finger.misses(self, shape: Outline) -> Bool { @clears_edges(shape) and @stays_outside(shape) }
+
+// The tests of single edges each allow for rounding, and within a hair of a corner a finger can
+// pass them all on its way into the part. So this asks of the whole outline where the finger's
+// centre is.
+fn Finger.stays_outside(self, shape: Outline) -> Bool {
+  claim result
+    == room.is_path_outside(shape.edges, @closed, @outward, @travel, rounding(shape, @radius))
+
+  doubt = rounding(shape, @radius)
+  not is_buried(shape, @down(), doubt)
+    and not probes(shape.edges, @closed, @outward, @travel, doubt)
+      .any(point => { is_buried(shape, point, doubt) })
+}
+
+// Cuts a path wherever it crosses the outline or passes a corner, and returns the middle of each
+// piece. A piece is all on one side of the outline, and if it's deep anywhere, so is its middle.
+pub fn probes(edges: [Edge], from: Vec2, way: Vec2, travel: F64, doubt: F64) -> List<Vec2> {
+  var cuts: List<F64> = [0.0, travel]
+  for edge in edges {
+    (start, end) = ((edge.start - from).seen_from(way), (edge.end - from).seen_from(way))
+    if start.y.abs() <= 2.0 * doubt { cuts.push(start.x) }
+    if (start.y < 0.0) != (end.y < 0.0) {
+      cuts.push(start.toward(end, start.y / (start.y - end.y)).x)
+    }
+  }
+
+  cuts.retain(cut => 0.0 <= cut <= travel)
+  cuts.sort_by(cut => cut)
+  var middles = List<Vec2>()
+  for index in 1..cuts.size {
+    (near, far) = (cuts[index - 1], cuts[index])
+    if far - near > doubt { middles.push(from + way * ((near + far) / 2.0)) }
+  }
+
+  middles
+}
+
+// Returns true if the point is inside the part by more than `doubt`.
+fn is_buried(shape: Outline, point: Vec2, doubt: F64) -> Bool {
+  claim result == room.is_buried(shape.edges, point, doubt)
+
+  shape.edges.count(edge => edge.passes_right_of(point)) % 2 == 1
+    and shape.edges.all(edge => edge.distance_to(point) > doubt)
+}
+
+fn Finger.clears_edges(self, shape: Outline) -> Bool {
   claim result == room.is_path_clear(
     shape.edges,
     @closed,
@@ -90,10 +136,11 @@ fn is_far(edge: Edge, low: Vec2, high: Vec2, reach: F64) -> Bool {
 
 // Two lines that don't cross are nearest at an end of one. An edge's end is the next one's start.
 fn Finger.overlaps(self, edge: Edge, doubt: F64) -> Bool {
-  along = (edge.end - edge.start).unit()
-  distance_to_line(edge.start - @closed, @outward, @travel) < @radius - doubt
-    or distance_to_line(@closed - edge.start, along, edge.length()) < @radius - doubt
-    or distance_to_line(@down() - edge.start, along, edge.length()) < @radius - doubt
+  claim result == room.comes_within(edge, @closed, @outward, @travel, @radius - doubt)
+
+  (edge.start - @closed).distance_to_line(@outward, @travel) < @radius - doubt
+    or edge.distance_to(@closed) < @radius - doubt
+    or edge.distance_to(@down()) < @radius - doubt
 }
 
 // Returns true if the path, going out from the contact, crosses into the part between the edge's
@@ -110,14 +157,9 @@ fn Finger.enters_edge(self, edge: Edge, doubt: F64) -> Bool {
 // Returns true if the path meets the corner between two edges, and goes on into the part. There the
 // part is what's behind both edges of an outer corner, or either edge of an inner one.
 fn Finger.enters_corner(self, before: Edge, after: Edge, doubt: F64) -> Bool {
-  if not (distance_to_line(after.start - @closed, @outward, @travel) <= doubt) { return false }
+  if not ((after.start - @closed).distance_to_line(@outward, @travel) <= doubt) { return false }
   is_behind_before = before.normal.dot(@down() - after.start) > doubt
   is_behind_after = after.normal.dot(@down() - after.start) > doubt
   is_outer = before.normal.dot(after.end - after.start) > 0.0
   if is_outer { is_behind_before and is_behind_after } else { is_behind_before or is_behind_after }
-}
-
-// Returns the distance from a point to the line that runs from the origin in this direction.
-fn distance_to_line(point: Vec2, direction: Vec2, length: F64) -> F64 {
-  (point - direction * min(max(point.dot(direction), 0.0), length)).length()
 }

@@ -33,6 +33,17 @@ spec fn left_normal(start: Vec2, end: Vec2) -> Vec2 {
 pub fn Edge.middle(self) -> Vec2 { @start.toward(@end, 0.5) }
 pub fn Edge.length(self) -> F64 { (@end - @start).length() }
 
+pub fn Edge.distance_to(self, point: Vec2) -> F64 {
+  (point - @start).distance_to_line((@end - @start).unit(), @length())
+}
+
+// Returns true if a ray from the point toward greater x crosses this edge. A corner that's level
+// with the ray counts as below it.
+pub fn Edge.passes_right_of(self, point: Vec2) -> Bool {
+  (@start.y > point.y) != (@end.y > point.y)
+    and @start.toward(@end, (point.y - @start.y) / (@end.y - @start.y)).x > point.x
+}
+
 // Returns about twice the most that rounding can move a point that's worked out on this edge.
 pub fn Edge.blur(self) -> F64 {
   2e-15 * (@start.x.abs() + @start.y.abs() + @end.x.abs() + @end.y.abs())

@@ -1,6 +1,7 @@
 // What claims mean by room for the fingers. It's written out in coordinates so that it shares no
-// code with `finger`, which is proved to agree with it.
+// code with `finger`, which is proved to agree with it, apart from the choice of a path's probes.
 import ./contact { Contact }
+import ./finger
 import ./outline { Edge, Outline }
 import ./vector { Vec2 }
 
@@ -19,12 +20,22 @@ pub spec fn has_room(
   (diameter == 0.0 and travel == 0.0)
     or ((other.x - one.x).hypot(other.y - one.y) >= radius + radius - doubt
       and is_path_clear(shape.edges, one, away_from(second, first), travel, radius, doubt)
-      and is_path_clear(shape.edges, other, away_from(first, second), travel, radius, doubt))
+      and is_path_clear(shape.edges, other, away_from(first, second), travel, radius, doubt)
+      and is_path_outside(shape.edges, one, away_from(second, first), travel, doubt)
+      and is_path_outside(shape.edges, other, away_from(first, second), travel, doubt))
 }
 
 // Where the centre of the finger on `touch` comes down.
 pub spec fn down_at(touch: Contact, opposite: Contact, diameter: F64, travel: F64) -> Vec2 {
   moved(closed_at(touch, diameter / 2.0), away_from(opposite, touch), travel)
+}
+
+// The finger's centre isn't inside the part where it comes down, or at any probe on its way.
+pub spec fn is_path_outside(edges: [Edge], from: Vec2, way: Vec2, travel: F64, doubt: F64) -> Bool {
+  not is_buried(edges, moved(from, way, travel), doubt)
+    and every point in finger.probes(edges, from, way, travel, doubt) {
+      not is_buried(edges, point, doubt)
+    }
 }
 
 // True if the point is inside the part, and further than `doubt` from its outline. A ray from
@@ -72,7 +83,7 @@ spec fn is_beside_box(edge: Edge, from: Vec2, to: Vec2, reach: F64) -> Bool {
 }
 
 // The edge's first corner is near the path, or an end of the path is near the edge.
-spec fn comes_within(edge: Edge, from: Vec2, way: Vec2, travel: F64, reach: F64) -> Bool {
+pub spec fn comes_within(edge: Edge, from: Vec2, way: Vec2, travel: F64, reach: F64) -> Bool {
   (x, y) = (edge.end.x - edge.start.x, edge.end.y - edge.start.y)
   along = Vec2 { x: x / norm(x, y), y: y / norm(x, y) }
   gap(edge.start, from, way, travel) < reach

@@ -27,6 +27,11 @@ pub fn Vec2.angle_to(self, other: Vec2) -> F64 { @cross(other).abs().atan2(@dot(
 // Returns the point that's `fraction` of the way from this one to `other`.
 pub fn Vec2.toward(self, other: Vec2, fraction: F64) -> Vec2 { self + (other - self) * fraction }
 
+// Returns the distance from this point to the line that runs from the origin in this direction.
+pub fn Vec2.distance_to_line(self, direction: Vec2, length: F64) -> F64 {
+  (self - direction * min(max(@dot(direction), 0.0), length)).length()
+}
+
 test "lengths, turns and angles" {
   v = Vec2 { x: 3.0, y: 4.0 }
   expect v.length() == 5.0
