@@ -534,6 +534,53 @@ test "an unusable file is in the table, and is reported" with scenarios {
   })
 }
 
+// Runs the tool on this file beside a plate, and expects just the file to be refused.
+fn check_refused(options: Str, text: Str, reason: Str) {
+  with_tool(() => {
+    write_file("empty/faulty", text)
+    write_file("empty/plate", "0 0\n64 0\n64 16\n0 16\n")
+    outcome = run_command(command.replace("parts", "empty") + options)
+    expect outcome.exit_code == 1 and outcome.stderr == "grasp-finder: faulty: {reason}\n"
+    rows = outcome.stdout.lines()
+    expect rows[1]
+      == `{"status":"ungraspable","part":"faulty","reason":"unusable file: ` + reason + `"},`
+    expect rows[2].starts_with(`{"status":"grasp","part":"plate","score":1,`)
+  })
+}
+
+const sized_fingers = " --finger-diameter 8 --clearance 2 --corner-margin 3"
+
+test "a plate with a hole, or two parts in one file, is unusable" with scenarios {
+  text = each(
+    "0 0\n100 0\n100 40\n0 40\n\n70 25\n80 25\n80 15\n70 15\n",
+    "0 0\n100 0\n100 40\n0 40\n0 0\n\n# hole\n70 25\n80 25\n80 15\n70 15\n70 25\n",
+    "0 0\r\n100 0\r\n100 40\r\n0 40\r\n \t\r\n70 25\r\n80 25\r\n80 15\r\n70 15\r\n",
+    "0 0\n40 0\n20 35\n\n\n60 0\n100 0\n80 35\n",
+  )
+
+  check_refused(each("", sized_fingers), text, "more than one loop of corners")
+}
+
+test "one loop may have comments and blank lines in it" with scenarios {
+  grip = `"contacts":[[32,0],[32,16]],"width":16,"offset":0,"tilt_degrees":0}`
+  check_table(
+    "--max-opening 30",
+    [
+      ("comment.txt", "0 0\n64 0\n64 8\n  # the far side\n64 16\n0 16\n0 8\n"),
+      ("double.txt", "0 0\n\n64 0\n\n64 8\n\n64 16\n\n0 16\n\n0 8\n\n"),
+      ("ends.txt", "# a plate\n\n0 0\n64 0\n64 16\n0 16\n\n\n"),
+      ("two.txt", "0 0\n64 0\n64 8\n64 16\n\n0 16\n0 8\n"),
+    ],
+    [
+      `{"gripper":{"min_opening":5,"max_opening":30,"friction":0.4},"parts":[`,
+      `{"status":"grasp","part":"comment.txt","score":1,"edges":[1,4],` + grip + ",",
+      `{"status":"grasp","part":"double.txt","score":1,"edges":[1,4],` + grip + ",",
+      `{"status":"grasp","part":"ends.txt","score":1,"edges":[1,3],` + grip + ",",
+      `{"status":"grasp","part":"two.txt","score":1,"edges":[1,4],` + grip,
+    ],
+  )
+}
+
 test "an empty folder gives an empty table" with scenarios {
   with_tool(() => {
     expect run_command(command.replace("parts", "empty"))
