@@ -115,6 +115,40 @@ test "what isn't a simple polygon is refused" {
   expect parse("0 0\n8 0\n4 0\n4 4") fails :edges_meet(1, 3)
 }
 
+fn fault_in(text: Str) -> Text? {
+  _ = parse(text) catch e { return e.message() }
+  none
+}
+
+type GroupSize = Int where 0 <= it <= 5
+
+test "blank lines only matter if they leave two groups of three corners" (
+  sizes: [GroupSize; 4],
+  seed: Int,
+) {
+  // The corners are drawn anywhere, so they often have some other fault too.
+  var rng = random.new(seed), spaced = "", joined = ""
+  for size in sizes {
+    for _ in 0..size {
+      corner = "{rng.below(9)} {rng.below(9)}"
+      joined.add("{corner}\n")
+      spaced.add(corner + ["\n", "\r\n", " # a corner\n", "\n#\n", "\n \t# a note\n"][rng.below(5)])
+    }
+
+    spaced.add(["\n", " \t\r\n", "\n\n", "\u{a0}\n", "# a hole\n\n# of one\n"][rng.below(5)])
+  }
+
+  if sizes.count(size => size >= 3) >= 2 {
+    expect fault_in(spaced) == "more than one loop of corners"
+  } else {
+    expect fault_in(spaced) == fault_in(joined)
+  }
+
+  // A line that can't be read comes first, though it's the last.
+  expect parse(spaced + "1 one") fails :not_a_corner(_)
+  expect parse(spaced + "1 1e101") fails :out_of_range(_)
+}
+
 type Small = Int where 0 <= it <= 4
 
 // On a grid this small, two edges that meet do so at a fraction k / n along the first, with n
