@@ -58,6 +58,8 @@ None.
 - A file that's forbidden, a pipe, or a link that's broken, loops or leads out of the folder is
   unusable. Any other failure to read a file stops the run, so a failing disk doesn't spoil a good
   table.
+- A line that can't be read is reported first, then a second loop of corners, and then the outline's
+  other faults. Every line with a corner counts toward its group's three, even if it's a repeat.
 - A corner that repeats the one before it, or a last one that repeats the first, makes no edge.
   It's a repeat if it's within 1e-13 times the farthest corner's distance from the origin.
 - A coordinate must be within 1e100 of 0, and the area at least 1e-200, for the arithmetic to work.

@@ -21,6 +21,11 @@ Each file is one part. It has a corner on each line, as `x y` or `x,y`, going ro
 direction, and `#` starts a comment. Use the same unit as for the opening range. The polygon may be
 concave, but can't touch or cross itself. Edge n runs from the file's nth corner to the next.
 
+**Holes aren't supported.** Blank lines split a file's corners into groups, and a line with a comment
+isn't blank. If two or more groups have at least three corners each, the file is unusable, with the
+reason "more than one loop of corners". Loops with no blank line between them can't be told from
+one, so a finger could come down on the real part. Leave holes out of the file.
+
 ## Grips and scores
 A contact can be anywhere on an edge. A pair is accepted if both edges' inward normals are within
 arctan(friction) of the line between the contacts, and the distance between them is in the opening
@@ -148,8 +153,8 @@ Only tested:
 - That each job's report reaches the table as it was sent, whatever order the tasks run in, and that
   an interrupted search gives no table.
 - That each of FOLDER's files is loaded once, in order and under its own name. Reading its corners,
-  merging those that differ only by rounding, refusing outlines that cross themselves, and that the
-  normals really point into the part.
+  merging those that differ only by rounding, refusing files with several loops and outlines that
+  touch or cross themselves, and that the normals really point into the part.
 - A part's centre and radius, and the arithmetic of a grasp's tilt, offset and score.
 - Turning the rows into JSON text. Printed grasps are checked against their files' corners.
 - That this text is what's saved, that it goes to `--out` and never into FOLDER, and the exit codes.

@@ -89,6 +89,7 @@ pub fn Outline.blur(self) -> F64 { 2e-14 * (@radius + @centre.length()) }
 pub type Defect =
   | not_a_corner(line: Int)
   | out_of_range(line: Int)
+  | several_loops
   | too_few_corners
   | no_area
   | edges_meet(first: Int, second: Int)
@@ -97,20 +98,27 @@ pub fn Defect.message(self) -> Text {
   match self {
     :not_a_corner(line) => "line {line}: expected two numbers, x and y"
     :out_of_range(line) => "line {line}: a coordinate must be from -1e100 to 1e100"
+    :several_loops => "more than one loop of corners"
     :too_few_corners => "an outline needs at least three corners"
     :no_area => "the outline encloses no area"
     :edges_meet(first, second) => "edges {first} and {second} touch or cross"
   }
 }
 
-// Reads a corner from each line, as "x y" or "x,y". A # starts a comment.
+// Reads a corner from each line, as "x y" or "x,y". A # starts a comment. Blank lines split the
+// corners into groups, and a group of three could be a loop of its own, such as a hole.
 pub fn parse(text: Str) -> Outline {
-  var corners = List<Vec2>()
+  var corners = List<Vec2>(), group_size = 0, loop_count = 0
   for index, line in text.trim_prefix("\u{feff}").lines() {
+    if line.is_blank() { group_size = 0 }
     (content, _) = line.cut('#')
-    if not content.is_blank() { corners.push(parse_corner(content, index + 1)) }
+    if content.is_blank() { continue }
+    corners.push(parse_corner(content, index + 1))
+    group_size += 1
+    if group_size == 3 { loop_count += 1 }
   }
 
+  if loop_count > 1 { fail Defect.several_loops }
   merge_repeats(edit corners)
   from_corners(corners)
 }
