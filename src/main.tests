@@ -581,6 +581,24 @@ test "one loop may have comments and blank lines in it" with scenarios {
   )
 }
 
+test "an outline that doubles back is unusable, in decimals as in whole numbers" with scenarios {
+  slit = each("5 20.5\n14 21.4", "10 21\n20 22")
+  text = "0 0\n80 0\n80 80\n0 80\n0 30\n{slit}\n0 20\n"
+  check_refused(each("", sized_fingers), text, "edges 5 and 7 touch or cross")
+}
+
+test "a slit that's a thousandth wide is usable" with scenarios {
+  check_table(
+    "--max-opening 30" + sized_fingers,
+    [("thin.txt", "0 0\n80 0\n80 80\n0 80\n0 30\n5 20.501\n14 21.4\n0 20\n")],
+    [
+      `{"gripper":{"min_opening":5,"max_opening":30,"friction":0.4,"finger_diameter":8,`
+        + `"clearance":2,"corner_margin":3},"parts":[`,
+      `{"status":"ungraspable","part":"thin.txt","reason":"no room for the fingers"}`,
+    ],
+  )
+}
+
 test "an empty folder gives an empty table" with scenarios {
   with_tool(() => {
     expect run_command(command.replace("parts", "empty"))
