@@ -179,6 +179,23 @@ test "edges are said to meet exactly when they do" (drawn: [(Small, Small); 5]) 
   if expected { expect parse(text) fails :edges_meet(_, _) } else { _ = parse(text) }
 }
 
+test "an outline in decimals is usable just when its twin in whole numbers is" (seed: Int) {
+  var rng = random.new(seed)
+  for _ in 0..200 {
+    var whole = "", decimal = ""
+    (far, places) = (Int(10).pow(rng.below(8)), 1 + rng.below(4))
+    (left, bottom) = (rng.below(far), rng.below(far))
+    (wide, tall, lean) = (1 + rng.below(99), 1 + rng.below(99), rng.below(99))
+    for _ in 0..3 + rng.below(5) {
+      (x, y) = (rng.below(5), rng.below(5))
+      whole.add("{x} {y}\n")
+      decimal.add("{left + wide * x}e-{places} {bottom + tall * y + lean * x}e-{places}\n")
+    }
+
+    expect (decimal, fault_in(decimal) is none) == (decimal, fault_in(whole) is none)
+  }
+}
+
 test "a damaged file is read or refused" (position: u16, new_byte: u8?) {
   var input = copy bracket.bytes
   index = Int(position) % input.size
