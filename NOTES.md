@@ -63,7 +63,9 @@ None.
 - A corner that repeats the one before it, or a last one that repeats the first, makes no edge.
   It's a repeat if it's within 1e-13 times the farthest corner's distance from the origin.
 - A coordinate must be within 1e100 of 0, and the area at least 1e-200, for the arithmetic to work.
-  An outline that's a trillion times longer than it's thick counts as having no area.
+  An outline that's a trillion times longer than it's thick counts as having no area, and so does
+  one that's only about as thick as that distance between repeats.
+- Edges that miss each other only by rounding are reported last, if the outline has no other fault.
 - The openings, the friction, the finger diameter, the clearance, the corner margin and the step
   can't be negative. With no friction, any accepted grip is fully square.
 - With `--min-opening 0` the contacts may be at a sharp tip, a hair apart. But each must be on the

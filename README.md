@@ -21,6 +21,10 @@ Each file is one part. It has a corner on each line, as `x y` or `x,y`, going ro
 direction, and `#` starts a comment. Use the same unit as for the opening range. The polygon may be
 concave, but can't touch or cross itself. Edge n runs from the file's nth corner to the next.
 
+An outline that misses itself only by rounding counts as touching. That's when a corner's distance
+from another edge is at most 1e-13 times the farthest corner's distance from the origin, so a gap of
+1e-11 on a part that reaches 100 from there.
+
 **Holes aren't supported.** Blank lines split a file's corners into groups, and a line with a comment
 isn't blank. If two or more groups have at least three corners each, the file is unusable, with the
 reason "more than one loop of corners". Loops with no blank line between them can't be told from

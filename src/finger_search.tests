@@ -150,6 +150,7 @@ test "the search ends, though a slanted comb's critical turns differ only by rou
     133.47875128128496 27.02804416805611
     134.18894407591972 42.59389376822153
     139.69893297692883 28.846248678264732
+    132 20
     """)
 
   gripper = Gripper { min_width: 5.0, max_width: 30.0, friction: 0.4, clearance: 6.0 }

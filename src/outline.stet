@@ -8,9 +8,9 @@ const min_area = 1e-200
 // A polygon whose area is under this fraction of its size squared is a line, apart from rounding.
 const min_thickness = 1e-12
 
-// Corners that are closer than this fraction of the outline's reach from the origin differ only by
-// the rounding of the program that wrote them.
-const same_corner = 1e-13
+// Points that are closer than this fraction of the outline's reach from the origin differ only by
+// the rounding of the program that wrote them, or of reading its decimals.
+const same_point = 1e-13
 
 // A side of an outline. Only this module makes one.
 pub type Edge {
@@ -119,14 +119,15 @@ pub fn parse(text: Str) -> Outline {
   }
 
   if loop_count > 1 { fail Defect.several_loops }
-  merge_repeats(edit corners)
-  from_corners(corners)
+  reach = corners.map(corner => corner.length()).max() else fail Defect.too_few_corners
+  rounding = same_point * reach
+  merge_repeats(edit corners, rounding)
+  from_corners(corners, rounding)
 }
 
 // Makes a corner that repeats its neighbour to within rounding repeat it exactly. An edge between
 // the two would have a normal that's only noise, and a grip could be accepted on it.
-fn merge_repeats(edit corners: [Vec2]) {
-  rounding = same_corner * (corners.map(corner => corner.length()).max() else return)
+fn merge_repeats(edit corners: [Vec2], rounding: F64) {
   for index in 1..corners.size {
     before = corners[index - 1]
     if (corners[index] - before).length() <= rounding { corners[index] = before }
@@ -151,7 +152,7 @@ fn parse_corner(content: Str, line: Int) -> Vec2 {
 }
 
 // The corners may go round in either direction.
-fn from_corners(corners: [Vec2]) -> Outline {
+fn from_corners(corners: [Vec2], rounding: F64) -> Outline {
   // Edge n runs from the nth corner to the next.
   claim if succeeds {
     every edge in result.edges { joins(corners, edge) }
@@ -177,7 +178,7 @@ fn from_corners(corners: [Vec2]) -> Outline {
   }
 
   if edges.size < 3 { fail Defect.too_few_corners }
-  check_no_edges_meet(edges)
+  near_miss = check_no_edges_meet(edges, rounding)
 
   // Measuring from a corner keeps the precision of a part that's drawn far from the origin.
   origin = edges[0].start
@@ -189,7 +190,8 @@ fn from_corners(corners: [Vec2]) -> Outline {
   }
 
   size = farthest_corner(edges, origin)
-  if area.abs() < min_area or area.abs() < min_thickness * size * size { fail Defect.no_area }
+  if area.abs() < max(min_area, max(min_thickness * size, rounding) * size) { fail Defect.no_area }
+  if near_miss is some((first, second)) { fail Defect.edges_meet(first, second) }
 
   spec unturned = edges
   prove every edge in unturned { identical(edge.normal, left_normal(edge.start, edge.end)) }
@@ -221,38 +223,52 @@ fn farthest_corner(edges: [Edge], from: Vec2) -> F64 {
 
 // An outline that crosses itself has no one inside, so some of its normals would point outward.
 // This sweeps from left to right, and compares only edges that overlap from side to side.
-fn check_no_edges_meet(edges: [Edge]) {
+// It returns the numbers of two that miss each other only by rounding, which is a lesser fault.
+fn check_no_edges_meet(edges: [Edge], rounding: F64) -> (Int, Int)? {
+  var near_miss: (Int, Int)? = none
   order = List.filled_by(edges.size, index => index).sorted_by(index => edges[index].low().x)
   for position, one in order {
     for other in order[position + 1..] {
-      if edges[other].low().x > edges[one].high().x { break }
-      (first, second) = (min(one, other), max(one, other))
-      are_neighbours = second - first == 1 or second - first == edges.size - 1
-      if not are_neighbours and edges[first].meets(edges[second]) {
-        fail Defect.edges_meet(edges[first].number, edges[second].number)
+      if edges[other].low().x > edges[one].high().x + rounding { break }
+      are_neighbours = (one - other).abs() == 1 or (one - other).abs() == edges.size - 1
+      if are_neighbours or not edges[one].meets(edges[other], rounding) { continue }
+      (first, second) = (edges[min(one, other)], edges[max(one, other)])
+      if first.meets(second, 0.0) { fail Defect.edges_meet(first.number, second.number) }
+      if near_miss is none
+          and min(first.gap_to_ends_of(second), second.gap_to_ends_of(first)) <= rounding {
+        near_miss = (first.number, second.number)
       }
     }
   }
+
+  near_miss
 }
 
 // These are the corners of the edge's bounding box.
 pub fn Edge.low(self) -> Vec2 { Vec2 { x: min(@start.x, @end.x), y: min(@start.y, @end.y) } }
 pub fn Edge.high(self) -> Vec2 { Vec2 { x: max(@start.x, @end.x), y: max(@start.y, @end.y) } }
 
-fn Edge.meets(self, other: Edge) -> Bool {
-  @starts_before_end_of(other)
-    and other.starts_before_end_of(self)
-    and @line_meets(other)
-    and other.line_meets(self)
+// Returns true if the edges come within `slack` of each other. It may if they're a few times that
+// apart.
+fn Edge.meets(self, other: Edge, slack: F64) -> Bool {
+  @starts_before_end_of(other, slack)
+    and other.starts_before_end_of(self, slack)
+    and @line_meets(other, slack)
+    and other.line_meets(self, slack)
 }
 
-fn Edge.starts_before_end_of(self, other: Edge) -> Bool {
-  @low().x <= other.high().x and @low().y <= other.high().y
+fn Edge.starts_before_end_of(self, other: Edge, slack: F64) -> Bool {
+  @low().x <= other.high().x + slack and @low().y <= other.high().y + slack
 }
 
-// Returns true if the endless line through this edge touches `other`.
-fn Edge.line_meets(self, other: Edge) -> Bool {
+// Returns true if the endless line through this edge comes within about `slack` of `other`.
+fn Edge.line_meets(self, other: Edge, slack: F64) -> Bool {
   along = @end - @start
   (start_side, end_side) = (along.cross(other.start - @start), along.cross(other.end - @start))
-  min(start_side, end_side) <= 0.0 <= max(start_side, end_side)
+  margin = slack * (along.x.abs() + along.y.abs())
+  min(start_side, end_side) <= margin and max(start_side, end_side) >= -margin
+}
+
+fn Edge.gap_to_ends_of(self, other: Edge) -> F64 {
+  min(@distance_to(other.start), @distance_to(other.end))
 }

@@ -196,6 +196,17 @@ test "an outline in decimals is usable just when its twin in whole numbers is" (
   }
 }
 
+test "a corner touches an edge if it's within 1e-13 of the outline's reach" {
+  // The farthest corner is 100 from the origin.
+  notched = each("0 0\n80 0\n80 60\n40 GAP\n0 60", "0 0\n0 80\n60 80\nGAP 40\n60 0")
+  expect parse(notched.replace("GAP", "0.99e-11")) fails :edges_meet(1, _)
+  expect parse(notched.replace("GAP", "1.01e-11")).edges.size == 5
+}
+
+test "edges that cross are named before two that only nearly touch" {
+  expect parse("0 0\n80 0\n90 70\n90 60\n80 70\n40 1e-12\n0 60") fails :edges_meet(2, 4)
+}
+
 test "a damaged file is read or refused" (position: u16, new_byte: u8?) {
   var input = copy bracket.bytes
   index = Int(position) % input.size
