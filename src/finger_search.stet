@@ -114,7 +114,7 @@ fn Fitting.new(
     shape,
     pair: Pair.new(bare, shape, first, second),
     seats: (all_seats.on(i), all_seats.on(j)),
-    around: (Surroundings.of(gripper, shape, first), Surroundings.of(gripper, shape, second)),
+    around: (all_seats.around(gripper, shape, first), all_seats.around(gripper, shape, second)),
     longest: min(bare.max_width, farthest_apart(first, second)),
     least_tilt: search.least_tilt(first, second),
   }

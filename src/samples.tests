@@ -29,6 +29,20 @@ pub fn outline_with_corners(
   outline.parse(text)
 }
 
+// Returns a gear of 600 to 3,000 corners, which may be a little rough.
+pub fn fine_outline(edit rng: random.Rng) -> Outline {
+  (count, teeth, depth) = (600 + rng.below(2401), F64(3 + rng.below(10)), rng.float() * 10.0)
+  roughness = if rng.below(2) == 0 { 0.0 } else { rng.float() * 0.2 }
+  var text = ""
+  for index in 0..count {
+    angle = tau * F64(index) / F64(count)
+    reach = 20.0 + depth * (teeth * angle).cos() + rng.float() * roughness
+    text.add("{reach * angle.cos()} {reach * angle.sin()}\n")
+  }
+
+  outline.parse(text)
+}
+
 pub fn random_gripper(edit rng: random.Rng) -> Gripper {
   min_width = if rng.below(4) == 0 { 0.0 } else { rng.float() * 60.0 }
   max_width = min_width + rng.float() * rng.float() * 80.0

@@ -4,7 +4,12 @@ import ./corners
 import ./finger
 import ./grasp { Gripper }
 import ./outline { Edge, Outline }
+import ./runs { Run }
 import ./vector { Vec2 }
+
+// A run that bulges by more than this fraction of the part's radius or the jaws' opening is too
+// often in a finger's way to save any time.
+const max_bulge = 0.02
 
 // A range that includes its ends. On an edge, these are distances from the edge's start.
 pub data Span { low: F64, high: F64 }
@@ -20,25 +25,37 @@ fn Span.joined(self, other: Span) -> Span {
   Span { low: min(@low, other.low), high: max(@high, other.high) }
 }
 
+fn Span.meets(self, other: Span) -> Bool { max(@low, other.low) <= min(@high, other.high) }
+
 pub fn Span.overlap(self, other: Span) -> Span {
   Span { low: max(@low, other.low), high: min(@high, other.high) }
 }
 
+// Returns the span that just covers these, which are in order.
+pub fn hull(spans: [Span]) -> Span { Span { low: spans[0].low, high: spans[spans.size - 1].high } }
+
 // For each edge of a part, the spans where a contact keeps the corner margin, and its finger may
-// have room with some jaw line. No grip has a contact anywhere else.
-pub type Seats { by_edge: List<List<Span>> }
+// have room with some jaw line. No grip has a contact anywhere else. The part's runs are kept with
+// them, to find each edge's surroundings.
+pub type Seats { by_edge: List<List<Span>>, all_runs: List<Run> }
 
 pub fn Seats.of(gripper: Gripper, shape: Outline) -> Seats {
   if not gripper.needs_room() { return Seats.unlisted() }
-  Seats { by_edge: List.filled_by(shape.edges.size, index => seats_on(gripper, shape, index)) }
+  all_runs = runs.runs_of(shape, max_bulge * min(shape.radius, gripper.max_width))
+  by_edge = List.filled_by(shape.edges.size, index => seats_on(gripper, shape, all_runs, index))
+  Seats { by_edge, all_runs }
 }
 
 // A gripper that needs no room can go anywhere, so its search never asks for seats.
-pub fn Seats.unlisted() -> Seats { Seats { by_edge: [] } }
+pub fn Seats.unlisted() -> Seats { Seats { by_edge: [], all_runs: [] } }
 
 pub fn Seats.on(self, index: Size) -> [Span] { @by_edge[index] }
 
-fn seats_on(gripper: Gripper, shape: Outline, index: Size) -> List<Span> {
+pub fn Seats.around(self, gripper: Gripper, shape: Outline, edge: Edge) -> Surroundings {
+  Surroundings.of(gripper, shape, @all_runs, edge)
+}
+
+fn seats_on(gripper: Gripper, shape: Outline, all_runs: [Run], index: Size) -> List<Span> {
   (edge, margin) = (shape.edges[index], gripper.corner_margin)
   behind = corners.corner_within(shape.edges, index, :backward, 0.0, margin) else margin
   ahead = corners.corner_within(shape.edges, index, :forward, 0.0, margin) else margin
@@ -47,7 +64,7 @@ fn seats_on(gripper: Gripper, shape: Outline, index: Size) -> List<Span> {
 
   square = -edge.normal * gripper.half_angle().cos()
   sideways = edge.normal.left() * gripper.half_angle().sin()
-  Surroundings.of(gripper, shape, edge).free([span], square - sideways, square + sideways)
+  Surroundings.of(gripper, shape, all_runs, edge).free([span], square - sideways, square + sideways)
 }
 
 // The walls that a finger on one edge could reach. They're seen from the line that its closed
@@ -56,14 +73,17 @@ pub type Surroundings {
   start: Vec2,
   along: Vec2,
   outward: Vec2,
+  length: F64,
   walls: List<Wall>,
   radius: F64,
   travel: F64,  // This is the clearance, which is the least that a finger travels.
+  reach: F64,   // No part of a finger gets further than this from its closed centre.
   slack: F64,   // An overlap this shallow is only touching.
 }
 
-// `side` is at right angles to the wall, and as long as the finger's radius.
-data Wall { start: Vec2, end: Vec2, side: Vec2 }
+// An edge, or a run of them. A finger's centre has to stay `radius` from it to be sure of missing
+// it. `side` is as long as that, and at right angles to the wall.
+data Wall { start: Vec2, end: Vec2, side: Vec2, radius: F64, pieces: [Run] }
 
 // From the place x, the finger's path runs out along `way` for `travel + growth * x`.
 data Path { way: Vec2, travel: F64, growth: F64 = 0.0 }
@@ -77,23 +97,38 @@ fn Path.travels(self, places: Span) -> Span {
 
 fn Path.travel_at(self, x: F64) -> F64 { @travel + @growth * x }
 
-pub fn Surroundings.of(gripper: Gripper, shape: Outline, edge: Edge) -> Surroundings {
-  (along, outward) = ((edge.end - edge.start).unit(), -edge.normal)
-  (radius, travel) = (gripper.finger_diameter / 2.0, gripper.clearance)
-  slack = finger.rounding(shape, radius) / 2.0
-  (reach, length) = (radius + travel + gripper.opening_step / 2.0, edge.length())
-  var walls = List<Wall>()
-  for other in shape.edges {
-    (from, to) = (other.start - edge.start, other.end - edge.start)
-    start = Vec2 { x: from.dot(along), y: from.dot(outward) - radius }
-    end = Vec2 { x: to.dot(along), y: to.dot(outward) - radius }
-    if max(start.y, end.y) <= slack - radius or min(start.y, end.y) >= reach { continue }
-    if max(start.x, end.x) <= -reach or min(start.x, end.x) >= length + reach { continue }
-    side = Vec2 { x: other.normal.dot(along), y: other.normal.dot(outward) } * radius
-    walls.push(Wall { start, end, side })
+fn Surroundings.of(gripper: Gripper, shape: Outline, all_runs: [Run], edge: Edge) -> Surroundings {
+  radius = gripper.finger_diameter / 2.0
+  around = Surroundings {
+    start: edge.start,
+    along: (edge.end - edge.start).unit(),
+    outward: -edge.normal,
+    length: edge.length(),
+    walls: [],
+    radius,
+    travel: gripper.clearance,
+    reach: radius + gripper.clearance + gripper.opening_step / 2.0,
+    slack: finger.rounding(shape, radius) / 2.0,
   }
 
-  Surroundings { start: edge.start, along, outward, walls, radius, travel, slack }
+  Surroundings { ..around, walls: around.walls_among(all_runs) }
+}
+
+// Returns a wall for each of these runs that a finger could reach.
+inline fn Surroundings.walls_among(self, some_runs: [Run]) -> List<Wall> {
+  from some_runs
+
+  var walls = List<Wall>()
+  for run in some_runs {
+    (from, to) = (@seen(run.start - @start), @seen(run.end - @start))
+    (start, end) = (Vec2 { ..from, y: from.y - @radius }, Vec2 { ..to, y: to.y - @radius })
+    (radius, reach) = (@radius + run.bulge, @reach + run.bulge)
+    if max(start.y, end.y) <= @slack - radius or min(start.y, end.y) >= reach { continue }
+    if max(start.x, end.x) <= -reach or min(start.x, end.x) >= @length + reach { continue }
+    walls.push(Wall { start, end, side: @seen(run.normal) * radius, radius, pieces: run.pieces })
+  }
+
+  walls
 }
 
 // Returns what's left of these spans for a finger whose path runs out in some direction from `one`
@@ -130,27 +165,46 @@ fn Surroundings.path_from(self, opening: F64, opposite: Edge, direction: Vec2) -
   Path { way, travel: if growth == 0.0 { max(travel, 0.0) } else { travel }, growth }
 }
 
-// This and its helpers are inlined so that paths which don't grow pay nothing for those that do.
 inline fn Surroundings.free_between(self, spans: [Span], one: Path, other: Path) -> List<Span> {
-  var left = copy spans, before = (nowhere, nowhere)
-  for index, wall in @walls {
-    if left.is_empty() { break }
-    all_left = Span { low: left[0].low, high: left[left.size - 1].high }
+  var sweep = Sweep { left: copy spans }
+  @pass(@walls, one, other, edit sweep)
+  sweep.left
+}
+
+// What's left of some spans, part of the way round the outline. The last edge that was in the way
+// ends at `corner`, and `before` is what it blocked of each path.
+data Sweep { left: List<Span>, corner: Vec2? = none, before: (Span, Span) = (nowhere, nowhere) }
+
+// Takes out what these walls block. It only looks inside a run that may be in the way. This and its
+// helpers are inlined so that paths which don't grow pay nothing for those that do.
+inline fn Surroundings.pass(self, walls: [Wall], one: Path, other: Path, edit sweep: Sweep) {
+  for wall in walls {
+    if sweep.left.is_empty() { break }
+    all_left = hull(sweep.left)
     by_one = @blocked_by(wall, one, all_left)
     by_other = if one == other { by_one } else { @blocked_by(wall, other, all_left) }
-    @take_out(edit left, by_one.overlap(by_other))
+    if not (by_one.meets(all_left) or by_other.meets(all_left)) { continue }
+    if not wall.pieces.is_empty() {
+      @pass_pieces(wall, one, other, edit sweep)
+      continue
+    }
+
+    @take_out(edit sweep.left, by_one.overlap(by_other))
 
     // So do two walls, if the corner that joins them is between the paths. Otherwise a thin finger
     // would seem to have a way through every corner.
-    if index > 0 and @walls[index - 1].end == wall.start {
-      by_either = before.0.joined(by_one).overlap(before.1.joined(by_other))
-      @take_out(edit left, by_either.overlap(straddling(wall.start, one, other)))
+    if sweep.corner == wall.start {
+      by_either = sweep.before.0.joined(by_one).overlap(sweep.before.1.joined(by_other))
+      @take_out(edit sweep.left, by_either.overlap(straddling(wall.start, one, other)))
     }
 
-    before = (by_one, by_other)
+    (sweep.corner, sweep.before) = (wall.end, (by_one, by_other))
   }
+}
 
-  left
+// `pass` couldn't be inlined if it called itself.
+fn Surroundings.pass_pieces(self, wall: Wall, one: Path, other: Path, edit sweep: Sweep) {
+  @pass(@walls_among(wall.pieces), one, other, edit sweep)
 }
 
 fn Surroundings.seen(self, direction: Vec2) -> Vec2 {
@@ -192,13 +246,14 @@ inline fn Surroundings.blocked_by(self, wall: Wall, route: Path, wanted: Span) -
   way = route.way
   path = way * route.travels(wanted).high
   var blocked = nowhere
-  if min(wall.start.y, wall.end.y) - path.y >= @radius - @slack { return blocked }
+  if min(wall.start.y, wall.end.y) - path.y >= wall.radius - @slack { return blocked }
 
   // Most walls are far to one side of the path, over the heights at which it could touch them.
-  below = max(min(wall.start.y, wall.end.y) - @radius, 0.0)
-  above = min(max(wall.start.y, wall.end.y) + @radius, path.y)
-  leans = (below * way.x / way.y, above * way.x / way.y)
-  reach = @radius + @slack
+  below = max(min(wall.start.y, wall.end.y) - wall.radius, 0.0)
+  above = min(max(wall.start.y, wall.end.y) + wall.radius, path.y)
+  lean = way.x / way.y
+  leans = (below * lean, above * lean)
+  reach = wall.radius + @slack
   if min(wall.start.x, wall.end.x) - reach > wanted.high + max(leans.0, leans.1)
       or max(wall.start.x, wall.end.x) + reach < wanted.low + min(leans.0, leans.1) {
     return blocked
@@ -206,11 +261,11 @@ inline fn Surroundings.blocked_by(self, wall: Wall, route: Path, wanted: Span) -
 
   if route.growth != 0.0 { return @blocked_on_slant(wall, route) }
   for corner in [wall.start, wall.end, wall.start - path, wall.end - path] {
-    blocked.include_circle(corner, @radius)
+    blocked.include_circle(corner, wall.radius)
   }
 
   for sign in [-1.0, 1.0] {
-    (from_wall, from_path) = (wall.side * sign, way.left() * (@radius * sign))
+    (from_wall, from_path) = (wall.side * sign, way.left() * (wall.radius * sign))
     blocked.include_crossing(wall.start + from_wall, wall.end + from_wall)
     blocked.include_crossing(wall.start - path + from_wall, wall.end - path + from_wall)
     blocked.include_crossing(wall.start + from_path, wall.start - path + from_path)
@@ -228,7 +283,7 @@ fn Surroundings.blocked_on_slant(self, wall: Wall, path: Path) -> Span {
   (down, slant) = (path.way * path.travel, along + path.way * path.growth)
   var blocked = nowhere
   beyond = min(slant.cross(wall.start - down), slant.cross(wall.end - down)) / slant.length()
-  if beyond >= @radius - @slack { return blocked }
+  if beyond >= wall.radius - @slack { return blocked }
 
   // Past the place where it has no length, there's no path.
   last = -path.travel / path.growth
@@ -243,7 +298,7 @@ fn Surroundings.blocked_on_slant(self, wall: Wall, path: Path) -> Span {
     if places.low <= places.high { blocked = blocked.joined(places) }
   }
 
-  aside = path.way.left() * @radius
+  aside = path.way.left() * wall.radius
   for centre in [wall.start + aside, wall.start - aside, wall.end + aside, wall.end - aside] {
     distance = centre.y / path.way.y
     place = centre.x - distance * path.way.x
@@ -259,8 +314,8 @@ fn Surroundings.overlapping(self, wall: Wall, from: Vec2, rate: Vec2) -> Span {
   (start, end) = ((wall.start - from).seen_from(along), (wall.end - from).seen_from(along))
   side = wall.side.seen_from(along)
   var places = nowhere
-  places.include_circle(start, @radius)
-  places.include_circle(end, @radius)
+  places.include_circle(start, wall.radius)
+  places.include_circle(end, wall.radius)
   places.include_crossing(start + side, end + side)
   places.include_crossing(start - side, end - side)
   Span { low: places.low / rate.length(), high: places.high / rate.length() }
