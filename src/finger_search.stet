@@ -58,7 +58,7 @@ pub fn best_on_edges(
   rough = try search.best_on_edges(bare, shape, first, second)
   if grasp.accept(gripper, shape, rough.first, rough.second) is some(found) { return found }
 
-  Fitting.new(gripper, bare, shape, all_seats, i, j).best()
+  Fitting.new(gripper, Pair.new(bare, shape, first, second), shape, all_seats, i, j).best()
 }
 
 // Returns false if a short search shows that no grip on these edges beats `rival`. Where fingers
@@ -77,11 +77,14 @@ pub fn may_beat(
   if not gripper.needs_room() { return true }
   if all_seats.on(i).is_empty() or all_seats.on(j).is_empty() { return false }
   bare = gripper.without_fingers() else return false
-  fitting = Fitting.new(gripper, bare, shape, all_seats, i, j)
+  pair = Pair.new(bare, shape, shape.edges[i], shape.edges[j])
+  (low, high) = pair.possible_turns() else return false
+  fitting = Fitting.new(gripper, pair, shape, all_seats, i, j)
   floor = rival?.quality_to_beat(shape.edges[i].number, shape.edges[j].number) else -F64.infinity()
-  max_turn = max(fitting.pair.max_turn(), 0.0)
-  fitting.may_exceed(floor, -max_turn, 0.0, estimate_halvings)
-    or fitting.may_exceed(floor, 0.0, max_turn, estimate_halvings)
+  max_turn = max(pair.max_turn(), 0.0)
+  estimate = Estimate { floor, turns: Span { low, high } }
+  fitting.may_exceed(estimate, -max_turn, 0.0, estimate_halvings)
+    or fitting.may_exceed(estimate, 0.0, max_turn, estimate_halvings)
 }
 
 fn farthest_apart(first: Edge, second: Edge) -> F64 {
@@ -99,10 +102,10 @@ type Fitting {
   least_tilt: F64,
 }
 
-// `bare` is the gripper without its fingers.
+// `pair` has the edges with these indexes, and the gripper without its fingers.
 fn Fitting.new(
   gripper: Gripper,
-  bare: Gripper,
+  pair: Pair,
   shape: Outline,
   all_seats: Seats,
   i: Size,
@@ -112,10 +115,10 @@ fn Fitting.new(
   Fitting {
     gripper,
     shape,
-    pair: Pair.new(bare, shape, first, second),
+    pair,
     seats: (all_seats.on(i), all_seats.on(j)),
     around: (all_seats.around(gripper, shape, first), all_seats.around(gripper, shape, second)),
-    longest: min(bare.max_width, farthest_apart(first, second)),
+    longest: min(pair.gripper.max_width, farthest_apart(first, second)),
     least_tilt: search.least_tilt(first, second),
   }
 }
@@ -143,7 +146,8 @@ fn Fitting.best(self) -> Grasp? {
     if @best_at(turn, to_beat(best)) is some(found) { (best, peak) = (found, turn) }
   }
 
-  var ranges = List.filled_by(turns.size - 1, index => @range(turns[index], turns[index + 1]))
+  var ranges =
+    List.filled_by(turns.size - 1, index => @range(turns[index], turns[index + 1], to_beat(best)))
   for _ in 0..max_halvings {
     ranges.sort_by(range => -range.hope)
     var halves = List<Range>(), narrow_count = 0
@@ -160,7 +164,10 @@ fn Fitting.best(self) -> Grasp? {
       turn = range.middle()
       if not (range.low < turn < range.high) { continue }
       if @best_at(turn, to_beat(best)) is some(found) { (best, peak) = (found, turn) }
-      halves.extend([@range(range.low, turn), @range(turn, range.high)])
+      halves.extend([
+        @range(range.low, turn, to_beat(best)),
+        @range(turn, range.high, to_beat(best)),
+      ])
     }
 
     ranges = halves
@@ -169,12 +176,22 @@ fn Fitting.best(self) -> Grasp? {
   best
 }
 
-fn Fitting.may_exceed(self, floor: F64, low: F64, high: F64, halvings: Int) -> Bool {
-  range = @range(low, high)
-  if not (range.hope > floor) { return false }
+// Asks whether a grip's quality may be above `floor`. Every grip has one of `turns`.
+data Estimate { floor: F64, turns: Span }
+
+fn Fitting.may_exceed(self, estimate: Estimate, low: F64, high: F64, halvings: Int) -> Bool {
+  turns = estimate.turns
+  if high < turns.low or low > turns.high { return false }
+
+  // A range that's far wider than the pair needs is slow to try, and seldom ruled out.
+  if high - low <= 4.0 * (turns.high - turns.low) {
+    if not (@range(low, high, estimate.floor).hope > estimate.floor) { return false }
+  }
+
+  middle = (low + high) / 2.0
   halvings == 0
-    or @may_exceed(floor, low, range.middle(), halvings - 1)
-    or @may_exceed(floor, range.middle(), high, halvings - 1)
+    or @may_exceed(estimate, low, middle, halvings - 1)
+    or @may_exceed(estimate, middle, high, halvings - 1)
 }
 
 fn to_beat(best: Grasp?) -> F64 { (best?.quality else -F64.infinity()) + negligible }
@@ -275,14 +292,16 @@ fn Fitting.split(self, patch: Patch, width: F64, one: Vec2, other: Vec2) -> List
   pieces
 }
 
-fn Fitting.range(self, low: F64, high: F64) -> Range {
+// The range has no hope at all if it can't beat `floor` even with no walls, which is quick to tell.
+fn Fitting.range(self, low: F64, high: F64, floor: F64) -> Range {
   var range = Range { low, high, hope: -F64.infinity() }
-  (from, to) = (@pair.direction_at(low), @pair.direction_at(high))
-  (on_first, on_second) = @free_spans(from, to)
-  if on_second.is_empty() { return range }
-
   swing = @swing(low, high)
   widths = Span { low: @narrowest_at(swing.least_turn), high: @longest }
+  whole = Patch { one: seats.hull(@seats.0), other: seats.hull(@seats.1), widths }
+  if not (@hope_in(whole, swing) > floor) { return range }
+
+  (from, to) = (@pair.direction_at(low), @pair.direction_at(high))
+  (on_first, on_second) = @free_spans(from, to)
   for one in on_first {
     for other in on_second {
       patch = Patch { one, other, widths }

@@ -83,6 +83,26 @@ pub fn least_tilt(first: Edge, second: Edge) -> F64 { first.normal.angle_to(-sec
 // This is negative if no jaw line is in both friction cones.
 pub fn Pair.max_turn(self) -> F64 { @gripper.half_angle() - least_tilt(@first, @second) }
 
+// Returns the least and the most turn that a grip can have, or none if no line from one edge to the
+// other is in both friction cones. Short edges leave only a sliver of those cones.
+pub fn Pair.possible_turns(self) -> (F64, F64)? {
+  var least = F64.infinity(), most = -F64.infinity()
+  (max_turn, play) = (max(@max_turn(), 0.0), @shape.hair() + @first.blur() + @second.blur())
+  for first in [@first.start, @first.end] {
+    for second in [@second.start, @second.end] {
+      line = (second - first).seen_from(@axis)
+      if not (line.x > play) { return (-max_turn, max_turn) }
+      for length in [line.x - play, line.x + play] {
+        least = min(least, (line.y - play) / length)
+        most = max(most, (line.y + play) / length)
+      }
+    }
+  }
+
+  (low, high) = (max(least.atan(), -max_turn), min(most.atan(), max_turn))
+  if low <= high { (low, high) } else { none }
+}
+
 pub inline fn Pair.direction_at(self, turn: F64) -> Vec2 {
   @axis * turn.cos() + @axis.left() * turn.sin()
 }

@@ -241,3 +241,16 @@ test "a spike that points at the centre is gripped at its tip, even far from the
   found = best_of(text, 1, 2, gripper) else panic("no grip")
   expect (found.first.point - Vec2 { x: far, y: far }).length() < 0.001
 }
+
+test "every grip has one of its pair's possible turns, even at the gripper's limits" (seed: Int) {
+  var rng = random.new(seed)
+  shape = samples.outline_with_corners(edit rng, 30, around: (each(0.0, 1e9), 0.0))
+  for index, first in shape.edges {
+    for second in shape.edges[index + 1..] {
+      known = samples.tight_grip(edit rng, shape, first, second, 1e-9) else continue
+      pair = Pair.new(known.gripper, shape, first, second)
+      turn = pair.turn_of(Chord { first: known.first.point, second: known.second.point })
+      expect pair.possible_turns() is some((low, high)) and low - 1e-12 <= turn <= high + 1e-12
+    }
+  }
+}
