@@ -77,13 +77,12 @@ pub fn probes(edges: [Edge], from: Vec2, way: Vec2, travel: F64, doubt: F64) -> 
   var cuts: List<F64> = [0.0, travel]
   for edge in edges {
     (start, end) = ((edge.start - from).seen_from(way), (edge.end - from).seen_from(way))
-    if start.y.abs() <= 2.0 * doubt { cuts.push(start.x) }
-    if (start.y < 0.0) != (end.y < 0.0) {
-      cuts.push(start.toward(end, start.y / (start.y - end.y)).x)
-    }
+    if start.y.abs() <= 2.0 * doubt and 0.0 < start.x < travel { cuts.push(start.x) }
+    if (start.y < 0.0) == (end.y < 0.0) { continue }
+    crossing = start.toward(end, start.y / (start.y - end.y)).x
+    if 0.0 < crossing < travel { cuts.push(crossing) }
   }
 
-  cuts.retain(cut => 0.0 <= cut <= travel)
   cuts.sort_by(cut => cut)
   var middles = List<Vec2>()
   for index in 1..cuts.size {
