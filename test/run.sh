@@ -53,6 +53,17 @@ for name in pipe dangling loop outside; do
   expect_text err "$name"
 done
 
+# The sides of this bracket's inner corners are within a hair of the friction cone.
+mkdir bracket
+printf '%s %s\n' 0 0 57.676 16.538 41.137 74.214 21.912 68.701 32.938 30.251 13.712 24.738 \
+  2.687 63.188 -16.538 57.676 > bracket/u
+for least in 0 0.001; do
+  expect_exit 0 timeout 5 "$PROGRAM" bracket --min-opening $least --max-opening 16 --friction 1 \
+    --opening-step 1
+  grep '"part":"u"' out > "row$least"
+done
+diff row0 row0.001
+
 expect_exit 2 find_grasps missing
 expect_text err 'no such file or folder'
 
