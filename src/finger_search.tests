@@ -1,4 +1,5 @@
 import random
+import tasks
 import ./contact { Contact }
 import ./outline
 import ./samples
@@ -336,6 +337,40 @@ fn has_room_to_move(gripper: Gripper, shape: Outline, grip: Grasp) -> Bool {
         grasp.accept(gripper, shape, moved, fixed) is not none
       })
     })
+}
+
+test "a pair is soon settled, by however little it misses the gripper's limits" (seed: Int) {
+  var rng = random.new(seed)
+  top = 11 + rng.below(80)
+  shape = outline.parse(turned([(0, 0), (40, 0), (40, top), (20, 10), (0, top)], rng.float() * 7.0))
+  for i, first in shape.edges {
+    for j in i + 1..shape.edges.size {
+      // The cone only just holds the pair, and each length is 0 or else tiny.
+      tiny = List.filled_by(4, _ => if rng.below(4) == 0 {
+        F64(10.0).pow(-12.0 * rng.float())
+      } else {
+        0.0
+      })
+
+      half_angle = search.least_tilt(first, shape.edges[j]) + F64(10.0).pow(-8.0 * rng.float())
+      if half_angle > 1.5 { continue }
+      gripper = Gripper {
+        min_width: tiny[0],
+        max_width: 60.0,
+        friction: half_angle.tan(),
+        finger_diameter: tiny[1],
+        clearance: tiny[2],
+        corner_margin: tiny[3],
+        opening_step: 1.0,
+      }
+
+      all_seats = Seats.of(gripper, shape)
+      expect tasks.isolated(limits: tasks.Limits { cpu: :total(3s) }, () => {
+        may_beat(gripper, shape, all_seats, i, j, none)
+          or best_on_edges(gripper, shape, all_seats, i, j) is none
+      })
+    }
+  }
 }
 
 test "extreme fingers and sizes give an answer" {
