@@ -27,6 +27,10 @@ const max_halvings = 40
 // This many are enough for an estimate to tell most ties from gains.
 const estimate_halvings = 22
 
+// An estimate gives up after halving this many ranges, since by then a full search is as quick. A
+// pair can miss by a hair at every turn, and only millions of ranges would show it.
+const estimate_budget = 500
+
 // A gain in quality that's far too small to show in a score.
 const negligible = 1e-9
 
@@ -82,9 +86,9 @@ pub fn may_beat(
   fitting = Fitting.new(gripper, pair, shape, all_seats, i, j)
   floor = rival?.quality_to_beat(shape.edges[i].number, shape.edges[j].number) else -F64.infinity()
   max_turn = max(pair.max_turn(), 0.0)
-  estimate = Estimate { floor, turns: Span { low, high } }
-  fitting.may_exceed(estimate, -max_turn, 0.0, estimate_halvings)
-    or fitting.may_exceed(estimate, 0.0, max_turn, estimate_halvings)
+  var estimate = Estimate { floor, turns: Span { low, high } }
+  fitting.may_exceed(edit estimate, -max_turn, 0.0, estimate_halvings)
+    or fitting.may_exceed(edit estimate, 0.0, max_turn, estimate_halvings)
 }
 
 fn farthest_apart(first: Edge, second: Edge) -> F64 {
@@ -177,21 +181,23 @@ fn Fitting.best(self) -> Grasp? {
 }
 
 // Asks whether a grip's quality may be above `floor`. Every grip has one of `turns`.
-data Estimate { floor: F64, turns: Span }
+data Estimate { floor: F64, turns: Span, budget: Int = estimate_budget }
 
-fn Fitting.may_exceed(self, estimate: Estimate, low: F64, high: F64, halvings: Int) -> Bool {
+fn Fitting.may_exceed(self, edit estimate: Estimate, low: F64, high: F64, halvings: Int) -> Bool {
   turns = estimate.turns
   if high < turns.low or low > turns.high { return false }
 
   // A range that's far wider than the pair needs is slow to try, and seldom ruled out.
   if high - low <= 4.0 * (turns.high - turns.low) {
     if not (@range(low, high, estimate.floor).hope > estimate.floor) { return false }
+    estimate.budget -= 1
   }
 
   middle = (low + high) / 2.0
   halvings == 0
-    or @may_exceed(estimate, low, middle, halvings - 1)
-    or @may_exceed(estimate, middle, high, halvings - 1)
+    or estimate.budget <= 0
+    or @may_exceed(edit estimate, low, middle, halvings - 1)
+    or @may_exceed(edit estimate, middle, high, halvings - 1)
 }
 
 fn to_beat(best: Grasp?) -> F64 { (best?.quality else -F64.infinity()) + negligible }
