@@ -201,6 +201,7 @@ fn from_corners(corners: [Vec2], rounding: F64) -> Outline {
     if area < 0.0 { edge.normal = -edge.normal }
   }
 
+  // Turning the normals round leaves the area as it was.
   proof area_ignores_normals(unturned, edges)
   centre = origin + moment / (3.0 * area)
   Outline { centre, radius: farthest_corner(edges, centre), edges }

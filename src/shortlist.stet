@@ -34,13 +34,17 @@ pub fn best_from(
         is_settled(gripper, shape, all_seats, index, listed[k].1, best)
       }
 
-      if not would_replace(hope, best) { continue }
-      if not finger_search.may_beat(gripper, shape, all_seats, index, later, best?.score) {
-        continue
+      spec earlier = best
+      try_pair(gripper, shape, all_seats, index, later, hope, edit best)
+      prove every k in 0..at {
+        is_settled(gripper, shape, all_seats, index, listed[k].1, best)
+      } by {
+        stays_settled(gripper, shape, all_seats, index, listed[k].1, earlier, best)
       }
+    }
 
-      found = finger_search.best_on_edges(gripper, shape, all_seats, index, later) else continue
-      if would_replace(found.score, best) { best = found }
+    prove every i in from..index { is_settled_row(gripper, shape, all_seats, i, best) } by {
+      row_stays_settled(gripper, shape, all_seats, i, before, best)
     }
 
     prove every j in index + 1..shape.edges.size {
@@ -49,6 +53,29 @@ pub fn best_from(
   }
 
   best
+}
+
+// Searches one pair, whose ceiling is `hope`, unless it can't beat `best`.
+fn try_pair(
+  gripper: Gripper,
+  shape: Outline,
+  all_seats: Seats,
+  i: Size,
+  j: Size,
+  hope: Score,
+  edit best: Grasp?,
+) {
+  require i < shape.edges.size, j < shape.edges.size
+  proved require ceiling(gripper, shape, shape.edges[i], shape.edges[j]) == hope
+  claim is_no_worse(best, old best) and is_settled(gripper, shape, all_seats, i, j, best)
+  claim identical(best, old best)
+    or (best is some(found)
+      and grasp.is_accepted_on(found, gripper, shape, shape.edges[i], shape.edges[j]))
+
+  if not would_replace(hope, best) { return }
+  if not finger_search.may_beat(gripper, shape, all_seats, i, j, best?.score) { return }
+  found = finger_search.best_on_edges(gripper, shape, all_seats, i, j) else return
+  if would_replace(found.score, best) { best = found }
 }
 
 // Returns the ceiling and the index of each later edge that might beat `best` with this one.
@@ -122,6 +149,36 @@ spec fn is_settled(
         not rival.beats(held.score)
           and not finger_search.may_beat(gripper, shape, all_seats, i, j, rival)
       }))
+}
+
+// A better grip settles whatever a worse one did.
+proof fn stays_settled(
+  gripper: Gripper,
+  shape: Outline,
+  all_seats: Seats,
+  i: Int,
+  j: Int,
+  before: Grasp?,
+  after: Grasp?,
+) {
+  require is_no_worse(after, before), is_settled(gripper, shape, all_seats, i, j, before)
+  claim is_settled(gripper, shape, all_seats, i, j, after)
+}
+
+proof fn row_stays_settled(
+  gripper: Gripper,
+  shape: Outline,
+  all_seats: Seats,
+  i: Int,
+  before: Grasp?,
+  after: Grasp?,
+) {
+  require is_no_worse(after, before), is_settled_row(gripper, shape, all_seats, i, before)
+  claim every j in i + 1..shape.edges.size {
+    is_settled(gripper, shape, all_seats, i, j, after)
+  } by {
+    stays_settled(gripper, shape, all_seats, i, j, before, after)
+  }
 }
 
 spec fn is_no_worse(after: Grasp?, before: Grasp?) -> Bool {
