@@ -172,5 +172,5 @@ With fingers, 5,000 parts of 100 corners take 2 to 10 seconds. The slowest that 
 regular stars of 50 long spikes, with thin fingers and a long clearance: 5,000 take up to 25 seconds
 at a friction of 1, and up to 90 at a friction of 5. A step makes these two to three times as slow.
 It can be far worse: 500 of those stars take 40 seconds at a friction of 5, with no finger size and
-a step as long as their radius. One ring of 6,000 corners, where the step leaves the fingers no
-room, takes four minutes (REVIEWS.md).
+a step as long as their radius. A finely drawn part whose walls block most grips still grows with
+about the square: a split ring of 4,000 corners, with no room for the fingers, takes a second or two.

@@ -1,4 +1,6 @@
 # Reviews
+Each review describes the commit that it names. Bugs 1 to 5 have since been fixed, and a file with
+two loops is now refused.
 
 ## 2027-01-07, of commit 62ebf46
 Three bugs were found. In the commands, `$G` is `--min-opening 5 --max-opening 30 --friction 0.4`,
