@@ -64,7 +64,7 @@ None.
   It's a repeat if it's within 1e-13 times the farthest corner's distance from the origin.
 - A coordinate must be within 1e100 of 0, and the area at least 1e-200, for the arithmetic to work.
   An outline that's a trillion times longer than it's thick counts as having no area, and so does
-  one that's only about as thick as that distance between repeats.
+  one that's only about as thick as the gap that counts as touching.
 - Edges that miss each other only by rounding are reported last, if the outline has no other fault.
 - The openings, the friction, the finger diameter, the clearance, the corner margin and the step
   can't be negative. With no friction, any accepted grip is fully square.

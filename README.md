@@ -22,13 +22,13 @@ direction, and `#` starts a comment. Use the same unit as for the opening range.
 concave, but can't touch or cross itself. Edge n runs from the file's nth corner to the next.
 
 An outline that misses itself only by rounding counts as touching. That's when a corner's distance
-from another edge is at most 1e-13 times the farthest corner's distance from the origin, so a gap of
-1e-11 on a part that reaches 100 from there.
+from any edge but its own two is at most 1e-13 times the farthest corner's distance from the origin,
+so a gap of 1e-11 on a part that reaches 100 from there.
 
-**Holes aren't supported.** Blank lines split a file's corners into groups, and a line with a comment
-isn't blank. If two or more groups have at least three corners each, the file is unusable, with the
-reason "more than one loop of corners". Loops with no blank line between them can't be told from
-one, so a finger could come down on the real part. Leave holes out of the file.
+**Holes aren't supported.** Blank lines split a file's corners into groups, and a line with a
+comment isn't blank. If two or more groups have at least three corners each, the file is unusable,
+with the reason "more than one loop of corners". Loops with no blank line between them can't be told
+from one, so a finger could come down on the real part. Leave holes out of the file.
 
 ## Grips and scores
 A contact can be anywhere on an edge. A pair is accepted if both edges' inward normals are within
@@ -147,8 +147,8 @@ Only tested:
   They're compared with grids of contacts, and with grips that are at or near the gripper's limits,
   on random parts, to a millionth of a score. A grip may be missed where a limit leaves no room on
   either side (NOTES.md), or where it has less than a thousandth of the part's radius to move in.
-- That the test for room finds every overlap, even within rounding of a corner or in a hairline slit.
-  It's compared with a model that measures how deep a finger gets, and so are printed fingers.
+- That the test for room finds every overlap, even within rounding of a corner or in a hairline
+  slit. It's compared with a model that measures how deep a finger gets, and so are printed fingers.
 - With a step, that a row's `fingers` are where the fingers really are at its `opening`, that the
   opening's digits are written correctly, and that rounding up only refuses an opening that's past
   `--max-opening`.
@@ -173,4 +173,5 @@ regular stars of 50 long spikes, with thin fingers and a long clearance: 5,000 t
 at a friction of 1, and up to 90 at a friction of 5. A step makes these two to three times as slow.
 It can be far worse: 500 of those stars take 40 seconds at a friction of 5, with no finger size and
 a step as long as their radius. A finely drawn part whose walls block most grips still grows with
-about the square: a split ring of 4,000 corners, with no room for the fingers, takes a second or two.
+about the square: a split ring of 4,000 corners, with no room for the fingers, takes a second or
+two.
