@@ -87,7 +87,8 @@ pub fn Pair.max_turn(self) -> F64 { @gripper.half_angle() - least_tilt(@first, @
 // other is in both friction cones. Short edges leave only a sliver of those cones.
 pub fn Pair.possible_turns(self) -> (F64, F64)? {
   var least = F64.infinity(), most = -F64.infinity()
-  (max_turn, play) = (max(@max_turn(), 0.0), @shape.hair() + @first.blur() + @second.blur())
+  max_turn = max(@max_turn(), 0.0) + angle_slack
+  play = @shape.hair() + @first.blur() + @second.blur()
   for first in [@first.start, @first.end] {
     for second in [@second.start, @second.end] {
       line = (second - first).seen_from(@axis)
