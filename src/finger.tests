@@ -1,5 +1,6 @@
 import math { tau }
 import random
+import ./models
 import ./outline
 import ./samples
 
@@ -83,7 +84,7 @@ test "a finger misses the part if stepping along its path finds no overlap" (see
     }
 
     expect finger.misses(shape)
-      == (samples.deepest_overlap(shape, finger.closed, finger.down(), radius) < 1e-9)
+      == (models.deepest_overlap(shape, finger.closed, finger.down(), radius) < 1e-9)
   }
 }
 
@@ -125,7 +126,7 @@ test "a finger that's let past a corner by a hair never gets into the part" (see
       if not (edge.normal.dot(outward) < 0.0) { continue }
       finger = Finger { closed, outward, travel: rng.float() * rng.float() * 100.0, radius }
       if finger.misses(shape) {
-        expect samples.deepest_overlap(shape, closed, finger.down(), radius) < 1e-9
+        expect models.deepest_overlap(shape, closed, finger.down(), radius) < 1e-9
       }
     }
   }

@@ -1,6 +1,7 @@
 import random
 import tasks
 import ./contact { Contact }
+import ./models
 import ./outline
 import ./samples
 
@@ -163,22 +164,21 @@ test "the search ends, though a slanted comb's critical turns differ only by rou
   }
 }
 
-// The ticket's rules, for contacts that a gripper without fingers can hold. This uses none of the
-// program's own tests of corners or of room.
+// The rules for the opening, the corner margin and room, for contacts that a gripper without
+// fingers can hold. This uses none of the program's own tests of corners or of room.
 fn model_allows(gripper: Gripper, shape: Outline, grip: Grasp) -> Bool {
   radius = gripper.finger_diameter / 2.0
   closed = [grip.first, grip.second].map(touch => touch.point - touch.edge.normal * radius)
-  opening = samples.model_opening(gripper, grip.width())
+  opening = models.opening(gripper, grip.width())
   out = (grip.second.point - grip.first.point).unit() * (opening - grip.width()) / 2.0
   opening <= gripper.max_width
-    and samples.distance_to_corner(shape, grip.first) >= gripper.corner_margin - 1e-9
-    and samples.distance_to_corner(shape, grip.second) >= gripper.corner_margin - 1e-9
+    and models.distance_to_corner(shape, grip.first) >= gripper.corner_margin - 1e-9
+    and models.distance_to_corner(shape, grip.second) >= gripper.corner_margin - 1e-9
     and (closed[1] - closed[0]).length() >= gripper.finger_diameter - 1e-9
-    and samples.deepest_overlap(shape, closed[0], closed[0] - out, radius) < 1e-9
-    and samples.deepest_overlap(shape, closed[1], closed[1] + out, radius) < 1e-9
+    and models.deepest_overlap(shape, closed[0], closed[0] - out, radius) < 1e-9
+    and models.deepest_overlap(shape, closed[1], closed[1] + out, radius) < 1e-9
 }
 
-// Tries a grid of contacts on the two edges, and then finer grids around the best so far.
 fn model_best(gripper: Gripper, shape: Outline, first: Edge, second: Edge) -> F64? {
   bare = Gripper {
     min_width: gripper.min_width,
@@ -186,26 +186,13 @@ fn model_best(gripper: Gripper, shape: Outline, first: Edge, second: Edge) -> F6
     friction: gripper.friction,
   }
 
-  var best: F64? = none, around = (0.5, 0.5)
-  for reach in [0.5, 0.1, 0.02, 0.004, 0.0008] {
-    (s0, t0) = around
-    for i in -8..=8 {
-      for j in -8..=8 {
-        (s, t) = (s0 + reach * F64(i) / 8.0, t0 + reach * F64(j) / 8.0)
-        one = Contact.at(first, first.start.toward(first.end, s)) else continue
-        other = Contact.at(second, second.start.toward(second.end, t)) else continue
-        grip = grasp.accept(bare, shape, one, other) else continue
-        if grip.width() < 1e-6 { continue }  // Rounding would choose this line's direction.
-        if grip.quality > (best else -1.0) and model_allows(gripper, shape, grip) {
-          (best, around) = (grip.quality, (s, t))
-        }
-      }
-    }
-
-    if best is none { break }
-  }
-
-  best
+  models.best_on_grid(8, (s, t, floor) => {
+    one = try Contact.at(first, first.start.toward(first.end, s))
+    other = try Contact.at(second, second.start.toward(second.end, t))
+    grip = try grasp.accept(bare, shape, one, other)
+    if grip.width() < 1e-6 { return none }  // Rounding would choose this line's direction.
+    if grip.quality > floor and model_allows(gripper, shape, grip) { grip.quality } else { none }
+  })
 }
 
 // Tries the estimate against no rival, and the best ones that this grip beats.
@@ -241,7 +228,7 @@ fn check_against_model(seed: Int, has_step: Bool = false) {
   }
 }
 
-test "the grip meets the ticket's rules, and a grid of contacts has none better" (seed: Int) {
+test "the grip meets the rules for fingers, and a grid of contacts has none better" (seed: Int) {
   check_against_model(seed)
 }
 
@@ -261,8 +248,8 @@ test "with only a step, no grip on any pair of edges puts a finger in the part" 
       for j in i + 1..shape.edges.size {
         found = best_on_edges(gripper, shape, all_seats, i, j) else continue
         (one, other) = found.fingers()
-        expect samples.deepest_overlap(shape, found.first.point, one, 0.0) < 1e-9
-        expect samples.deepest_overlap(shape, found.second.point, other, 0.0) < 1e-9
+        expect models.deepest_overlap(shape, found.first.point, one, 0.0) < 1e-9
+        expect models.deepest_overlap(shape, found.second.point, other, 0.0) < 1e-9
       }
     }
   }
@@ -322,7 +309,7 @@ test "a grip whose fingers only just fit is found, or else a better one" (seed: 
   check_tight_fits(seed, has_step: false)
 }
 
-test "so is one whose fingers only just fit at its opening in steps" (seed: Int) {
+test "with a step, a grip whose fingers only just fit is found, or else a better one" (seed: Int) {
   check_tight_fits(seed, has_step: true)
 }
 

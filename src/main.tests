@@ -7,6 +7,7 @@ import server/scenarios {
   write_file,
 }
 import ./contact { Contact }
+import ./models
 import ./outline { Outline }
 import ./samples
 import ./vector { Vec2 }
@@ -113,8 +114,8 @@ fn check_fingers(row: json.Node, shape: Outline, gripper: Gripper) {
     touch = Contact.at(edge, point) else panic("not on the edge")
     closed.push(fingers[jaw] + (contacts[1 - jaw] - point).unit() * (opening - width) / 2.0)
     expect (closed[jaw] + edge.normal * radius - point).length() < 1e-9
-    expect samples.deepest_overlap(shape, closed[jaw], fingers[jaw], radius) < 1e-9
-    expect samples.distance_to_corner(shape, touch) > gripper.corner_margin - 1e-9
+    expect models.deepest_overlap(shape, closed[jaw], fingers[jaw], radius) < 1e-9
+    expect models.distance_to_corner(shape, touch) > gripper.corner_margin - 1e-9
   }
 
   expect (closed[0] - closed[1]).length() > gripper.finger_diameter - 1e-9

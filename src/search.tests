@@ -1,4 +1,5 @@
 import random
+import ./models
 import ./outline
 import ./samples
 
@@ -93,27 +94,14 @@ fn model_quality(gripper: Gripper, shape: Outline, ends: [(Edge, Vec2); 2], slac
   1.0 - offset / shape.radius / 2.0 - tilt / gripper.friction.atan() / 2.0
 }
 
-// Tries a grid of contacts on the two edges, and then finer grids around the best so far.
 fn model_best(gripper: Gripper, shape: Outline, first: Edge, second: Edge) -> F64? {
-  var best: F64? = none, around = (0.5, 0.5)
-  for reach in [0.5, 0.1, 0.02, 0.004, 0.0008] {
-    (s0, t0) = around
-    for i in -12..=12 {
-      for j in -12..=12 {
-        (s, t) = (s0 + reach * F64(i) / 12.0, t0 + reach * F64(j) / 12.0)
-        if not (0.0 <= s <= 1.0 and 0.0 <= t <= 1.0) { continue }
-        p = first.start * (1.0 - s) + first.end * s
-        q = second.start * (1.0 - t) + second.end * t
-        if (q - p).length() < 1e-6 { continue }  // Rounding would choose this line's direction.
-        value = model_quality(gripper, shape, [(first, p), (second, q)], 0.0) else continue
-        if value > (best else -1.0) { (best, around) = (value, (s, t)) }
-      }
-    }
-
-    if best is none { break }
-  }
-
-  best
+  models.best_on_grid(12, (s, t, _) => {
+    if not (0.0 <= s <= 1.0 and 0.0 <= t <= 1.0) { return none }
+    p = first.start * (1.0 - s) + first.end * s
+    q = second.start * (1.0 - t) + second.end * t
+    if (q - p).length() < 1e-6 { return none }  // Rounding would choose this line's direction.
+    model_quality(gripper, shape, [(first, p), (second, q)], 0.0)
+  })
 }
 
 fn is_on(contact: Contact, edge: Edge) -> Bool {

@@ -1,5 +1,6 @@
 import random
 import ./contact { Contact }
+import ./models
 import ./outline
 import ./samples
 
@@ -60,7 +61,7 @@ test "a place is free for a direction if the finger has room, and then it's in a
     direction = -edge.normal * angle.cos() + edge.normal.left() * angle.sin()
     closed = point - edge.normal * radius
     down = closed + direction * gripper.clearance
-    has_room = samples.deepest_overlap(shape, closed, down, radius) < 1e-9
+    has_room = models.deepest_overlap(shape, closed, down, radius) < 1e-9
 
     whole = Span { low: 0.0, high: edge.length() }
     free = seats.around(gripper, shape, edge).free([whole], direction, direction)
@@ -109,7 +110,7 @@ test "a place is free from an opening if the finger has room to close from it" (
       if edge.normal.dot(line) > -0.1 or opposite.normal.dot(line) < 0.1 { continue }
       (direction, travel) = (line.unit(), rng.float() * rng.float() * 30.0)
       closed = point - edge.normal * radius
-      has_room = samples.deepest_overlap(shape, closed, closed + direction * travel, radius) < 1e-9
+      has_room = models.deepest_overlap(shape, closed, closed + direction * travel, radius) < 1e-9
 
       (opening, whole) = (line.length() + 2.0 * travel, Span { low: 0.0, high: edge.length() })
       seats = around.free([whole], direction, direction)
