@@ -1,5 +1,6 @@
 import random
 import ./outline
+import ./samples
 
 test "a point beside an edge, or past either of its ends, isn't a contact" {
   edge = outline.parse("0 0\n80 60\n0 60").edges[0]
@@ -19,7 +20,7 @@ test "a point that's worked out as the search does is on its edge, at any scale"
     origin + Vec2 { x: x * (0.1 + rng.float()), y: y * (0.1 + rng.float()) } * size
   })
 
-  for edge in outline.parse(corners.map(corner => "{corner.x} {corner.y}").join("\n")).edges {
+  for edge in samples.outline_of(corners).edges {
     for low in [0.0, rng.float(), 1.0] {
       for high in [0.0, rng.float(), 1.0] {
         (from, to) = (edge.start.toward(edge.end, low), edge.start.toward(edge.end, high))

@@ -1,5 +1,6 @@
 import math { tau }
 import ./outline
+import ./samples
 
 // Tries the contact that's `along` from the start of an edge.
 fn is_clear_at(text: Str, number: Int, along: F64, margin: F64) -> Bool {
@@ -29,8 +30,7 @@ test "a bend of 25 degrees isn't a corner, and a sharper one is" {
 }
 
 test "a finely drawn curve is clear until its bends add up to 25 degrees" {
-  angles = List.filled_by(180, index => tau * F64(index) / 180.0)
-  disc = angles.map(a => "{10.0 * a.cos()} {10.0 * a.sin()}").join("\n")
+  disc = samples.disc(180, 10.0)
   side = 20.0 * (tau / 360.0).sin()
   number = each(1, 90, 180)
   expect is_clear_at(disc, number, side / 2.0, 12.49 * side)

@@ -11,8 +11,7 @@ fn misses(corners: [(Int, Int)], closed: (F64, F64), down: (F64, F64), radius: F
   for angle in [0.0, 0.3, 2.0, 4.4] {
     right = Vec2 { x: angle.cos(), y: angle.sin() }
     for up in [right.left(), -right.left()] {
-      points = corners.map(((x, y)) => right * F64(x) + up * F64(y))
-      shape = outline.parse(points.map(point => "{point.x} {point.y}").join("\n"))
+      shape = samples.outline_of(corners.map(((x, y)) => right * F64(x) + up * F64(y)))
       ends = [closed, down].map(((x, y)) => right * x + up * y)
       path = ends[1] - ends[0]
       finger = Finger { closed: ends[0], outward: path.unit(), travel: path.length(), radius }
@@ -95,7 +94,7 @@ fn slit_outline(edit rng: random.Rng) -> Outline {
   tip = mouth.start.toward(Vec2 { x: 200.0, y: -70.0 }, 0.5)
   corners =
     [mouth.start, tip, mouth.start.toward(mouth.end, width)] + edges[1..].map(edge => edge.start)
-  outline.parse(corners.map(corner => "{corner.x} {corner.y}").join("\n"))
+  samples.outline_of(corners)
 }
 
 // Returns a length that's about as small as rounding, or a little too large to be that.

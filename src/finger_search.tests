@@ -3,7 +3,7 @@ import tasks
 import ./contact { Contact }
 import ./models
 import ./outline
-import ./samples
+import ./samples { plus, turned, wedge }
 
 fn best_of(text: Str, first: Int, second: Int, gripper: Gripper) -> Grasp? {
   shape = outline.parse(text)
@@ -20,7 +20,6 @@ fn is_at(grip: Grasp?, expected: [F64; 4]) -> Bool {
 }
 
 const roomy = Gripper { min_width: 1.0, max_width: 100.0, friction: 0.5 }
-const plus = "0 24\n48 24\n48 0\n80 0\n80 24\n128 24\n128 40\n80 40\n80 64\n48 64\n48 40\n0 40"
 
 test "a grip slides along its edges until it's clear of a wall or a corner" {
   gripper = each(Gripper { ..roomy, finger_diameter: 8.0 }, Gripper { ..roomy, corner_margin: 4.0 })
@@ -38,7 +37,7 @@ test "the estimate rules out a pair that can only tie with lower-numbered edges"
 
 test "a wedge is gripped as near its centre as leaves the jaws their clearance" {
   gripper = Gripper { ..roomy, max_width: 14.0, clearance: 2.0 }
-  expect is_at(best_of("0 -10\n90 0\n0 10", 1, 2, gripper), [45.0, -5.0, 45.0, 5.0])
+  expect is_at(best_of(wedge, 1, 2, gripper), [45.0, -5.0, 45.0, 5.0])
 }
 
 test "a tip is gripped no nearer than where the fingers touch each other" {
@@ -56,16 +55,10 @@ test "a slot that's too narrow to come down in squarely is gripped at a slant" {
 
 test "a wedge is gripped as near its centre as a whole number of steps allows" {
   gripper = Gripper { ..roomy, max_width: 15.9, clearance: 2.0, opening_step: 2.0 }
-  expect is_at(best_of("0 -10\n90 0\n0 10", 1, 2, gripper), [45.0, -5.0, 45.0, 5.0])
+  expect is_at(best_of(wedge, 1, 2, gripper), [45.0, -5.0, 45.0, 5.0])
 }
 
 const narrow_fork = [(0, 0), (30, 0), (30, 120), (14, 120), (14, 5), (10, 5), (10, 90), (0, 90)]
-
-fn turned(corners: [(Int, Int)], angle: F64) -> Text {
-  right = Vec2 { x: angle.cos(), y: angle.sin() }
-  points = corners.map(((x, y)) => right * F64(x) + right.left() * F64(y))
-  points.map(point => "{point.x} {point.y}").join("\n")
-}
 
 test "a slot that's too narrow for a step's extra travel is gripped at a slant" {
   // The prong is 10 wide and the slot 4. The opening of 19 has to span 18 across them.
@@ -115,7 +108,7 @@ test "a finger is threaded through a gap that's a thousandth of the part's radiu
     (0.0, 85.0),
   ]
 
-  frame = corners.map(((x, y)) => "{x} {y}").join("\n")
+  frame = samples.text_of(corners.map(((x, y)) => Vec2 { x, y }))
   gripper = Gripper { ..roomy, friction: 2.0, finger_diameter: each(0.0, 0.001), clearance: 35.0 }
   found = best_of(frame, 6, 12, gripper) else panic("no grip")
   expect found.tilt.is_near((rise - 0.05).atan2(16.0), 1e-3)

@@ -1,4 +1,5 @@
 import ./outline
+import ./samples
 
 const plate = outline.parse("0 0\n80 0\n80 60\n0 60")
 
@@ -49,7 +50,7 @@ test "one normal in the cone isn't enough" {
 }
 
 test "the jaws can't squeeze the walls of a slot, or a single point" {
-  fork = outline.parse("0 0\n30 0\n30 30\n20 30\n20 10\n10 10\n10 30\n0 30")
+  fork = outline.parse(samples.fork)
   gripper = gripper_of(0.0, 100.0, each(0.0, 0.5, 1e300))
   (right, left) = (contact_on(fork.edges[3], 0.5), contact_on(fork.edges[5], 0.5))
   expect accept(gripper, fork, right, left) is none
@@ -72,7 +73,7 @@ test "both contacts have to keep the corner margin" {
 }
 
 test "both fingers need room" {
-  fork = outline.parse("0 0\n30 0\n30 30\n20 30\n20 10\n10 10\n10 30\n0 30")
+  fork = outline.parse(samples.fork)
   (inner, outer) = (contact_on(fork.edges[3], 0.5), contact_on(fork.edges[1], 2.0 / 3.0))
   (first, second) = each((inner, outer), (outer, inner))
   (finger_diameter, clearance, fits) = each(
@@ -105,7 +106,7 @@ test "an opening that's rounded up to a step has to be one that the jaws reach" 
 
 test "the fingers need room to come down at the rounded opening" {
   // The prong is 10 wide, and so is the slot beside it.
-  fork = outline.parse("0 0\n30 0\n30 30\n20 30\n20 10\n10 10\n10 30\n0 30")
+  fork = outline.parse(samples.fork)
   (inner, outer) = (contact_on(fork.edges[3], 0.5), contact_on(fork.edges[1], 2.0 / 3.0))
   (finger_diameter, clearance, opening_step, fits) = each(
     (6.0, 3.5, 6.0, true),

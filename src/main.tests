@@ -9,10 +9,9 @@ import server/scenarios {
 import ./contact { Contact }
 import ./models
 import ./outline { Outline }
-import ./samples
+import ./samples { plate, slotted_plate }
 import ./vector { Vec2 }
 
-const plate = "0 0\n80 0\n80 20\n0 20\n"
 const command = "parts --min-opening 5 --max-opening 30 --friction 0.4"
 
 const expected_table = [
@@ -29,7 +28,7 @@ fn with_tool(scene: fn()) {
     main,
     autostart: false,
     files: [
-      ("parts/plate.txt", plate),
+      ("parts/plate.txt", plate(80.0, 20.0)),
       ("parts/triangle.txt", "0 0\n20 0\n10 17\n"),
       ("empty/.gitkeep", ""),
       ("table.json", "the old table"),
@@ -49,7 +48,7 @@ test "the table is printed or saved" with scenarios {
 test "a slanted, off-centre grip is reported with its measures" with scenarios {
   with_tool(() => {
     // The wedge's centre is at x = 30, which is 60 from its tip. It's 10 wide at x = 45.
-    write_file("empty/wedge", "0 -10\n90 0\n0 10")
+    write_file("empty/wedge", samples.wedge)
     printed = run_command("empty --min-opening 1 --max-opening 10 --friction 0.2").stdout
     table = json.parse(printed)
     row = table.at("parts").item(0)
@@ -65,15 +64,11 @@ test "a slanted, off-centre grip is reported with its measures" with scenarios {
 }
 
 // Checks a printed grasp against the file's corners, in angles and with none of the program's code.
-fn check_grasp_row(row: json.Node, corners: [(F64, F64)], gripper: Gripper) {
+fn check_grasp_row(row: json.Node, corners: [Vec2], gripper: Gripper) {
   next = List.filled_by(corners.size, index => corners[(index + 1) % corners.size])
   area =
-    List.filled_by(corners.size, i => corners[i].0 * next[i].1 - corners[i].1 * next[i].0).sum()
-  contacts = [0, 1].map(jaw => {
-    point = row.at("contacts").item(jaw)
-    (point.item(0).float(), point.item(1).float())
-  })
-
+    List.filled_by(corners.size, i => corners[i].x * next[i].y - corners[i].y * next[i].x).sum()
+  contacts = points_at(row, "contacts")
   width = distance(contacts[0], contacts[1])
   expect row.at("width").float().is_near(width, 1e-12)
   expect gripper.min_width <= row.at("width").float() <= gripper.max_width
@@ -125,16 +120,16 @@ fn points_at(row: json.Node, name: Str) -> List<Vec2> {
   row.at(name).list(f: point => Vec2 { x: point.item(0).float(), y: point.item(1).float() })
 }
 
-fn distance(from: (F64, F64), to: (F64, F64)) -> F64 { (to.0 - from.0).hypot(to.1 - from.1) }
-fn heading(from: (F64, F64), to: (F64, F64)) -> F64 { (to.1 - from.1).atan2(to.0 - from.0) }
+fn distance(from: Vec2, to: Vec2) -> F64 { (to.x - from.x).hypot(to.y - from.y) }
+fn heading(from: Vec2, to: Vec2) -> F64 { (to.y - from.y).atan2(to.x - from.x) }
 
 test "each printed grasp is on its own file's edges, fits the jaws and doesn't slip" (seed: Int)
     with scenarios {
-  var rng = random.new(seed), drawn = List<List<(F64, F64)>>()
+  var rng = random.new(seed), drawn = List<List<Vec2>>()
   gripper = samples.random_gripper(edit rng)
   for _ in 0..5 {
     shape = samples.random_outline(edit rng, 12)
-    var corners = shape.edges.map(edge => (edge.start.x, edge.start.y))
+    var corners = samples.corners_of(shape)
 
     // A repeated corner makes the edges' numbers differ from their places.
     repeated = rng.below(corners.size)
@@ -143,9 +138,7 @@ test "each printed grasp is on its own file's edges, fits the jaws and doesn't s
   }
 
   with_tool(() => {
-    for index, corners in drawn {
-      write_file("empty/{index}", corners.map(((x, y)) => "{x} {y}").join("\n"))
-    }
+    for index, corners in drawn { write_file("empty/{index}", samples.text_of(corners)) }
 
     opening = "--min-opening {gripper.min_width} --max-opening {gripper.max_width}"
     table = json.parse(run_command("empty {opening} --friction {gripper.friction}").stdout)
@@ -168,10 +161,7 @@ test "no printed finger hits its part or the other finger, or is near a corner" 
 
   with_tool(() => {
     for index, shape in shapes {
-      write_file(
-        "empty/{index}",
-        shape.edges.map(edge => "{edge.start.x} {edge.start.y}").join("\n"),
-      )
+      write_file("empty/{index}", samples.text_of(samples.corners_of(shape)))
     }
 
     options = "--min-opening {gripper.min_width} --max-opening {gripper.max_width}"
@@ -182,7 +172,7 @@ test "no printed finger hits its part or the other finger, or is near a corner" 
     for index, shape in shapes {
       row = table.at("parts").item(index)
       if row.at("status").text() != "grasp" { continue }
-      check_grasp_row(row, shape.edges.map(edge => (edge.start.x, edge.start.y)), gripper)
+      check_grasp_row(row, samples.corners_of(shape), gripper)
       check_fingers(row, shape, gripper)
     }
   })
@@ -202,8 +192,8 @@ test "with fingers, the table has their sizes, openings and places, and says wha
   check_table(
     "--max-opening 30 --finger-diameter 8 --clearance 2 --corner-margin 3",
     [
-      ("plate.txt", "0 0\n64 0\n64 16\n0 16\n"),
-      ("strip.txt", "0 0\n4 0\n4 27\n0 27\n"),
+      ("plate.txt", plate(64.0, 16.0)),
+      ("strip.txt", plate(4.0, 27.0)),
       ("triangle.txt", "0 0\n40 0\n20 35\n"),
     ],
     [
@@ -223,16 +213,7 @@ test "with fingers, the table has their sizes, openings and places, and says wha
 test "a finger may just fit a slot, with its clearance" with scenarios {
   check_table(
     "--max-opening 30 --finger-diameter 4 --clearance 2",
-    [
-      (
-        "slot5.txt",
-        "56 4\n56 68\n128 68\n128 0\n77 0\n77 64\n72 64\n72 0\n0 0\n0 68\n51 68\n51 4\n",
-      ),
-      (
-        "slot6.txt",
-        "56 4\n56 68\n128 68\n128 0\n78 0\n78 64\n72 64\n72 0\n0 0\n0 68\n50 68\n50 4\n",
-      ),
-    ],
+    [("slot5.txt", slotted_plate(5)), ("slot6.txt", slotted_plate(6))],
     [
       `{"gripper":{"min_opening":5,"max_opening":30,"friction":0.4,"finger_diameter":4,`
         + `"clearance":2,"corner_margin":0},"parts":[`,
@@ -247,12 +228,7 @@ test "a finger may just fit a slot, with its clearance" with scenarios {
 test "a part is gripped on other edges if its slits are too thin" with scenarios {
   check_table(
     "--max-opening 100 --finger-diameter 4",
-    [
-      (
-        "slit.txt",
-        "56 4\n56 68\n128 68\n128 0\n73 0\n73 64\n72 64\n72 0\n0 0\n0 68\n55 68\n55 4\n",
-      ),
-    ],
+    [("slit.txt", slotted_plate(1))],
     [
       `{"gripper":{"min_opening":5,"max_opening":100,"friction":0.4,"finger_diameter":4,`
         + `"clearance":0,"corner_margin":0},"parts":[`,
@@ -265,12 +241,7 @@ test "a part is gripped on other edges if its slits are too thin" with scenarios
 test "a grip moves along its edges until the finger is clear of a wall" with scenarios {
   check_table(
     "--max-opening 24 --finger-diameter 8",
-    [
-      (
-        "plus.txt",
-        "0 24\n48 24\n48 0\n80 0\n80 24\n128 24\n128 40\n80 40\n80 64\n48 64\n48 40\n0 40\n",
-      ),
-    ],
+    [("plus.txt", samples.plus)],
     [
       `{"gripper":{"min_opening":5,"max_opening":24,"friction":0.4,"finger_diameter":8,`
         + `"clearance":0,"corner_margin":0},"parts":[`,
@@ -286,7 +257,7 @@ test "a gentle bend is no corner, but a notch or a short edge's end is" with sce
     "--max-opening 30 --corner-margin 3",
     [
       ("barrel.txt", "0 4\n30 0\n34 0\n64 4\n64 12\n34 16\n30 16\n0 12\n"),
-      ("chip.txt", "0 0\n4 0\n4 8\n0 8\n"),
+      ("chip.txt", plate(4.0, 8.0)),
       ("notched.txt", "0 0\n63 0\n64 4\n65 0\n128 0\n128 16\n65 16\n64 12\n63 16\n0 16\n"),
     ],
     [
@@ -306,7 +277,7 @@ test "a gentle bend is no corner, but a notch or a short edge's end is" with sce
 test "the jaws may open fully for the clearance, and no further" with scenarios {
   check_table(
     "--max-opening 30 --clearance 2",
-    [("plate26.txt", "0 0\n64 0\n64 26\n0 26\n"), ("plate27.txt", "0 0\n64 0\n64 27\n0 27\n")],
+    [("plate26.txt", plate(64.0, 26.0)), ("plate27.txt", plate(64.0, 27.0))],
     [
       `{"gripper":{"min_opening":5,"max_opening":30,"friction":0.4,"finger_diameter":0,`
         + `"clearance":2,"corner_margin":0},"parts":[`,
@@ -323,12 +294,7 @@ test "with no size, clearance or margin, the table is as it is without those opt
     with scenarios {
   check_table(
     "--max-opening 30 --finger-diameter 0 --clearance 0 --corner-margin 0",
-    [
-      (
-        "slit.txt",
-        "56 4\n56 68\n128 68\n128 0\n73 0\n73 64\n72 64\n72 0\n0 0\n0 68\n55 68\n55 4\n",
-      ),
-    ],
+    [("slit.txt", slotted_plate(1))],
     [
       `{"gripper":{"min_opening":5,"max_opening":30,"friction":0.4},"parts":[`,
       `{"status":"grasp","part":"slit.txt","score":1,"edges":[1,7],`
@@ -342,8 +308,8 @@ test "with a step, each opening is rounded up, and the fingers come down further
   check_table(
     "--max-opening 30 --finger-diameter 8 --clearance 2 --corner-margin 3 --opening-step 1",
     [
-      ("even.txt", "0 0\n64 0\n64 16\n0 16\n"),
-      ("odd.txt", "0 0\n64 0\n64 16.5\n0 16.5\n"),
+      ("even.txt", plate(64.0, 16.0)),
+      ("odd.txt", plate(64.0, 16.5)),
       ("triangle.txt", "0 0\n40 0\n20 35\n"),
     ],
     [
@@ -364,7 +330,7 @@ test "with a step, each opening is rounded up, and the fingers come down further
 test "a step alone is enough for the table to have openings and fingers" with scenarios {
   check_table(
     "--max-opening 30 --opening-step 5",
-    [("plate.txt", "0 0\n64 0\n64 16\n0 16\n"), ("strip.txt", "0 0\n64 0\n64 10\n0 10\n")],
+    [("plate.txt", plate(64.0, 16.0)), ("strip.txt", plate(64.0, 10.0))],
     [
       `{"gripper":{"min_opening":5,"max_opening":30,"friction":0.4,"finger_diameter":0,`
         + `"clearance":0,"corner_margin":0,"opening_step":5},"parts":[`,
@@ -381,7 +347,7 @@ test "a step alone is enough for the table to have openings and fingers" with sc
 test "a step may be a fraction" with scenarios {
   check_table(
     "--max-opening 30 --clearance 1 --opening-step 0.25",
-    [("upright.txt", "0 0\n16.125 0\n16.125 64\n0 64\n")],
+    [("upright.txt", plate(16.125, 64.0))],
     [
       `{"gripper":{"min_opening":5,"max_opening":30,"friction":0.4,"finger_diameter":0,`
         + `"clearance":1,"corner_margin":0,"opening_step":0.25},"parts":[`,
@@ -395,12 +361,7 @@ test "a step may be a fraction" with scenarios {
 test "a step needn't move a grip that's against a wall" with scenarios {
   check_table(
     "--max-opening 24 --finger-diameter 8 --opening-step 3",
-    [
-      (
-        "plus.txt",
-        "0 24\n48 24\n48 0\n80 0\n80 24\n128 24\n128 40\n80 40\n80 64\n48 64\n48 40\n0 40\n",
-      ),
-    ],
+    [("plus.txt", samples.plus)],
     [
       `{"gripper":{"min_opening":5,"max_opening":24,"friction":0.4,"finger_diameter":8,`
         + `"clearance":0,"corner_margin":0,"opening_step":3},"parts":[`,
@@ -414,7 +375,7 @@ test "a step needn't move a grip that's against a wall" with scenarios {
 test "a step of 0 leaves the table with fingers as it is" with scenarios {
   check_table(
     "--max-opening 30 --finger-diameter 8 --clearance 2 --corner-margin 3 --opening-step 0",
-    [("odd.txt", "0 0\n64 0\n64 16.5\n0 16.5\n")],
+    [("odd.txt", plate(64.0, 16.5))],
     [
       `{"gripper":{"min_opening":5,"max_opening":30,"friction":0.4,"finger_diameter":8,`
         + `"clearance":2,"corner_margin":3},"parts":[`,
@@ -428,7 +389,7 @@ test "a step of 0 leaves the table with fingers as it is" with scenarios {
 test "a step of 0 leaves the table without fingers as it is" with scenarios {
   check_table(
     "--max-opening 30 --opening-step 0",
-    [("odd.txt", "0 0\n64 0\n64 16.5\n0 16.5\n")],
+    [("odd.txt", plate(64.0, 16.5))],
     [
       `{"gripper":{"min_opening":5,"max_opening":30,"friction":0.4},"parts":[`,
       `{"status":"grasp","part":"odd.txt","score":1,"edges":[1,3],`
@@ -455,12 +416,9 @@ test "a step never opens the jaws too far, or brings a finger down on the part" 
   check_table(
     "--max-opening 23.5 --finger-diameter 4 --clearance 0.5 --opening-step 11.5",
     [
-      ("plate22.txt", "0 0\n64 0\n64 22\n0 22\n"),
-      ("plate22half.txt", "0 0\n64 0\n64 22.5\n0 22.5\n"),
-      (
-        "slot5.txt",
-        "56 4\n56 68\n128 68\n128 0\n77 0\n77 64\n72 64\n72 0\n0 0\n0 68\n51 68\n51 4\n",
-      ),
+      ("plate22.txt", plate(64.0, 22.0)),
+      ("plate22half.txt", plate(64.0, 22.5)),
+      ("slot5.txt", slotted_plate(5)),
     ],
     [
       `{"gripper":{"min_opening":5,"max_opening":23.5,"friction":0.4,"finger_diameter":4,`
@@ -492,7 +450,7 @@ test "a notch is too narrow for a step's travel, right down to its tip" with sce
     "--max-opening 20 --opening-step 10",
     [
       ("notch.txt", "0 0\n60 0\n60 90\n14 90\n12 30\n12 60\n0 60\n"),
-      ("plate.txt", "0 0\n64 0\n64 16\n0 16\n"),
+      ("plate.txt", plate(64.0, 16.0)),
     ],
     [
       `{"gripper":{"min_opening":5,"max_opening":20,"friction":0.4,"finger_diameter":0,`
@@ -539,7 +497,7 @@ test "an unusable file is in the table, and is reported" with scenarios {
 fn check_refused(options: Str, text: Str, reason: Str) {
   with_tool(() => {
     write_file("empty/faulty", text)
-    write_file("empty/plate", "0 0\n64 0\n64 16\n0 16\n")
+    write_file("empty/plate", plate(64.0, 16.0))
     outcome = run_command(command.replace("parts", "empty") + options)
     expect outcome.exit_code == 1 and outcome.stderr == "grasp-finder: faulty: {reason}\n"
     rows = outcome.stdout.lines()
@@ -639,7 +597,7 @@ test "the table can't replace an outline" with scenarios {
   with_tool(() => {
     outcome = run_command("{command} --out parts/plate.txt")
     expect outcome.exit_code == 2 and outcome.stderr.contains("--out is inside FOLDER")
-    expect read_file("parts/plate.txt") == plate
+    expect read_file("parts/plate.txt") == plate(80.0, 20.0)
   })
 }
 

@@ -66,15 +66,11 @@ test "a repeated corner makes no edge, and the others keep their numbers" {
   expect parse("0 0\n4 0\n4 0\n0 3\n0 0").edges.map(edge => edge.number) == [1, 3, 4]
 }
 
-fn outline_of(corners: [Vec2]) -> Outline {
-  parse(corners.map(corner => "{corner.x} {corner.y}").join("\n"))
-}
-
 test "repeating corners to within rounding doesn't change a part's shape, at any scale" (
   seed: Int,
 ) {
   var rng = random.new(seed), noisy = List<Vec2>()
-  drawn = samples.random_outline(edit rng, 12).edges.map(edge => edge.start)
+  drawn = samples.corners_of(samples.random_outline(edit rng, 12))
   scale = F64(10.0).powi(rng.below(161) - 80)
   origin = each(point(0.0, 0.0), drawn[0], point(1e6, 0.0))
   corners = drawn.map(corner => (corner - origin) * scale)
@@ -87,7 +83,7 @@ test "repeating corners to within rounding doesn't change a part's shape, at any
     }
   }
 
-  (clean, repeated) = (outline_of(corners), outline_of(noisy))
+  (clean, repeated) = (samples.outline_of(corners), samples.outline_of(noisy))
   expect repeated.edges.map(edge => (edge.start, edge.end, edge.normal))
     == clean.edges.map(edge => (edge.start, edge.end, edge.normal))
 }
@@ -175,7 +171,7 @@ test "edges are said to meet exactly when they do" (drawn: [(Small, Small); 5]) 
     share_a_point(corners[i], corners[(i + 1) % 5], corners[(i + 2) % 5], corners[(i + 3) % 5])
   })
 
-  text = corners.map(((x, y)) => "{x} {y}").join("\n")
+  text = samples.text_of(samples.points(corners))
   if expected { expect parse(text) fails :edges_meet(_, _) } else { _ = parse(text) }
 }
 

@@ -1,4 +1,5 @@
 import ./outline
+import ./samples
 import ./survey
 
 fn reason_of(text: Str, gripper: Gripper) -> Reason? {
@@ -6,8 +7,8 @@ fn reason_of(text: Str, gripper: Gripper) -> Reason? {
   explain(gripper, all_parts, survey.best_grasps(gripper, all_parts))[0]
 }
 
-// Its only grip is on the bar in the middle, which is 16 wide and 64 long, between slots 5 wide.
-const slotted = "56 4\n56 68\n128 68\n128 0\n77 0\n77 64\n72 64\n72 0\n0 0\n0 68\n51 68\n51 4"
+// Its only grip is on the bar in the middle, which is 16 wide and 64 long.
+const slotted = samples.slotted_plate(5)
 
 test "the reason is the first rule that leaves no grip, whatever the later ones do" {
   var gripper = Gripper {
@@ -39,8 +40,8 @@ test "a clearance that the jaws can open for, but that hits the part, is a lack 
 test "the rules add up, so a grip that's far from corners has to fit the jaws too" {
   // The wedge is under 6 wide only within 27 of its tip.
   gripper = Gripper { min_width: 1.0, max_width: 20.0, friction: 0.2, corner_margin: 30.0 }
-  expect reason_of("0 -10\n90 0\n0 10", gripper) is none
-  expect reason_of("0 -10\n90 0\n0 10", Gripper { ..gripper, clearance: 7.0 }) == :corners
+  expect reason_of(samples.wedge, gripper) is none
+  expect reason_of(samples.wedge, Gripper { ..gripper, clearance: 7.0 }) == :corners
 }
 
 test "a step can leave the jaws too little opening, or the fingers too little room" {

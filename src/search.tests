@@ -1,7 +1,7 @@
 import random
 import ./models
 import ./outline
-import ./samples
+import ./samples { wedge }
 
 fn best_of(text: Str, first: Int, second: Int, gripper: Gripper) -> Grasp? {
   shape = outline.parse(text)
@@ -13,7 +13,6 @@ fn is_at(contact: Contact, x: F64, y: F64) -> Bool {
 }
 
 const roomy = Gripper { min_width: 1.0, max_width: 100.0, friction: 0.5 }
-const wedge = "0 -10\n90 0\n0 10"  // Its centre is at x = 30.
 
 test "a plate is gripped across its centre, even if it only just fits" {
   gripper = each(roomy, Gripper { min_width: 20.0, max_width: 20.0, friction: 0.0 })
@@ -187,13 +186,13 @@ test "a plate that's drawn as wide as a limit gets a perfect grip, wherever it's
   corners = [(0, 0), (807, 0), (807, Int(thickness)), (0, Int(thickness))].map(
     ((along, across)) => {
       (dx, dy) = if is_upright { (across, along) } else { (along, across) }
-      "{F64(x + dx) / 10.0} {F64(y + dy) / 10.0}"
+      Vec2 { x: F64(x + dx) / 10.0, y: F64(y + dy) / 10.0 }
     }
   )
 
   width = F64(thickness) / 10.0
   (min_width, max_width) = each((0.0, width), (width, 60.0))
-  found = best_of(corners.join("\n"), 1, 3, Gripper { min_width, max_width, friction })
+  found = best_of(samples.text_of(corners), 1, 3, Gripper { min_width, max_width, friction })
   expect found?.score.value() == 1.0
 }
 
@@ -224,7 +223,7 @@ test "jaws that close fully never grip the two sides of an inside corner" (seed:
 test "a spike that points at the centre is gripped at its tip, even far from the origin" {
   far = each(0.0, 0.1, 1e6, 1e9)
   corners = [(-40, -5), (0, 0), (-40, 5), (150, 50), (-41, 9), (-41, -9), (150, -50)]
-  text = corners.map(((x, y)) => "{far + F64(x)} {far + F64(y)}").join("\n")
+  text = samples.text_of(samples.points(corners).map(point => point + Vec2 { x: far, y: far }))
   gripper = Gripper { min_width: 0.0, max_width: 5.0, friction: 0.5 }
   found = best_of(text, 1, 2, gripper) else panic("no grip")
   expect (found.first.point - Vec2 { x: far, y: far }).length() < 0.001

@@ -2,7 +2,7 @@ import random
 import ./contact { Contact }
 import ./models
 import ./outline
-import ./samples
+import ./samples { fork }
 
 const plain = Gripper { min_width: 0.0, max_width: 100.0, friction: 0.4 }
 
@@ -18,7 +18,6 @@ test "the margin takes the ends off an edge, and may leave one point or none" {
 }
 
 test "a finger stays its radius from the walls of a slot, and may just fit on its floor" {
-  fork = "0 0\n30 0\n30 30\n20 30\n20 10\n10 10\n10 30\n0 30"
   expect seats_of(fork, 5, Gripper { ..plain, finger_diameter: 8.0 }) == [(4.0, 6.0)]
   expect seats_of(fork, 5, Gripper { ..plain, finger_diameter: 10.0 }) == [(5.0, 5.0)]
   expect seats_of(fork, 5, Gripper { ..plain, finger_diameter: 10.1 }) == []

@@ -23,10 +23,7 @@ fn plain_best(gripper: Gripper, part: Part) -> Grasp? {
 fn part_of(shape: Outline) -> Part { Part { name: "part", content: :usable(shape) } }
 
 // Every edge of a regular polygon has a perfect grip with the opposite one, so its jobs all tie.
-fn disc(sides: Int) -> Part {
-  angles = List.filled_by(sides, index => tau * F64(index) / F64(sides))
-  part_of(outline.parse(angles.map(a => "{20.0 * a.cos()} {20.0 * a.sin()}").join("\n")))
-}
+fn disc(sides: Int) -> Part { part_of(outline.parse(samples.disc(sides, 20.0))) }
 
 test "each part gets what trying its pairs one by one gives" (seed: Int) {
   var rng = random.new(seed), all_parts = List<Part>()
@@ -44,14 +41,14 @@ test "each part gets what trying its pairs one by one gives" (seed: Int) {
 
 // A wide fan with a narrow handle, whose sides are the edges `side` and `side + 2`, counting round.
 fn fan(corner_count: Int, side: Int) -> Part {
-  var corners: List<Text> = ["-2 0", "-2 -50", "2 -50", "2 0"]
+  var corners = samples.points([(-2, 0), (-2, -50), (2, -50), (2, 0)])
   for index in 0..corner_count - 4 {
     angle = tau / 2.0 * F64(index) / F64(corner_count - 5)
-    corners.push("{100.0 * angle.cos()} {100.0 * angle.sin()}")
+    corners.push(samples.polar(100.0, angle))
   }
 
   start = (1 - side).floor_mod(corner_count)
-  part_of(outline.parse((corners[start..] + corners[..start]).join("\n")))
+  part_of(samples.outline_of(corners[start..] + corners[..start]))
 }
 
 test "a part's only grip is found, whichever of its edges it's on" {
