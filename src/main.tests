@@ -12,55 +12,80 @@ import ./outline { Outline }
 import ./samples { plate, slotted_plate }
 import ./vector { Vec2 }
 
-const command = "parts --min-opening 5 --max-opening 30 --friction 0.4"
+// Each test gets a simulated machine of its own.
+with scenarios
 
-const expected_table = [
-  `{"gripper":{"min_opening":5,"max_opening":30,"friction":0.4},"parts":[`,
+const usual = "--min-opening 5 --max-opening 30 --friction 0.4"
+const sized_fingers = "--finger-diameter 8 --clearance 2 --corner-margin 3"
+
+// A file's name, and its text.
+type File = (Text, Text)
+
+// Runs a scene with these files in the folder "parts", and an old table.json beside it.
+fn with_parts(files: [File], scene: fn()) {
+  scenarios.run(
+    main,
+    autostart: false,
+    files: [("parts/.gitkeep", ""), ("table.json", "the old table")],
+    () => {
+      for (name, text) in files { write_file("parts/{name}", text) }
+      scene()
+    },
+  )
+}
+
+// Runs the tool once, on a folder of these files.
+fn run_on(options: Str, files: [File]) -> CommandResult {
+  var outcome = CommandResult {}
+  with_parts(files, () => { outcome = run_command("parts {options}") })
+  outcome
+}
+
+// Returns a table, from all of its lines but the last.
+fn table_of(lines: [Text]) -> Text { lines.join("\n") + "\n]}\n" }
+
+// Expects the tool to succeed on these files, and to print a table with these lines.
+fn check_table(options: Str, files: [File], lines: [Text]) {
+  expect run_on(options, files) == CommandResult { stdout: table_of(lines) }
+}
+
+const usual_heading = `{"gripper":{"min_opening":5,"max_opening":30,"friction":0.4},"parts":[`
+
+const two_parts: List<File> = [
+  ("plate.txt", plate(80.0, 20.0)),
+  ("triangle.txt", "0 0\n20 0\n10 17\n"),
+]
+
+const two_rows: List<Text> = [
+  usual_heading,
   `{"status":"grasp","part":"plate.txt","score":1,"edges":[1,3],"contacts":[[40,0],[40,20]],`
     + `"width":20,"offset":0,"tilt_degrees":0},`,
   `{"status":"ungraspable","part":"triangle.txt",`
     + `"reason":"no contact pair fits the friction cone and the opening range"}`,
-  "]}\n",
-].join("\n")
+]
 
-fn with_tool(scene: fn()) {
-  scenarios.run(
-    main,
-    autostart: false,
-    files: [
-      ("parts/plate.txt", plate(80.0, 20.0)),
-      ("parts/triangle.txt", "0 0\n20 0\n10 17\n"),
-      ("empty/.gitkeep", ""),
-      ("table.json", "the old table"),
-    ],
-    scene,
-  )
-}
-
-test "the table is printed or saved" with scenarios {
-  with_tool(() => {
-    expect run_command(command) == CommandResult { stdout: expected_table }
-    expect run_command("{command} --out table.json") == CommandResult {}
-    expect read_file("table.json") == expected_table
+test "the table is printed or saved" {
+  with_parts(two_parts, () => {
+    expect run_command("parts {usual}") == CommandResult { stdout: table_of(two_rows) }
+    expect run_command("parts {usual} --out table.json") == CommandResult {}
+    expect read_file("table.json") == table_of(two_rows)
   })
 }
 
-test "a slanted, off-centre grip is reported with its measures" with scenarios {
-  with_tool(() => {
-    // The wedge's centre is at x = 30, which is 60 from its tip. It's 10 wide at x = 45.
-    write_file("empty/wedge", samples.wedge)
-    printed = run_command("empty --min-opening 1 --max-opening 10 --friction 0.2").stdout
-    table = json.parse(printed)
-    row = table.at("parts").item(0)
-    tilt = F64(1.0 / 9.0).atan()
-    expect row.at("edges").json() == "[1,2]"
-    expect row.at("contacts").item(0).item(0).float().is_near(45.0, 1e-6)
-    expect row.at("contacts").item(0).item(1).float().is_near(-5.0, 1e-6)
-    expect row.at("width").float().is_near(10.0, 1e-6)
-    expect row.at("offset").float().is_near(15.0, 1e-6)
-    expect row.at("tilt_degrees").float().is_near(tilt.to_degrees(), 1e-6)
-    expect row.at("score").float().is_near((0.75 + 1.0 - tilt / F64(0.2).atan()) / 2.0, 1e-6)
-  })
+test "a slanted, off-centre grip is reported with its measures" {
+  // The wedge's centre is at x = 30, which is 60 from its tip. It's 10 wide at x = 45.
+  printed =
+    run_on("--min-opening 1 --max-opening 10 --friction 0.2", [("wedge", samples.wedge)]).stdout
+  table = json.parse(printed)
+  row = table.at("parts").item(0)
+  tilt = F64(1.0 / 9.0).atan()
+  expect row.at("edges").json() == "[1,2]"
+  expect row.at("contacts").item(0).item(0).float().is_near(45.0, 1e-6)
+  expect row.at("contacts").item(0).item(1).float().is_near(-5.0, 1e-6)
+  expect row.at("width").float().is_near(10.0, 1e-6)
+  expect row.at("offset").float().is_near(15.0, 1e-6)
+  expect row.at("tilt_degrees").float().is_near(tilt.to_degrees(), 1e-6)
+  expect row.at("score").float().is_near((0.75 + 1.0 - tilt / F64(0.2).atan()) / 2.0, 1e-6)
 }
 
 // Checks a printed grasp against the file's corners, in angles and with none of the program's code.
@@ -123,8 +148,18 @@ fn points_at(row: json.Node, name: Str) -> List<Vec2> {
 fn distance(from: Vec2, to: Vec2) -> F64 { (to.x - from.x).hypot(to.y - from.y) }
 fn heading(from: Vec2, to: Vec2) -> F64 { (to.y - from.y).atan2(to.x - from.x) }
 
-test "each printed grasp is on its own file's edges, fits the jaws and doesn't slip" (seed: Int)
-    with scenarios {
+// Returns the options that every command line needs.
+fn limits_of(gripper: Gripper) -> Text {
+  "--min-opening {gripper.min_width} --max-opening {gripper.max_width}"
+    + " --friction {gripper.friction}"
+}
+
+// Returns a file for each of these outlines, named by its index.
+fn numbered_files(outlines: [List<Vec2>]) -> List<File> {
+  List.filled_by(outlines.size, index => ("{index}", samples.text_of(outlines[index])))
+}
+
+test "each printed grasp is on its own file's edges, fits the jaws and doesn't slip" (seed: Int) {
   var rng = random.new(seed), drawn = List<List<Vec2>>()
   gripper = samples.random_gripper(edit rng)
   for _ in 0..5 {
@@ -137,60 +172,37 @@ test "each printed grasp is on its own file's edges, fits the jaws and doesn't s
     drawn.push(corners)
   }
 
-  with_tool(() => {
-    for index, corners in drawn { write_file("empty/{index}", samples.text_of(corners)) }
-
-    opening = "--min-opening {gripper.min_width} --max-opening {gripper.max_width}"
-    table = json.parse(run_command("empty {opening} --friction {gripper.friction}").stdout)
-    expect table.at("parts").items().count() == drawn.size
-    for index, corners in drawn {
-      row = table.at("parts").item(index)
-      expect row.at("part").text() == "{index}"
-      if row.at("status").text() == "grasp" { check_grasp_row(row, corners, gripper) }
-    }
-  })
+  table = json.parse(run_on(limits_of(gripper), numbered_files(drawn)).stdout)
+  expect table.at("parts").items().count() == drawn.size
+  for index, corners in drawn {
+    row = table.at("parts").item(index)
+    expect row.at("part").text() == "{index}"
+    if row.at("status").text() == "grasp" { check_grasp_row(row, corners, gripper) }
+  }
 }
 
-test "no printed finger hits its part or the other finger, or is near a corner" (seed: Int)
-    with scenarios {
+test "no printed finger hits its part or the other finger, or is near a corner" (seed: Int) {
   var rng = random.new(seed), shapes = List<Outline>()
   var gripper = samples.with_fingers(edit rng, samples.random_gripper(edit rng))
   if each(false, true) { gripper.opening_step = F64(1 + rng.below(1500)) / 100.0 }
   if not gripper.needs_room() { return }
   for _ in 0..5 { shapes.push(samples.random_outline(edit rng, 24)) }
 
-  with_tool(() => {
-    for index, shape in shapes {
-      write_file("empty/{index}", samples.text_of(samples.corners_of(shape)))
-    }
-
-    options = "--min-opening {gripper.min_width} --max-opening {gripper.max_width}"
-      + " --friction {gripper.friction} --finger-diameter {gripper.finger_diameter}"
-      + " --clearance {gripper.clearance} --corner-margin {gripper.corner_margin}"
-      + " --opening-step {gripper.opening_step}"
-    table = json.parse(run_command("empty {options}").stdout)
-    for index, shape in shapes {
-      row = table.at("parts").item(index)
-      if row.at("status").text() != "grasp" { continue }
-      check_grasp_row(row, samples.corners_of(shape), gripper)
-      check_fingers(row, shape, gripper)
-    }
-  })
+  options = "{limits_of(gripper)} --finger-diameter {gripper.finger_diameter}"
+    + " --clearance {gripper.clearance} --corner-margin {gripper.corner_margin}"
+    + " --opening-step {gripper.opening_step}"
+  table = json.parse(run_on(options, numbered_files(shapes.map(samples.corners_of))).stdout)
+  for index, shape in shapes {
+    row = table.at("parts").item(index)
+    if row.at("status").text() != "grasp" { continue }
+    check_grasp_row(row, samples.corners_of(shape), gripper)
+    check_fingers(row, shape, gripper)
+  }
 }
 
-// Runs the tool on a folder of these outlines, and expects a table with these lines.
-fn check_table(options: Str, outlines: [(Str, Str)], lines: [Text]) {
-  with_tool(() => {
-    for (name, text) in outlines { write_file("empty/{name}", text) }
-    expect run_command("empty --min-opening 5 --friction 0.4 {options}")
-      == CommandResult { stdout: lines.join("\n") + "\n]}\n" }
-  })
-}
-
-test "with fingers, the table has their sizes, openings and places, and says what to change"
-    with scenarios {
+test "with fingers, the table has their sizes, openings and places, and says what to change" {
   check_table(
-    "--max-opening 30 --finger-diameter 8 --clearance 2 --corner-margin 3",
+    "{usual} {sized_fingers}",
     [
       ("plate.txt", plate(64.0, 16.0)),
       ("strip.txt", plate(4.0, 27.0)),
@@ -210,9 +222,9 @@ test "with fingers, the table has their sizes, openings and places, and says wha
   )
 }
 
-test "a finger may just fit a slot, with its clearance" with scenarios {
+test "a finger may just fit a slot, with its clearance" {
   check_table(
-    "--max-opening 30 --finger-diameter 4 --clearance 2",
+    "{usual} --finger-diameter 4 --clearance 2",
     [("slot5.txt", slotted_plate(5)), ("slot6.txt", slotted_plate(6))],
     [
       `{"gripper":{"min_opening":5,"max_opening":30,"friction":0.4,"finger_diameter":4,`
@@ -225,9 +237,9 @@ test "a finger may just fit a slot, with its clearance" with scenarios {
   )
 }
 
-test "a part is gripped on other edges if its slits are too thin" with scenarios {
+test "a part is gripped on other edges if its slits are too thin" {
   check_table(
-    "--max-opening 100 --finger-diameter 4",
+    "--min-opening 5 --max-opening 100 --friction 0.4 --finger-diameter 4",
     [("slit.txt", slotted_plate(1))],
     [
       `{"gripper":{"min_opening":5,"max_opening":100,"friction":0.4,"finger_diameter":4,`
@@ -238,9 +250,9 @@ test "a part is gripped on other edges if its slits are too thin" with scenarios
   )
 }
 
-test "a grip moves along its edges until the finger is clear of a wall" with scenarios {
+test "a grip moves along its edges until the finger is clear of a wall" {
   check_table(
-    "--max-opening 24 --finger-diameter 8",
+    "--min-opening 5 --max-opening 24 --friction 0.4 --finger-diameter 8",
     [("plus.txt", samples.plus)],
     [
       `{"gripper":{"min_opening":5,"max_opening":24,"friction":0.4,"finger_diameter":8,`
@@ -252,9 +264,9 @@ test "a grip moves along its edges until the finger is clear of a wall" with sce
   )
 }
 
-test "a gentle bend is no corner, but a notch or a short edge's end is" with scenarios {
+test "a gentle bend is no corner, but a notch or a short edge's end is" {
   check_table(
-    "--max-opening 30 --corner-margin 3",
+    "{usual} --corner-margin 3",
     [
       ("barrel.txt", "0 4\n30 0\n34 0\n64 4\n64 12\n34 16\n30 16\n0 12\n"),
       ("chip.txt", plate(4.0, 8.0)),
@@ -274,9 +286,9 @@ test "a gentle bend is no corner, but a notch or a short edge's end is" with sce
   )
 }
 
-test "the jaws may open fully for the clearance, and no further" with scenarios {
+test "the jaws may open fully for the clearance, and no further" {
   check_table(
-    "--max-opening 30 --clearance 2",
+    "{usual} --clearance 2",
     [("plate26.txt", plate(64.0, 26.0)), ("plate27.txt", plate(64.0, 27.0))],
     [
       `{"gripper":{"min_opening":5,"max_opening":30,"friction":0.4,"finger_diameter":0,`
@@ -290,23 +302,21 @@ test "the jaws may open fully for the clearance, and no further" with scenarios 
   )
 }
 
-test "with no size, clearance or margin, the table is as it is without those options"
-    with scenarios {
+test "with no size, clearance or margin, the table is as it is without those options" {
   check_table(
-    "--max-opening 30 --finger-diameter 0 --clearance 0 --corner-margin 0",
+    "{usual} --finger-diameter 0 --clearance 0 --corner-margin 0",
     [("slit.txt", slotted_plate(1))],
     [
-      `{"gripper":{"min_opening":5,"max_opening":30,"friction":0.4},"parts":[`,
+      usual_heading,
       `{"status":"grasp","part":"slit.txt","score":1,"edges":[1,7],`
         + `"contacts":[[56,34],[72,34]],"width":16,"offset":0,"tilt_degrees":0}`,
     ],
   )
 }
 
-test "with a step, each opening is rounded up, and the fingers come down further out"
-    with scenarios {
+test "with a step, each opening is rounded up, and the fingers come down further out" {
   check_table(
-    "--max-opening 30 --finger-diameter 8 --clearance 2 --corner-margin 3 --opening-step 1",
+    "{usual} {sized_fingers} --opening-step 1",
     [
       ("even.txt", plate(64.0, 16.0)),
       ("odd.txt", plate(64.0, 16.5)),
@@ -327,9 +337,9 @@ test "with a step, each opening is rounded up, and the fingers come down further
   )
 }
 
-test "a step alone is enough for the table to have openings and fingers" with scenarios {
+test "a step alone is enough for the table to have openings and fingers" {
   check_table(
-    "--max-opening 30 --opening-step 5",
+    "{usual} --opening-step 5",
     [("plate.txt", plate(64.0, 16.0)), ("strip.txt", plate(64.0, 10.0))],
     [
       `{"gripper":{"min_opening":5,"max_opening":30,"friction":0.4,"finger_diameter":0,`
@@ -344,9 +354,9 @@ test "a step alone is enough for the table to have openings and fingers" with sc
   )
 }
 
-test "a step may be a fraction" with scenarios {
+test "a step may be a fraction" {
   check_table(
-    "--max-opening 30 --clearance 1 --opening-step 0.25",
+    "{usual} --clearance 1 --opening-step 0.25",
     [("upright.txt", plate(16.125, 64.0))],
     [
       `{"gripper":{"min_opening":5,"max_opening":30,"friction":0.4,"finger_diameter":0,`
@@ -358,9 +368,9 @@ test "a step may be a fraction" with scenarios {
   )
 }
 
-test "a step needn't move a grip that's against a wall" with scenarios {
+test "a step needn't move a grip that's against a wall" {
   check_table(
-    "--max-opening 24 --finger-diameter 8 --opening-step 3",
+    "--min-opening 5 --max-opening 24 --friction 0.4 --finger-diameter 8 --opening-step 3",
     [("plus.txt", samples.plus)],
     [
       `{"gripper":{"min_opening":5,"max_opening":24,"friction":0.4,"finger_diameter":8,`
@@ -372,9 +382,9 @@ test "a step needn't move a grip that's against a wall" with scenarios {
   )
 }
 
-test "a step of 0 leaves the table with fingers as it is" with scenarios {
+test "a step of 0 leaves the table with fingers as it is" {
   check_table(
-    "--max-opening 30 --finger-diameter 8 --clearance 2 --corner-margin 3 --opening-step 0",
+    "{usual} {sized_fingers} --opening-step 0",
     [("odd.txt", plate(64.0, 16.5))],
     [
       `{"gripper":{"min_opening":5,"max_opening":30,"friction":0.4,"finger_diameter":8,`
@@ -386,35 +396,34 @@ test "a step of 0 leaves the table with fingers as it is" with scenarios {
   )
 }
 
-test "a step of 0 leaves the table without fingers as it is" with scenarios {
+test "a step of 0 leaves the table without fingers as it is" {
   check_table(
-    "--max-opening 30 --opening-step 0",
+    "{usual} --opening-step 0",
     [("odd.txt", plate(64.0, 16.5))],
     [
-      `{"gripper":{"min_opening":5,"max_opening":30,"friction":0.4},"parts":[`,
+      usual_heading,
       `{"status":"grasp","part":"odd.txt","score":1,"edges":[1,3],`
         + `"contacts":[[32,0],[32,16.5]],"width":16.5,"offset":0,"tilt_degrees":0}`,
     ],
   )
 }
 
-test "an opening is written as the decimal that its steps stand for" with scenarios {
+test "an opening is written as the decimal that its steps stand for" {
   (height, options, opening) = each(
-    ("0.25", "--opening-step 0.1", "0.3"),
-    ("0.1", "--clearance 0.1 --opening-step 0.1", "0.3"),
-    ("16.1", "--opening-step 0.3333333333333333", "16.3333333333333317"),
+    (0.25, "--opening-step 0.1", "0.3"),
+    (0.1, "--clearance 0.1 --opening-step 0.1", "0.3"),
+    (16.1, "--opening-step 0.3333333333333333", "16.3333333333333317"),
   )
 
-  with_tool(() => {
-    write_file("empty/plate", "0 0\n64 0\n64 {height}\n0 {height}")
-    printed = run_command("empty --min-opening 0 --max-opening 30 --friction 0.4 {options}").stdout
-    expect printed.contains(`"opening":` + opening + ",")
-  })
+  limits = "--min-opening 0 --max-opening 30 --friction 0.4"
+  printed = run_on("{limits} {options}", [("plate", plate(64.0, height))]).stdout
+  expect printed.contains(`"opening":` + opening + ",")
 }
 
-test "a step never opens the jaws too far, or brings a finger down on the part" with scenarios {
+test "a step never opens the jaws too far, or brings a finger down on the part" {
   check_table(
-    "--max-opening 23.5 --finger-diameter 4 --clearance 0.5 --opening-step 11.5",
+    "--min-opening 5 --max-opening 23.5 --friction 0.4 --finger-diameter 4 --clearance 0.5"
+      + " --opening-step 11.5",
     [
       ("plate22.txt", plate(64.0, 22.0)),
       ("plate22half.txt", plate(64.0, 22.5)),
@@ -433,21 +442,18 @@ test "a step never opens the jaws too far, or brings a finger down on the part" 
   )
 }
 
-test "a point finger doesn't slip into the part at an inner corner" with scenarios {
-  with_tool(() => {
-    dart = "50 45\n25 45\n25 35\n10 50\n40 10"
-    write_file("parts/dart.txt", dart)
-    table = json.parse(run_command("{command} --opening-step 5").stdout)
-    row = table.at("parts").item(0)
-    gripper = Gripper { min_width: 5.0, max_width: 30.0, friction: 0.4, opening_step: 5.0 }
-    check_fingers(row, outline.parse(dart), gripper)
-    expect row.at("edges").json() == "[2,5]" and row.at("score").float().is_near(0.7825, 1e-3)
-  })
+test "a point finger doesn't slip into the part at an inner corner" {
+  dart = "50 45\n25 45\n25 35\n10 50\n40 10"
+  table = json.parse(run_on("{usual} --opening-step 5", [("dart.txt", dart)]).stdout)
+  row = table.at("parts").item(0)
+  gripper = Gripper { min_width: 5.0, max_width: 30.0, friction: 0.4, opening_step: 5.0 }
+  check_fingers(row, outline.parse(dart), gripper)
+  expect row.at("edges").json() == "[2,5]" and row.at("score").float().is_near(0.7825, 1e-3)
 }
 
-test "a notch is too narrow for a step's travel, right down to its tip" with scenarios {
+test "a notch is too narrow for a step's travel, right down to its tip" {
   check_table(
-    "--max-opening 20 --opening-step 10",
+    "--min-opening 5 --max-opening 20 --friction 0.4 --opening-step 10",
     [
       ("notch.txt", "0 0\n60 0\n60 90\n14 90\n12 30\n12 60\n0 60\n"),
       ("plate.txt", plate(64.0, 16.0)),
@@ -463,53 +469,40 @@ test "a notch is too narrow for a step's travel, right down to its tip" with sce
   )
 }
 
-test "a round finger doesn't stand on the part at the end of a hairline slit" with scenarios {
-  with_tool(() => {
-    write_file("empty/slit", "0 0\n80 0\n80 80\n0 80\n0 30\n5 20.5000001\n14 21.4\n0 20")
-    outcome = run_command(command.replace("parts", "empty") + " --finger-diameter 8")
-    expect outcome.exit_code == 0 and outcome.stdout.contains("no room for the fingers")
-  })
+test "a round finger doesn't stand on the part at the end of a hairline slit" {
+  slit = "0 0\n80 0\n80 80\n0 80\n0 30\n5 20.5000001\n14 21.4\n0 20"
+  outcome = run_on("{usual} --finger-diameter 8", [("slit", slit)])
+  expect outcome.exit_code == 0 and outcome.stdout.contains("no room for the fingers")
 }
 
-test "a triangle that's closed with a rounding error is still ungraspable" with scenarios {
-  with_tool(() => {
-    // A script that goes once round a circle writes this.
-    write_file("parts/triangle.txt", "16 0\n-8 13.856406\n-8 -13.856406\n16 -3.91886975727153e-15")
-    expect run_command(command) == CommandResult { stdout: expected_table }
-  })
+test "a triangle that's closed with a rounding error is still ungraspable" {
+  // A script that goes once round a circle writes this.
+  triangle = "16 0\n-8 13.856406\n-8 -13.856406\n16 -3.91886975727153e-15"
+  check_table(usual, [two_parts[0], ("triangle.txt", triangle)], two_rows)
 }
 
-test "an unusable file is in the table, and is reported" with scenarios {
-  with_tool(() => {
-    write_file(`parts/a "b"`, "0 0\n1 one\n")
-    outcome = run_command(command)
-    reason = "line 2: expected two numbers, x and y"
-    row = `{"status":"ungraspable","part":"a \"b\"","reason":"unusable file: ` + reason + `"},`
-    expect outcome == CommandResult {
-      exit_code: 1,
-      stdout: expected_table.replace(":[\n", ":[\n{row}\n"),
-      stderr: `grasp-finder: "a \x22b\x22": ` + reason + "\n",
-    }
-  })
+test "an unusable file is in the table, and is reported" {
+  outcome = run_on(usual, two_parts + [(`a "b"`, "0 0\n1 one\n")])
+  reason = "line 2: expected two numbers, x and y"
+  row = `{"status":"ungraspable","part":"a \"b\"","reason":"unusable file: ` + reason + `"},`
+  expect outcome == CommandResult {
+    exit_code: 1,
+    stdout: table_of([usual_heading, row] + two_rows[1..]),
+    stderr: `grasp-finder: "a \x22b\x22": ` + reason + "\n",
+  }
 }
 
 // Runs the tool on this file beside a plate, and expects just the file to be refused.
 fn check_refused(options: Str, text: Str, reason: Str) {
-  with_tool(() => {
-    write_file("empty/faulty", text)
-    write_file("empty/plate", plate(64.0, 16.0))
-    outcome = run_command(command.replace("parts", "empty") + options)
-    expect outcome.exit_code == 1 and outcome.stderr == "grasp-finder: faulty: {reason}\n"
-    rows = outcome.stdout.lines()
-    expect rows[1]
-      == `{"status":"ungraspable","part":"faulty","reason":"unusable file: ` + reason + `"},`
-    expect rows[2].starts_with(`{"status":"grasp","part":"plate","score":1,`)
-  })
+  outcome = run_on("{usual} {options}", [("faulty", text), ("plate", plate(64.0, 16.0))])
+  expect outcome.exit_code == 1 and outcome.stderr == "grasp-finder: faulty: {reason}\n"
+  rows = outcome.stdout.lines()
+  expect rows[1]
+    == `{"status":"ungraspable","part":"faulty","reason":"unusable file: ` + reason + `"},`
+  expect rows[2].starts_with(`{"status":"grasp","part":"plate","score":1,`)
 }
 
-const sized_fingers = " --finger-diameter 8 --clearance 2 --corner-margin 3"
-
-test "a plate with a hole, or two parts in one file, is unusable" with scenarios {
+test "a plate with a hole, or two parts in one file, is unusable" {
   text = each(
     "0 0\n100 0\n100 40\n0 40\n\n70 25\n80 25\n80 15\n70 15\n",
     "0 0\n100 0\n100 40\n0 40\n0 0\n\n# hole\n70 25\n80 25\n80 15\n70 15\n70 25\n",
@@ -520,10 +513,10 @@ test "a plate with a hole, or two parts in one file, is unusable" with scenarios
   check_refused(each("", sized_fingers), text, "more than one loop of corners")
 }
 
-test "one loop may have comments and blank lines in it" with scenarios {
+test "one loop may have comments and blank lines in it" {
   grip = `"contacts":[[32,0],[32,16]],"width":16,"offset":0,"tilt_degrees":0}`
   check_table(
-    "--max-opening 30",
+    usual,
     [
       ("comment.txt", "0 0\n64 0\n64 8\n  # the far side\n64 16\n0 16\n0 8\n"),
       ("double.txt", "0 0\n\n64 0\n\n64 8\n\n64 16\n\n0 16\n\n0 8\n\n"),
@@ -531,7 +524,7 @@ test "one loop may have comments and blank lines in it" with scenarios {
       ("two.txt", "0 0\n64 0\n64 8\n64 16\n\n0 16\n0 8\n"),
     ],
     [
-      `{"gripper":{"min_opening":5,"max_opening":30,"friction":0.4},"parts":[`,
+      usual_heading,
       `{"status":"grasp","part":"comment.txt","score":1,"edges":[1,4],` + grip + ",",
       `{"status":"grasp","part":"double.txt","score":1,"edges":[1,4],` + grip + ",",
       `{"status":"grasp","part":"ends.txt","score":1,"edges":[1,3],` + grip + ",",
@@ -540,15 +533,15 @@ test "one loop may have comments and blank lines in it" with scenarios {
   )
 }
 
-test "an outline that doubles back is unusable, in decimals as in whole numbers" with scenarios {
+test "an outline that doubles back is unusable, in decimals as in whole numbers" {
   slit = each("5 20.5\n14 21.4", "10 21\n20 22")
   text = "0 0\n80 0\n80 80\n0 80\n0 30\n{slit}\n0 20\n"
   check_refused(each("", sized_fingers), text, "edges 5 and 7 touch or cross")
 }
 
-test "a slit that's a thousandth wide is usable" with scenarios {
+test "a slit that's a thousandth wide is usable" {
   check_table(
-    "--max-opening 30" + sized_fingers,
+    "{usual} {sized_fingers}",
     [("thin.txt", "0 0\n80 0\n80 80\n0 80\n0 30\n5 20.501\n14 21.4\n0 20\n")],
     [
       `{"gripper":{"min_opening":5,"max_opening":30,"friction":0.4,"finger_diameter":8,`
@@ -558,34 +551,32 @@ test "a slit that's a thousandth wide is usable" with scenarios {
   )
 }
 
-test "an empty folder gives an empty table" with scenarios {
-  with_tool(() => {
-    expect run_command(command.replace("parts", "empty"))
-      == CommandResult { stdout: "{expected_table.lines()[0]}\n]}\n" }
-  })
-}
+test "an empty folder gives an empty table" { check_table(usual, [], [usual_heading]) }
 
-test "a wrong command line is refused, and changes nothing" with scenarios {
+test "a wrong command line is refused, and changes nothing" {
   (wrong, message) = each(
-    (command.replace("0.4", "-0.4"), "--friction: must be 0 or more"),
-    (command.replace("0.4", "nan"), "--friction"),
-    (command.replace("30", "inf"), "--max-opening"),
-    (command.replace("5", "-5"), "--min-opening: must be 0 or more"),
-    (command.replace("5", "31"), "--min-opening is above --max-opening"),
-    ("{command} --clearance -1", "--clearance: must be 0 or more"),
-    ("{command} --finger-diameter -1", "--finger-diameter: must be 0 or more"),
-    ("{command} --corner-margin -1", "--corner-margin: must be 0 or more"),
-    ("{command} --clearance nan", "--clearance"),
-    ("{command} --finger-diameter inf", "--finger-diameter"),
-    ("{command} --corner-margin wide", "--corner-margin"),
-    ("{command} --opening-step -0.5", "--opening-step: must be 0 or more"),
-    ("{command} --opening-step nan", "--opening-step"),
-    ("{command} --opening-step inf", "--opening-step"),
-    (command.replace("parts", "nowhere"), "no such file or folder"),
+    ("parts --min-opening 5 --max-opening 30 --friction -0.4", "--friction: must be 0 or more"),
+    ("parts --min-opening 5 --max-opening 30 --friction nan", "--friction"),
+    ("parts --min-opening 5 --max-opening inf --friction 0.4", "--max-opening"),
+    ("parts --min-opening -5 --max-opening 30 --friction 0.4", "--min-opening: must be 0 or more"),
+    (
+      "parts --min-opening 31 --max-opening 30 --friction 0.4",
+      "--min-opening is above --max-opening",
+    ),
+    ("parts {usual} --clearance -1", "--clearance: must be 0 or more"),
+    ("parts {usual} --finger-diameter -1", "--finger-diameter: must be 0 or more"),
+    ("parts {usual} --corner-margin -1", "--corner-margin: must be 0 or more"),
+    ("parts {usual} --clearance nan", "--clearance"),
+    ("parts {usual} --finger-diameter inf", "--finger-diameter"),
+    ("parts {usual} --corner-margin wide", "--corner-margin"),
+    ("parts {usual} --opening-step -0.5", "--opening-step: must be 0 or more"),
+    ("parts {usual} --opening-step nan", "--opening-step"),
+    ("parts {usual} --opening-step inf", "--opening-step"),
+    ("nowhere {usual}", "no such file or folder"),
     ("parts --min-opening 5 --max-opening 30", "--friction"),
   )
 
-  with_tool(() => {
+  with_parts(two_parts, () => {
     outcome = run_command("{wrong} --out table.json")
     expect outcome.exit_code == 2 and outcome.stdout == ""
     expect outcome.stderr.lines()[0].contains(message)
@@ -593,33 +584,34 @@ test "a wrong command line is refused, and changes nothing" with scenarios {
   })
 }
 
-test "the table can't replace an outline" with scenarios {
-  with_tool(() => {
-    outcome = run_command("{command} --out parts/plate.txt")
+test "the table can't replace an outline" {
+  with_parts(two_parts, () => {
+    outcome = run_command("parts {usual} --out parts/plate.txt")
     expect outcome.exit_code == 2 and outcome.stderr.contains("--out is inside FOLDER")
     expect read_file("parts/plate.txt") == plate(80.0, 20.0)
   })
 }
 
-test "a table that can't be saved is a failure" with scenarios {
-  with_tool(() => {
-    outcome = run_command("{command} --out nowhere/table.json")
-    expect outcome.exit_code == 3 and outcome.stderr.contains("couldn't write the table")
-  })
+test "a table that can't be saved is a failure" {
+  outcome = run_on("{usual} --out nowhere/table.json", two_parts)
+  expect outcome.exit_code == 3 and outcome.stderr.contains("couldn't write the table")
 }
 
-test "whatever fails, the saved table is the old one or the new one" with scenarios {
-  with_tool(() => check_all_or_nothing("{command} --out table.json"))
+test "whatever fails, the saved table is the old one or the new one" {
+  with_parts(two_parts, () => check_all_or_nothing("parts {usual} --out table.json"))
 }
 
-test "two runs at once act as if one ran after the other" with scenarios {
-  saving = "{command} --out table.json"
-  with_tool(() => check_concurrent(saving, saving.replace("0.4", "0.9")))
+test "two runs at once act as if one ran after the other" {
+  saving = "parts --min-opening 5 --max-opening 30 --out table.json"
+  with_parts(
+    two_parts,
+    () => check_concurrent("{saving} --friction 0.4", "{saving} --friction 0.9"),
+  )
 }
 
-test "a reader that goes away ends the tool with 141" with scenarios {
-  with_tool(() => {
-    process = start_command(command)
+test "a reader that goes away ends the tool with 141" {
+  with_parts(two_parts, () => {
+    process = start_command("parts {usual}")
     process.close_output()
     expect process.wait_for_exit(1m) == 141
   })
