@@ -1,0 +1,86 @@
+// Which files get a row, and which of those are unusable.
+import server/scenarios { CommandResult }
+import ../samples { plate }
+import ./tool {
+  check_table, run_on, sized_fingers, table_of, two_parts, two_rows, usual, usual_heading,
+}
+
+with scenarios
+
+test "an empty folder gives an empty table" { check_table(usual, [], [usual_heading]) }
+
+test "one loop may have comments and blank lines in it" {
+  grip = `"contacts":[[32,0],[32,16]],"width":16,"offset":0,"tilt_degrees":0}`
+  check_table(
+    usual,
+    [
+      ("comment.txt", "0 0\n64 0\n64 8\n  # the far side\n64 16\n0 16\n0 8\n"),
+      ("double.txt", "0 0\n\n64 0\n\n64 8\n\n64 16\n\n0 16\n\n0 8\n\n"),
+      ("ends.txt", "# a plate\n\n0 0\n64 0\n64 16\n0 16\n\n\n"),
+      ("two.txt", "0 0\n64 0\n64 8\n64 16\n\n0 16\n0 8\n"),
+    ],
+    [
+      usual_heading,
+      `{"status":"grasp","part":"comment.txt","score":1,"edges":[1,4],` + grip + ",",
+      `{"status":"grasp","part":"double.txt","score":1,"edges":[1,4],` + grip + ",",
+      `{"status":"grasp","part":"ends.txt","score":1,"edges":[1,3],` + grip + ",",
+      `{"status":"grasp","part":"two.txt","score":1,"edges":[1,4],` + grip,
+    ],
+  )
+}
+
+test "a triangle that's closed with a rounding error is still ungraspable" {
+  // A script that goes once round a circle writes this.
+  triangle = "16 0\n-8 13.856406\n-8 -13.856406\n16 -3.91886975727153e-15"
+  check_table(usual, [two_parts[0], ("triangle.txt", triangle)], two_rows)
+}
+
+test "a slit that's a thousandth wide is usable" {
+  check_table(
+    "{usual} {sized_fingers}",
+    [("thin.txt", "0 0\n80 0\n80 80\n0 80\n0 30\n5 20.501\n14 21.4\n0 20\n")],
+    [
+      `{"gripper":{"min_opening":5,"max_opening":30,"friction":0.4,"finger_diameter":8,`
+        + `"clearance":2,"corner_margin":3},"parts":[`,
+      `{"status":"ungraspable","part":"thin.txt","reason":"no room for the fingers"}`,
+    ],
+  )
+}
+
+test "an unusable file is in the table, and is reported" {
+  outcome = run_on(usual, two_parts + [(`a "b"`, "0 0\n1 one\n")])
+  reason = "line 2: expected two numbers, x and y"
+  row = `{"status":"ungraspable","part":"a \"b\"","reason":"unusable file: ` + reason + `"},`
+  expect outcome == CommandResult {
+    exit_code: 1,
+    stdout: table_of([usual_heading, row] + two_rows[1..]),
+    stderr: `grasp-finder: "a \x22b\x22": ` + reason + "\n",
+  }
+}
+
+// Runs the tool on this file beside a plate, and expects just the file to be refused.
+fn check_refused(options: Str, text: Str, reason: Str) {
+  outcome = run_on("{usual} {options}", [("faulty", text), ("plate", plate(64.0, 16.0))])
+  expect outcome.exit_code == 1 and outcome.stderr == "grasp-finder: faulty: {reason}\n"
+  rows = outcome.stdout.lines()
+  expect rows[1]
+    == `{"status":"ungraspable","part":"faulty","reason":"unusable file: ` + reason + `"},`
+  expect rows[2].starts_with(`{"status":"grasp","part":"plate","score":1,`)
+}
+
+test "a plate with a hole, or two parts in one file, is unusable" {
+  text = each(
+    "0 0\n100 0\n100 40\n0 40\n\n70 25\n80 25\n80 15\n70 15\n",
+    "0 0\n100 0\n100 40\n0 40\n0 0\n\n# hole\n70 25\n80 25\n80 15\n70 15\n70 25\n",
+    "0 0\r\n100 0\r\n100 40\r\n0 40\r\n \t\r\n70 25\r\n80 25\r\n80 15\r\n70 15\r\n",
+    "0 0\n40 0\n20 35\n\n\n60 0\n100 0\n80 35\n",
+  )
+
+  check_refused(each("", sized_fingers), text, "more than one loop of corners")
+}
+
+test "an outline that doubles back is unusable, in decimals as in whole numbers" {
+  slit = each("5 20.5\n14 21.4", "10 21\n20 22")
+  text = "0 0\n80 0\n80 80\n0 80\n0 30\n{slit}\n0 20\n"
+  check_refused(each("", sized_fingers), text, "edges 5 and 7 touch or cross")
+}
