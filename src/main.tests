@@ -46,11 +46,13 @@ test "a wrong command line is refused, and changes nothing" {
   })
 }
 
-test "the table can't replace an outline" {
+test "the table can't replace an outline, or be saved beside one" {
   with_parts(two_parts, () => {
-    outcome = run_command("parts {usual} --out parts/plate.txt")
-    expect outcome.exit_code == 2 and outcome.stderr.contains("--out is inside FOLDER")
+    outcome = run_command("parts {usual} --out parts/{each("plate.txt", "table.json")}")
+    expect outcome.exit_code == 2 and outcome.stdout == ""
+    expect outcome.stderr.contains("--out is inside FOLDER")
     expect read_file("parts/plate.txt") == plate(80.0, 20.0)
+    expect read_file("parts/table.json") is none
   })
 }
 

@@ -9,6 +9,27 @@ with scenarios
 
 test "an empty folder gives an empty table" { check_table(usual, [], [usual_heading]) }
 
+test "the table is sorted by name, and leaves out subfolders and hidden files that are unusable" {
+  grip = `"score":1,"edges":[1,3],"contacts":[[32,0],[32,16]],"width":16,"offset":0,`
+    + `"tilt_degrees":0}`
+  check_table(
+    usual,
+    [
+      ("a.txt", plate(64.0, 16.0)),
+      ("B.txt", plate(64.0, 16.0)),
+      (".25in.txt", plate(64.0, 16.0)),
+      (".damaged.txt", "0 0\n64 O\n64 16\n"),
+      ("retired/old.txt", plate(64.0, 16.0)),
+    ],
+    [
+      usual_heading,
+      `{"status":"grasp","part":".25in.txt",` + grip + ",",
+      `{"status":"grasp","part":"B.txt",` + grip + ",",
+      `{"status":"grasp","part":"a.txt",` + grip,
+    ],
+  )
+}
+
 test "one loop may have comments and blank lines in it" {
   grip = `"contacts":[[32,0],[32,16]],"width":16,"offset":0,"tilt_degrees":0}`
   check_table(
@@ -58,13 +79,51 @@ test "an unusable file is in the table, and is reported" {
   }
 }
 
+test "each unusable file has the reason for its first fault" {
+  outcome = run_on(usual, [
+    ("bowtie.txt", "0 0\n40 40\n40 0\n0 40\n"),
+    ("far.txt", "0 0\n1e101 0\n0 16\n"),
+    ("flat.txt", "0 0\n10 10\n20 20\n"),
+    ("short.txt", "0 0\n64 0\n0 0\n"),
+    ("typo.txt", "0 0\n40 0\n20 35\n\n60 0\n100 0\n80 35\n80 x\n"),
+  ])
+
+  expect outcome.exit_code == 1 and outcome.stderr.contains("typo.txt")
+  expect outcome.stdout == table_of([
+    usual_heading,
+    unusable_row("bowtie.txt", "edges 1 and 3 touch or cross") + ",",
+    unusable_row("far.txt", "line 2: a coordinate must be from -1e100 to 1e100") + ",",
+    unusable_row("flat.txt", "the outline encloses no area") + ",",
+    unusable_row("short.txt", "an outline needs at least three corners") + ",",
+    unusable_row("typo.txt", "line 8: expected two numbers, x and y"),
+  ])
+}
+
+test "a gap that's more than rounding is usable, and a crossing is named before one that isn't" {
+  outcome = run_on("--min-opening 200 --max-opening 300 --friction 0.4", [
+    ("apart.txt", "0 0\n80 0\n80 60\n40 2e-11\n0 60\n"),
+    ("crossed.txt", "0 0\n80 0\n90 70\n90 60\n80 70\n40 1e-12\n0 60\n"),
+  ])
+
+  expect outcome.exit_code == 1 and outcome.stderr.contains("crossed.txt")
+  expect outcome.stdout == table_of([
+    `{"gripper":{"min_opening":200,"max_opening":300,"friction":0.4},"parts":[`,
+    `{"status":"ungraspable","part":"apart.txt",`
+      + `"reason":"no contact pair fits the friction cone and the opening range"},`,
+    unusable_row("crossed.txt", "edges 2 and 4 touch or cross"),
+  ])
+}
+
+fn unusable_row(name: Str, reason: Str) -> Text {
+  `{"status":"ungraspable","part":"` + name + `","reason":"unusable file: ` + reason + `"}`
+}
+
 // Runs the tool on this file beside a plate, and expects just the file to be refused.
 fn check_refused(options: Str, text: Str, reason: Str) {
   outcome = run_on("{usual} {options}", [("faulty", text), ("plate", plate(64.0, 16.0))])
   expect outcome.exit_code == 1 and outcome.stderr == "grasp-finder: faulty: {reason}\n"
   rows = outcome.stdout.lines()
-  expect rows[1]
-    == `{"status":"ungraspable","part":"faulty","reason":"unusable file: ` + reason + `"},`
+  expect rows[1] == unusable_row("faulty", reason) + ","
   expect rows[2].starts_with(`{"status":"grasp","part":"plate","score":1,`)
 }
 

@@ -97,6 +97,22 @@ test "an opening is written as the decimal that its steps stand for" {
   expect printed.contains(`"opening":` + opening + ",")
 }
 
+test "the last whole step may be short of the widest opening" {
+  check_table(
+    "--min-opening 0.2 --max-opening 0.39 --friction 0.1 --opening-step 0.1",
+    [("shim.txt", plate(64.0, 0.25)), ("thick.txt", plate(64.0, 0.375))],
+    [
+      `{"gripper":{"min_opening":0.2,"max_opening":0.39,"friction":0.1,"finger_diameter":0,`
+        + `"clearance":0,"corner_margin":0,"opening_step":0.1},"parts":[`,
+      `{"status":"grasp","part":"shim.txt","score":1,"edges":[1,3],`
+        + `"contacts":[[32,0],[32,0.25]],"width":0.25,"offset":0,"tilt_degrees":0,"opening":0.3,`
+        + `"fingers":[[32,-0.025],[32,0.275]]},`,
+      `{"status":"ungraspable","part":"thick.txt",`
+        + `"reason":"the jaws don't open far enough for the clearance"}`,
+    ],
+  )
+}
+
 test "a step needn't move a grip that's against a wall" {
   check_table(
     "--min-opening 5 --max-opening 24 --friction 0.4 --finger-diameter 8 --opening-step 3",
