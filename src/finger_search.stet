@@ -11,8 +11,10 @@ import ./grasp { Grasp, Gripper }
 import ./outline { Edge, Outline }
 import ./score { Score }
 import ./search { Chord, Pair }
-import ./seats { Seats, Span, Surroundings }
+import ./seats { Seats }
+import ./span { Span }
 import ./vector { Vec2 }
+import ./walls { Surroundings }
 
 // No grip is missed if a contact can move by this fraction of the part's radius. README.md promises
 // twice this.
@@ -303,7 +305,7 @@ fn Fitting.range(self, low: F64, high: F64, floor: F64) -> Range {
   var range = Range { low, high, hope: -F64.infinity() }
   swing = @swing(low, high)
   widths = Span { low: @narrowest_at(swing.least_turn), high: @longest }
-  whole = Patch { one: seats.hull(@seats.0), other: seats.hull(@seats.1), widths }
+  whole = Patch { one: span.hull(@seats.0), other: span.hull(@seats.1), widths }
   if not (@hope_in(whole, swing) > floor) { return range }
 
   (from, to) = (@pair.direction_at(low), @pair.direction_at(high))
@@ -430,8 +432,7 @@ fn Track.of(edge: Edge, span: Span, origin: Vec2, across: Vec2) -> Track {
 }
 
 fn Track.levels(self) -> Span {
-  (from, to) = (@start_level + @rate * @span.low, @start_level + @rate * @span.high)
-  Span { low: min(from, to), high: max(from, to) }
+  Span.between(@start_level + @rate * @span.low, @start_level + @rate * @span.high)
 }
 
 fn Track.point_at(self, level: F64) -> Vec2 {

@@ -1,42 +1,19 @@
 // Works out where on an edge a finger can go. This only guides the search, and `grasp.accept`
 // decides.
 import ./corners
-import ./finger
 import ./grasp { Gripper }
 import ./outline { Edge, Outline }
 import ./runs { Run }
-import ./vector { Vec2 }
+import ./span { Span }
+import ./walls { Surroundings }
 
 // A run that bulges by more than this fraction of the part's radius or the jaws' opening is too
 // often in a finger's way to save any time.
 const max_bulge = 0.02
 
-// A range that includes its ends. On an edge, these are distances from the edge's start.
-pub data Span { low: F64, high: F64 }
-
-pub fn Span.widened(self, extra: F64) -> Span { Span { low: @low - extra, high: @high + extra } }
-pub fn Span.nearest(self, value: F64) -> F64 { min(max(value, @low), @high) }
-
-const nowhere = Span { low: F64.infinity(), high: -F64.infinity() }
-
-fn Span.include(edit self, value: F64) { (@low, @high) = (min(@low, value), max(@high, value)) }
-
-fn Span.joined(self, other: Span) -> Span {
-  Span { low: min(@low, other.low), high: max(@high, other.high) }
-}
-
-fn Span.meets(self, other: Span) -> Bool { max(@low, other.low) <= min(@high, other.high) }
-
-pub fn Span.overlap(self, other: Span) -> Span {
-  Span { low: max(@low, other.low), high: min(@high, other.high) }
-}
-
-// Returns the span that just covers these, which are in order.
-pub fn hull(spans: [Span]) -> Span { Span { low: spans[0].low, high: spans[spans.size - 1].high } }
-
-// For each edge of a part, the spans where a contact keeps the corner margin, and its finger may
-// have room with some jaw line. No grip has a contact anywhere else. The part's runs are kept with
-// them, to find each edge's surroundings.
+// For each edge of a part, the distances from its start at which a contact keeps the corner margin,
+// and its finger may have room with some jaw line. No grip has a contact anywhere else. The part's
+// runs are kept with them, to find each edge's surroundings.
 pub type Seats { by_edge: List<List<Span>>, all_runs: List<Run> }
 
 pub fn Seats.of(gripper: Gripper, shape: Outline) -> Seats {
@@ -65,271 +42,4 @@ fn seats_on(gripper: Gripper, shape: Outline, all_runs: [Run], index: Size) -> L
   square = -edge.normal * gripper.half_angle().cos()
   sideways = edge.normal.left() * gripper.half_angle().sin()
   Surroundings.of(gripper, shape, all_runs, edge).free([span], square - sideways, square + sideways)
-}
-
-// The walls that a finger on one edge could reach. They're seen from the line that its closed
-// centre can slide on: x is along the edge, and y is outward from that line.
-pub type Surroundings {
-  start: Vec2,
-  along: Vec2,
-  outward: Vec2,
-  length: F64,
-  walls: List<Wall>,
-  radius: F64,
-  travel: F64,  // This is the clearance, which is the least that a finger travels.
-  reach: F64,   // No part of a finger gets further than this from its closed centre.
-  slack: F64,   // An overlap this shallow is only touching.
-}
-
-// An edge, or a run of them. A finger's centre has to stay `radius` from it to be sure of missing
-// it. `side` is as long as that, and at right angles to the wall.
-data Wall { start: Vec2, end: Vec2, side: Vec2, radius: F64, pieces: [Run] }
-
-// From the place x, the finger's path runs out along `way` for `travel + growth * x`.
-data Path { way: Vec2, travel: F64, growth: F64 = 0.0 }
-
-// Returns the least and the most that the finger travels from these places.
-fn Path.travels(self, places: Span) -> Span {
-  if @growth == 0.0 { return Span { low: @travel, high: @travel } }
-  (from, to) = (@travel_at(places.low), @travel_at(places.high))
-  Span { low: min(from, to), high: max(from, to) }
-}
-
-fn Path.travel_at(self, x: F64) -> F64 { @travel + @growth * x }
-
-fn Surroundings.of(gripper: Gripper, shape: Outline, all_runs: [Run], edge: Edge) -> Surroundings {
-  radius = gripper.finger_diameter / 2.0
-  around = Surroundings {
-    start: edge.start,
-    along: (edge.end - edge.start).unit(),
-    outward: -edge.normal,
-    length: edge.length(),
-    walls: [],
-    radius,
-    travel: gripper.clearance,
-    reach: radius + gripper.clearance + gripper.opening_step / 2.0,
-    slack: finger.rounding(shape, radius) / 2.0,
-  }
-
-  Surroundings { ..around, walls: around.walls_among(all_runs) }
-}
-
-// Returns a wall for each of these runs that a finger could reach.
-inline fn Surroundings.walls_among(self, some_runs: [Run]) -> List<Wall> {
-  from some_runs
-
-  var walls = List<Wall>()
-  for run in some_runs {
-    (from, to) = (@seen(run.start - @start), @seen(run.end - @start))
-    (start, end) = (Vec2 { ..from, y: from.y - @radius }, Vec2 { ..to, y: to.y - @radius })
-    (radius, reach) = (@radius + run.bulge, @reach + run.bulge)
-    if max(start.y, end.y) <= @slack - radius or min(start.y, end.y) >= reach { continue }
-    if max(start.x, end.x) <= -reach or min(start.x, end.x) >= @length + reach { continue }
-    walls.push(Wall { start, end, side: @seen(run.normal) * radius, radius, pieces: run.pieces })
-  }
-
-  walls
-}
-
-// Returns what's left of these spans for a finger whose path runs out in some direction from `one`
-// to `other`. That's exact if they're the same, and otherwise may leave too much. It takes out the
-// places where one wall blocks both, since that wall then blocks every path between them.
-pub fn Surroundings.free(self, spans: [Span], one: Vec2, other: Vec2) -> List<Span> {
-  @free_between(
-    spans,
-    Path { way: @seen(one), travel: @travel },
-    Path { way: @seen(other), travel: @travel },
-  )
-}
-
-// The same, for jaws that close from this opening, with the other finger on `opposite`.
-pub fn Surroundings.free_from(
-  self,
-  opening: F64,
-  opposite: Edge,
-  spans: [Span],
-  one: Vec2,
-  other: Vec2,
-) -> List<Span> {
-  @free_between(spans, @path_from(opening, opposite, one), @path_from(opening, opposite, other))
-}
-
-// A finger travels half of what the grip's width leaves of the opening, and that width changes
-// evenly along the edge. As the jaw line turns, the path's end follows a curve that bulges outward,
-// so a wall that blocks two paths still blocks those between them.
-fn Surroundings.path_from(self, opening: F64, opposite: Edge, direction: Vec2) -> Path {
-  (way, facing) = (@seen(direction), opposite.normal.dot(direction))
-  if not (facing > 0.0) { return Path { way, travel: 0.0 } }
-  travel = (opening - opposite.normal.dot(@start - opposite.start) / facing) / 2.0
-  growth = -opposite.normal.dot(@along) / facing / 2.0
-  Path { way, travel: if growth == 0.0 { max(travel, 0.0) } else { travel }, growth }
-}
-
-inline fn Surroundings.free_between(self, spans: [Span], one: Path, other: Path) -> List<Span> {
-  var sweep = Sweep { left: copy spans }
-  @pass(@walls, one, other, edit sweep)
-  sweep.left
-}
-
-// What's left of some spans, part of the way round the outline. The last edge that was in the way
-// ends at `corner`, and `before` is what it blocked of each path.
-data Sweep { left: List<Span>, corner: Vec2? = none, before: (Span, Span) = (nowhere, nowhere) }
-
-// Takes out what these walls block. It only looks inside a run that may be in the way. This and its
-// helpers are inlined so that paths which don't grow pay nothing for those that do.
-inline fn Surroundings.pass(self, walls: [Wall], one: Path, other: Path, edit sweep: Sweep) {
-  for wall in walls {
-    if sweep.left.is_empty() { break }
-    all_left = hull(sweep.left)
-    by_one = @blocked_by(wall, one, all_left)
-    by_other = if one == other { by_one } else { @blocked_by(wall, other, all_left) }
-    if not (by_one.meets(all_left) or by_other.meets(all_left)) { continue }
-    if not wall.pieces.is_empty() {
-      @pass_pieces(wall, one, other, edit sweep)
-      continue
-    }
-
-    @take_out(edit sweep.left, by_one.overlap(by_other))
-
-    // So do two walls, if the corner that joins them is between the paths. Otherwise a thin finger
-    // would seem to have a way through every corner.
-    if sweep.corner == wall.start {
-      by_either = sweep.before.0.joined(by_one).overlap(sweep.before.1.joined(by_other))
-      @take_out(edit sweep.left, by_either.overlap(straddling(wall.start, one, other)))
-    }
-
-    (sweep.corner, sweep.before) = (wall.end, (by_one, by_other))
-  }
-}
-
-// `pass` couldn't be inlined if it called itself.
-fn Surroundings.pass_pieces(self, wall: Wall, one: Path, other: Path, edit sweep: Sweep) {
-  @pass(@walls_among(wall.pieces), one, other, edit sweep)
-}
-
-fn Surroundings.seen(self, direction: Vec2) -> Vec2 {
-  Vec2 { x: direction.dot(@along), y: direction.dot(@outward) }
-}
-
-// Returns the places from which these two paths pass on either side of a corner.
-inline fn straddling(corner: Vec2, one: Path, other: Path) -> Span {
-  if not (corner.y > 0.0) { return nowhere }
-  var places = nowhere
-  for way in [one.way, other.way] { places.include(corner.x - corner.y * way.x / way.y) }
-  reach = min(one.way.y * one.travels(places).low, other.way.y * other.travels(places).low)
-  if corner.y <= reach { places } else { nowhere }
-}
-
-// The finger touches the wall at each end of `blocked`, so those are kept. A round finger may just
-// fit in a single place. But for a point, that would be the corner where two walls join.
-fn Surroundings.take_out(self, edit spans: List<Span>, blocked: Span) {
-  if blocked.high - blocked.low <= 2.0 * @slack { return }
-  shortest = if @radius > @slack { -@slack } else { 4.0 * @slack }
-  for index in reverse 0..spans.size {
-    span = spans[index]
-    if blocked.low >= span.high or blocked.high <= span.low { continue }
-    _ = spans.remove(index)
-    if span.high - blocked.high >= shortest {
-      spans.insert(index, Span { low: span.nearest(blocked.high), high: span.high })
-    }
-
-    if blocked.low - span.low >= shortest {
-      spans.insert(index, Span { low: span.low, high: span.nearest(blocked.low) })
-    }
-  }
-}
-
-// Returns the places from which the path overlaps the wall. If it's equally long from all of them,
-// then sliding the wall back along it sweeps out a parallelogram, and they're within the finger's
-// radius of that. It may return nowhere if none of them is in `wanted`.
-inline fn Surroundings.blocked_by(self, wall: Wall, route: Path, wanted: Span) -> Span {
-  way = route.way
-  path = way * route.travels(wanted).high
-  var blocked = nowhere
-  if min(wall.start.y, wall.end.y) - path.y >= wall.radius - @slack { return blocked }
-
-  // Most walls are far to one side of the path, over the heights at which it could touch them.
-  below = max(min(wall.start.y, wall.end.y) - wall.radius, 0.0)
-  above = min(max(wall.start.y, wall.end.y) + wall.radius, path.y)
-  lean = way.x / way.y
-  leans = (below * lean, above * lean)
-  reach = wall.radius + @slack
-  if min(wall.start.x, wall.end.x) - reach > wanted.high + max(leans.0, leans.1)
-      or max(wall.start.x, wall.end.x) + reach < wanted.low + min(leans.0, leans.1) {
-    return blocked
-  }
-
-  if route.growth != 0.0 { return @blocked_on_slant(wall, route) }
-  for corner in [wall.start, wall.end, wall.start - path, wall.end - path] {
-    blocked.include_circle(corner, wall.radius)
-  }
-
-  for sign in [-1.0, 1.0] {
-    (from_wall, from_path) = (wall.side * sign, way.left() * (wall.radius * sign))
-    blocked.include_crossing(wall.start + from_wall, wall.end + from_wall)
-    blocked.include_crossing(wall.start - path + from_wall, wall.end - path + from_wall)
-    blocked.include_crossing(wall.start + from_path, wall.start - path + from_path)
-    blocked.include_crossing(wall.end + from_path, wall.end - path + from_path)
-  }
-
-  blocked
-}
-
-// The same, where the path's length changes along the edge, so that the finger comes down on a
-// slanted line. At the first and the last place that's blocked, it touches the wall as it comes
-// down or as it closes, or else it grazes an end of the wall on the way.
-fn Surroundings.blocked_on_slant(self, wall: Wall, path: Path) -> Span {
-  (origin, along) = (Vec2 { x: 0.0, y: 0.0 }, Vec2 { x: 1.0, y: 0.0 })
-  (down, slant) = (path.way * path.travel, along + path.way * path.growth)
-  var blocked = nowhere
-  beyond = min(slant.cross(wall.start - down), slant.cross(wall.end - down)) / slant.length()
-  if beyond >= wall.radius - @slack { return blocked }
-
-  // Past the place where it has no length, there's no path.
-  last = -path.travel / path.growth
-  with_path = if path.growth > 0.0 {
-    Span { low: last, high: F64.infinity() }
-  } else {
-    Span { low: -F64.infinity(), high: last }
-  }
-
-  for (from, rate) in [(origin, along), (down, slant)] {
-    places = @overlapping(wall, from, rate).overlap(with_path)
-    if places.low <= places.high { blocked = blocked.joined(places) }
-  }
-
-  aside = path.way.left() * wall.radius
-  for centre in [wall.start + aside, wall.start - aside, wall.end + aside, wall.end - aside] {
-    distance = centre.y / path.way.y
-    place = centre.x - distance * path.way.x
-    if 0.0 <= distance <= path.travel_at(place) + @slack { blocked.include(place) }
-  }
-
-  blocked
-}
-
-// Returns each x for which a finger at `from + rate * x` overlaps or touches the wall.
-fn Surroundings.overlapping(self, wall: Wall, from: Vec2, rate: Vec2) -> Span {
-  along = rate.unit()
-  (start, end) = ((wall.start - from).seen_from(along), (wall.end - from).seen_from(along))
-  side = wall.side.seen_from(along)
-  var places = nowhere
-  places.include_circle(start, wall.radius)
-  places.include_circle(end, wall.radius)
-  places.include_crossing(start + side, end + side)
-  places.include_crossing(start - side, end - side)
-  Span { low: places.low / rate.length(), high: places.high / rate.length() }
-}
-
-// Includes each x at which this circle crosses y = 0, if it does.
-fn Span.include_circle(edit self, centre: Vec2, radius: F64) {
-  if centre.y.abs() > radius { return }
-  half_chord = ((radius - centre.y) * (radius + centre.y)).sqrt()
-  @include(centre.x - half_chord)
-  @include(centre.x + half_chord)
-}
-
-// Includes the x at which the line between two points crosses y = 0, if it does.
-fn Span.include_crossing(edit self, from: Vec2, to: Vec2) {
-  if (from.y < 0.0) != (to.y < 0.0) { @include(from.toward(to, from.y / (from.y - to.y)).x) }
 }
