@@ -137,7 +137,7 @@ fn is_far(edge: Edge, low: Vec2, high: Vec2, reach: F64) -> Bool {
 fn Finger.overlaps(self, edge: Edge, doubt: F64) -> Bool {
   claim result == room.comes_within(edge, @closed, @outward, @travel, @radius - doubt)
 
-  (edge.start - @closed).distance_to_line(@outward, @travel) < @radius - doubt
+  (edge.start - @closed).distance_to_segment(@outward, @travel) < @radius - doubt
     or edge.distance_to(@closed) < @radius - doubt
     or edge.distance_to(@down()) < @radius - doubt
 }
@@ -156,7 +156,7 @@ fn Finger.enters_edge(self, edge: Edge, doubt: F64) -> Bool {
 // Returns true if the path meets the corner between two edges, and goes on into the part. There the
 // part is what's behind both edges of an outer corner, or either edge of an inner one.
 fn Finger.enters_corner(self, before: Edge, after: Edge, doubt: F64) -> Bool {
-  if not ((after.start - @closed).distance_to_line(@outward, @travel) <= doubt) { return false }
+  if not ((after.start - @closed).distance_to_segment(@outward, @travel) <= doubt) { return false }
   is_behind_before = before.normal.dot(@down() - after.start) > doubt
   is_behind_after = after.normal.dot(@down() - after.start) > doubt
   is_outer = before.normal.dot(after.end - after.start) > 0.0

@@ -53,18 +53,19 @@ pub fn best_on_edges(
     grasp.is_accepted_on(found, gripper, shape, shape.edges[i], shape.edges[j])
   }
 
-  claim gripper.needs_room()
-    or identical(result, search.best_on_edges(gripper, shape, shape.edges[i], shape.edges[j]))
+  claim if gripper.is_bare() {
+    identical(result, search.best_on_edges(gripper, shape, shape.edges[i], shape.edges[j]))
+  }
 
   (first, second) = (shape.edges[i], shape.edges[j])
-  if not gripper.needs_room() { return search.best_on_edges(gripper, shape, first, second) }
+  if gripper.is_bare() { return search.best_on_edges(gripper, shape, first, second) }
   if all_seats.on(i).is_empty() or all_seats.on(j).is_empty() { return none }
 
-  bare = try gripper.without_fingers()
-  rough = try search.best_on_edges(bare, shape, first, second)
+  narrowed = try gripper.bare_and_narrowed()
+  rough = try search.best_on_edges(narrowed, shape, first, second)
   if grasp.accept(gripper, shape, rough.first, rough.second) is some(found) { return found }
 
-  Fitting.new(gripper, Pair.new(bare, shape, first, second), shape, all_seats, i, j).best()
+  Fitting.new(gripper, Pair.new(narrowed, shape, first, second), shape, all_seats, i, j).best()
 }
 
 // Returns false if a short search shows that no grip on these edges beats `rival`. Where fingers
@@ -78,12 +79,12 @@ pub fn may_beat(
   rival: Score?,
 ) -> Bool {
   require i < shape.edges.size, j < shape.edges.size
-  claim gripper.needs_room() or result
+  claim if gripper.is_bare() { result }
 
-  if not gripper.needs_room() { return true }
+  if gripper.is_bare() { return true }
   if all_seats.on(i).is_empty() or all_seats.on(j).is_empty() { return false }
-  bare = gripper.without_fingers() else return false
-  pair = Pair.new(bare, shape, shape.edges[i], shape.edges[j])
+  narrowed = gripper.bare_and_narrowed() else return false
+  pair = Pair.new(narrowed, shape, shape.edges[i], shape.edges[j])
   (low, high) = pair.possible_turns() else return false
   fitting = Fitting.new(gripper, pair, shape, all_seats, i, j)
   floor = rival?.quality_to_beat(shape.edges[i].number, shape.edges[j].number) else -F64.infinity()
@@ -101,14 +102,14 @@ fn farthest_apart(first: Edge, second: Edge) -> F64 {
 type Fitting {
   gripper: Gripper,
   shape: read Outline,
-  pair: Pair,  // Its gripper has no fingers, which makes it quick to try a chord.
+  pair: Pair,  // Its gripper is bare and narrowed, which makes it quick to try a chord.
   seats: ([Span], [Span]),
   around: (Surroundings, Surroundings),
   longest: F64,  // No grip on these edges is wider.
   least_tilt: F64,
 }
 
-// `pair` has the edges with these indexes, and the gripper without its fingers.
+// `pair` has the edges with these indexes, and the bare and narrowed gripper.
 fn Fitting.new(
   gripper: Gripper,
   pair: Pair,

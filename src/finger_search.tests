@@ -157,8 +157,8 @@ test "the search ends, though a slanted comb's critical turns differ only by rou
   }
 }
 
-// The rules for the opening, the corner margin and room, for contacts that a gripper without
-// fingers can hold. This uses none of the program's own tests of corners or of room.
+// The rules for the opening, the corner margin and room, for contacts that a bare gripper can hold.
+// This uses none of the program's own tests of corners or of room.
 fn model_allows(gripper: Gripper, shape: Outline, grip: Grasp) -> Bool {
   radius = gripper.finger_diameter / 2.0
   closed = [grip.first, grip.second].map(touch => touch.point - touch.edge.normal * radius)

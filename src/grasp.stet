@@ -21,9 +21,14 @@ pub data Gripper {
   opening_step: Width = 0.0,   // The jaws only open to multiples of this, unless it's 0.
 }
 
-// Returns false if the fingers are points that need no room at all.
-pub fn Gripper.needs_room(self) -> Bool {
-  @finger_diameter > 0.0 or @clearance > 0.0 or @corner_margin > 0.0 or @opening_step > 0.0
+// A *bare* gripper has only an opening range and friction. Its fingers are points that can go
+// anywhere, and its jaws open to any width in the range.
+pub fn Gripper.is_bare(self) -> Bool {
+  @finger_diameter == 0.0 and @clearance == 0.0 and @corner_margin == 0.0 and @opening_step == 0.0
+}
+
+pub fn Gripper.bare(self) -> Gripper {
+  Gripper { min_width: @min_width, max_width: @max_width, friction: @friction }
 }
 
 // Returns how far the jaws have to open for a grip of this width, before any rounding to a step.
@@ -45,9 +50,9 @@ pub fn Gripper.travel(self, width: F64) -> F64? {
 // Returns the friction cone's half-angle, in radians.
 pub fn Gripper.half_angle(self) -> F64 { @friction.atan() }
 
-// Returns a gripper that needs no room, and only opens as far as the widest grip that leaves this
-// one its clearance, in whole steps. Returns none if even the narrowest doesn't.
-pub fn Gripper.without_fingers(self) -> Gripper? {
+// Returns a bare gripper that only opens as far as the widest grip that leaves this one its
+// clearance, in whole steps. Returns none if even the narrowest doesn't.
+pub fn Gripper.bare_and_narrowed(self) -> Gripper? {
   if @opening(@min_width) > @max_width or @travel(@min_width) is none { return none }
   var widest = @max_width - 2.0 * @clearance
   if @opening(widest) > @max_width { widest = widest.nextafter(0.0) }
@@ -55,7 +60,7 @@ pub fn Gripper.without_fingers(self) -> Gripper? {
     widest = min(widest, try steps.widest(@clearance, @opening_step, @max_width))
   }
 
-  Gripper { min_width: @min_width, max_width: max(widest, @min_width), friction: @friction }
+  Gripper { ..@bare(), max_width: max(widest, @min_width) }
 }
 
 // A pair of contacts that its gripper can hold. Only `accept` makes one. The search copies a
@@ -150,7 +155,7 @@ pub inline fn accept(gripper: Gripper, shape: Outline, first: Contact, second: C
     return none
   }
 
-  if gripper.needs_room() and not gripper.fits(shape, first, second) { return none }
+  if not gripper.is_bare() and not gripper.fits(shape, first, second) { return none }
 
   // This lemma saves the prover a long search.
   proof pressing_needs_a_gap(first.edge.normal, first.point, second.point)

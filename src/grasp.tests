@@ -98,10 +98,10 @@ test "an opening that's rounded up to a step has to be one that the jaws reach" 
   gripper = Gripper { ..gripper_of(0.0, 63.0, 0.5), clearance: each(0.0, 1.0), opening_step: 7.0 }
   expect across_plate(gripper, 40.0, 40.0) is not none
   expect across_plate(Gripper { ..gripper, max_width: 62.999999 }, 40.0, 40.0) is none
-  expect gripper.without_fingers()?.max_width == 63.0 - 2.0 * gripper.clearance
-  expect Gripper { ..gripper, max_width: 62.0 }.without_fingers()?.max_width
+  expect gripper.bare_and_narrowed()?.max_width == 63.0 - 2.0 * gripper.clearance
+  expect Gripper { ..gripper, max_width: 62.0 }.bare_and_narrowed()?.max_width
     == 56.0 - 2.0 * gripper.clearance
-  expect Gripper { ..gripper, min_width: 57.0, max_width: 62.0 }.without_fingers() is none
+  expect Gripper { ..gripper, min_width: 57.0, max_width: 62.0 }.bare_and_narrowed() is none
 }
 
 test "the fingers need room to come down at the rounded opening" {

@@ -34,7 +34,7 @@ pub fn Edge.middle(self) -> Vec2 { @start.toward(@end, 0.5) }
 pub fn Edge.length(self) -> F64 { (@end - @start).length() }
 
 pub fn Edge.distance_to(self, point: Vec2) -> F64 {
-  (point - @start).distance_to_line((@end - @start).unit(), @length())
+  (point - @start).distance_to_segment((@end - @start).unit(), @length())
 }
 
 // Returns true if a ray from the point toward greater x crosses this edge. A corner that's level

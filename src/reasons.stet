@@ -26,7 +26,7 @@ pub fn explain(gripper: Gripper, all_parts: [Part], entries: [Grasp?]) -> List<R
   }
 
   indexes = List.filled_by(all_parts.size, index => index)
-  if not gripper.needs_room() {
+  if gripper.is_bare() {
     return indexes.map(index => reason_for(gripper, all_parts[index], entries[index]))
   }
 
@@ -42,8 +42,8 @@ spec fn is_first_to_fail(reason: Reason, gripper: Gripper, shape: Outline) -> Bo
     friction: gripper.friction,
   }
 
-  if not (gripper.needs_room() and has_grip(bare, shape)) { return reason == :no_pair }
-  narrowed = gripper.without_fingers() else return reason == :clearance
+  if gripper.is_bare() or not has_grip(bare, shape) { return reason == :no_pair }
+  narrowed = gripper.bare_and_narrowed() else return reason == :clearance
   with_margin = Gripper { ..narrowed, corner_margin: gripper.corner_margin }
   opens_enough =
     (gripper.clearance == 0.0 and gripper.opening_step == 0.0) or has_grip(narrowed, shape)
@@ -65,19 +65,11 @@ fn reason_for(gripper: Gripper, part: Part, entry: Grasp?) -> Reason? {
 // Adds the rules in turn, and returns the first that leaves no grip. All of them together are known
 // to leave none.
 fn first_rule_to_fail(gripper: Gripper, shape: Outline) -> Reason {
-  bare = Gripper {
-    ..gripper,
-    finger_diameter: 0.0,
-    clearance: 0.0,
-    corner_margin: 0.0,
-    opening_step: 0.0,
-  }
-
-  if not gripper.needs_room() or not has_grip(bare, shape) { return :no_pair }
+  if gripper.is_bare() or not has_grip(gripper.bare(), shape) { return :no_pair }
 
   // This gripper has the clearance's and the step's rule for the opening, and not their rule for
   // room.
-  narrowed = gripper.without_fingers() else return :clearance
+  narrowed = gripper.bare_and_narrowed() else return :clearance
   opens_further = gripper.clearance > 0.0 or gripper.opening_step > 0.0
   if opens_further and not has_grip(narrowed, shape) { return :clearance }
 

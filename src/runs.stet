@@ -45,7 +45,7 @@ fn Run.of(edges: [Edge], max_bulge: F64, blur: F64) -> Run {
   (along, length) = ((end - start).unit(), (end - start).length())
   var farthest = 0.0
   for edge in edges {
-    farthest = max(farthest, (edge.end - start).distance_to_line(along, length))
+    farthest = max(farthest, (edge.end - start).distance_to_segment(along, length))
   }
 
   Run {

@@ -17,13 +17,13 @@ const max_bulge = 0.02
 pub type Seats { by_edge: List<List<Span>>, all_runs: List<Run> }
 
 pub fn Seats.of(gripper: Gripper, shape: Outline) -> Seats {
-  if not gripper.needs_room() { return Seats.unlisted() }
+  if gripper.is_bare() { return Seats.unlisted() }
   all_runs = runs.runs_of(shape, max_bulge * min(shape.radius, gripper.max_width))
   by_edge = List.filled_by(shape.edges.size, index => seats_on(gripper, shape, all_runs, index))
   Seats { by_edge, all_runs }
 }
 
-// A gripper that needs no room can go anywhere, so its search never asks for seats.
+// A bare gripper can go anywhere, so its search never asks for seats.
 pub fn Seats.unlisted() -> Seats { Seats { by_edge: [], all_runs: [] } }
 
 pub fn Seats.on(self, index: Size) -> [Span] { @by_edge[index] }

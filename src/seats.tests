@@ -40,7 +40,7 @@ test "a place is free for a direction if the finger has room, and then it's in a
   var rng = random.new(seed)
   shape = samples.random_outline(edit rng, 20)
   gripper = samples.with_fingers(edit rng, samples.random_gripper(edit rng))
-  if not gripper.needs_room() { return }
+  if gripper.is_bare() { return }
   (seats, radius) = (Seats.of(gripper, shape), gripper.finger_diameter / 2.0)
   for index, edge in shape.edges {
     at = rng.float() * edge.length()

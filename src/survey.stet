@@ -68,7 +68,7 @@ fn seat_parts(gripper: Gripper, all_parts: [Part]) -> List<Seats> {
     if part.content is :usable(shape) { identical(result[index], Seats.of(gripper, shape)) }
   }
 
-  if not gripper.needs_room() { return List.filled(all_parts.size, Seats.unlisted()) }
+  if gripper.is_bare() { return List.filled(all_parts.size, Seats.unlisted()) }
   cores.map(all_parts, part => match part.content {
     :usable(shape) => Seats.of(gripper, shape)
     :unusable(_) => Seats.unlisted()

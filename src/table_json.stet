@@ -7,7 +7,7 @@ import ./room
 import ./steps { Opening }
 import ./survey
 
-// Here and in a row, the optional fields are left out unless the gripper needs room.
+// Here and in a row, the optional fields are left out if the gripper is bare.
 data Settings is Json {
   min_opening: F64,
   max_opening: F64,
@@ -54,7 +54,7 @@ pub fn render(
     friction: gripper.friction,
   }
 
-  if gripper.needs_room() {
+  if not gripper.is_bare() {
     settings.finger_diameter = gripper.finger_diameter
     settings.clearance = gripper.clearance
     settings.corner_margin = gripper.corner_margin
@@ -150,7 +150,7 @@ fn row_of(part: Part, entry: Grasp?, why_not: Reason?) -> Row {
     tilt_degrees: found.tilt.to_degrees(),
   }
 
-  if found.gripper.needs_room() {
+  if not found.gripper.is_bare() {
     (one, other) = found.fingers()
     row.opening = opening_of(found)
     row.fingers = ((one.x, one.y), (other.x, other.y))

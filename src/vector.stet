@@ -27,8 +27,9 @@ pub fn Vec2.angle_to(self, other: Vec2) -> F64 { @cross(other).abs().atan2(@dot(
 // Returns the point that's `fraction` of the way from this one to `other`.
 pub fn Vec2.toward(self, other: Vec2, fraction: F64) -> Vec2 { self + (other - self) * fraction }
 
-// Returns the distance from this point to the line that runs from the origin in this direction.
-pub fn Vec2.distance_to_line(self, direction: Vec2, length: F64) -> F64 {
+// Returns the distance from this point to the segment that runs for `length` from the origin, in
+// a direction of length 1.
+pub fn Vec2.distance_to_segment(self, direction: Vec2, length: F64) -> F64 {
   (self - direction * min(max(@dot(direction), 0.0), length)).length()
 }
 

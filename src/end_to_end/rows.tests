@@ -55,7 +55,7 @@ test "no printed finger hits its part or the other finger, or is near a corner" 
   var rng = random.new(seed), shapes = List<Outline>()
   var gripper = samples.with_fingers(edit rng, samples.random_gripper(edit rng))
   if each(false, true) { gripper.opening_step = F64(1 + rng.below(1500)) / 100.0 }
-  if not gripper.needs_room() { return }
+  if gripper.is_bare() { return }
   for _ in 0..5 { shapes.push(samples.random_outline(edit rng, 24)) }
 
   options = "{limits_of(gripper)} --finger-diameter {gripper.finger_diameter}"
