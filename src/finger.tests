@@ -99,7 +99,7 @@ fn slit_outline(edit rng: random.Rng) -> Outline {
 
 // Returns a length that's about as small as rounding, or a little too large to be that.
 fn near_rounding(edit rng: random.Rng, shape: Outline) -> F64 {
-  shape.blur()
+  rounding.part_blur(shape)
     * if rng.below(4) == 0 { F64(10.0).pow(rng.float() * 6.0) } else { rng.float() * 3.0 }
 }
 

@@ -9,6 +9,7 @@
 // All of this only proposes contacts, and `grasp.accept` decides.
 import ./grasp { Grasp, Gripper }
 import ./outline { Edge, Outline }
+import ./rounding
 import ./score { Score }
 import ./search { Chord, Pair }
 import ./seats { Seats }
@@ -35,9 +36,6 @@ const estimate_budget = 500
 
 // A gain in quality that's far too small to show in a score.
 const negligible = 1e-9
-
-// At a sharp tip, the contacts are this many times further apart than rounding could move them.
-const blurs_apart = 8.0
 
 // Returns the best grip with one jaw on each of the edges with these indexes, or none if there
 // isn't one.
@@ -242,7 +240,7 @@ fn Fitting.best_in(self, pair: Pair, patch: Patch, direction: Vec2, floor: F64) 
   claim @is_own(result)
 
   // Rounding may put a contact that's exactly at a limit just over it, so then this backs off.
-  for inset in [0.0, @shape.blur()] {
+  for inset in [0.0, rounding.part_blur(@shape)] {
     chord = try @centred_chord(
       direction,
       patch.one.widened(-inset),
@@ -284,7 +282,7 @@ fn Fitting.best_in_steps(self, patch: Patch, turn: F64, floor: F64) -> Grasp? {
 // best on a step, where there's no extra travel.
 fn Fitting.split(self, patch: Patch, width: F64, one: Vec2, other: Vec2) -> List<Patch> {
   // A width that's on a step, to within rounding, is left to the narrower piece.
-  past = width + @pair.first.blur() + @pair.second.blur()
+  past = width + rounding.edge_blur(@pair.first) + rounding.edge_blur(@pair.second)
   low = past - @gripper.opening(past).floor_mod(@gripper.opening_step)
   high = low + @gripper.opening_step
   (opening, widths) = (@gripper.opening(high), patch.widths.overlap(Span { low, high }))
@@ -387,7 +385,7 @@ fn Fitting.narrowest_at(self, turn: F64) -> F64 {
   diameter = @gripper.finger_diameter
   spread = (@pair.first.normal - @pair.second.normal).length() / 2.0
   touching = diameter * ((1.0 - (spread * turn.sin()).powi(2)).sqrt() - spread * turn.cos())
-  max(max(@gripper.min_width, touching), blurs_apart * @shape.blur())
+  max(max(@gripper.min_width, touching), rounding.blurs_apart * rounding.part_blur(@shape))
 }
 
 // Returns the most centred chord in this direction that has an end in each span and one of these
@@ -397,7 +395,7 @@ fn Fitting.centred_chord(self, direction: Vec2, one: Span, other: Span, widths: 
   second = Track.of(@pair.second, other, @pair.first.start, direction.left())
   levels = first.levels().overlap(second.levels())
   if one.low > one.high or other.low > other.high { return none }
-  if not (levels.low <= levels.high + @shape.blur()) { return none }
+  if not (levels.low <= levels.high + rounding.part_blur(@shape)) { return none }
 
   // As the level changes, the chord's middle and its width change evenly.
   at_low = Chord { first: first.point_at(levels.low), second: second.point_at(levels.low) }
@@ -410,7 +408,7 @@ fn Fitting.centred_chord(self, direction: Vec2, one: Span, other: Span, widths: 
   for _ in 0..2 {
     chord = Chord { first: first.point_at(level), second: second.point_at(level) }
     excess = chord.width(direction) - widths.nearest(chord.width(direction))
-    if excess.abs() <= @pair.first.blur() + @pair.second.blur() { return chord }
+    if excess.abs() <= rounding.pair_blur(@pair.first, @pair.second) { return chord }
     level = levels.nearest(level - excess / rate.width(direction))
   }
 

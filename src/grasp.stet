@@ -4,6 +4,7 @@ import ./corners
 import ./finger { Finger }
 import ./outline { Edge, Outline }
 import ./room
+import ./rounding
 import ./score { Score }
 import ./steps { Opening }
 import ./vector { Vec2 }
@@ -115,8 +116,8 @@ spec fn is_in_cone(touch: Contact, opposite: Vec2, friction: F64) -> Bool {
 // Each contact is on the inner side of the other's edge, by more than rounding could explain. Two
 // at the bottom of a notch can seem to be in each other's cones, but would close on nothing.
 spec fn has_part_between(first: Contact, second: Contact) -> Bool {
-  doubt = contact.rounding_of(first.edge) + contact.rounding_of(second.edge)
-  depth_behind(first, second.point) > doubt and depth_behind(second, first.point) > doubt
+  pair_blur = contact.blur_of(first.edge) + contact.blur_of(second.edge)
+  depth_behind(first, second.point) > pair_blur and depth_behind(second, first.point) > pair_blur
 }
 
 spec fn depth_behind(touch: Contact, point: Vec2) -> F64 {
@@ -150,8 +151,9 @@ pub inline fn accept(gripper: Gripper, shape: Outline, first: Contact, second: C
     return none
   }
 
-  blur = first.edge.blur() + second.edge.blur()
-  if not (first.edge.normal.dot(forward) > blur and second.edge.normal.dot(backward) > blur) {
+  pair_blur = rounding.pair_blur(first.edge, second.edge)
+  if not (first.edge.normal.dot(forward) > pair_blur
+      and second.edge.normal.dot(backward) > pair_blur) {
     return none
   }
 

@@ -1,4 +1,5 @@
 // A part's outline: how it's read from a file, and what the search needs to know of its shape.
+import ./rounding
 import ./vector { Vec2 }
 
 // The geometry multiplies lengths together, and beyond these the products don't fit in a float.
@@ -7,10 +8,6 @@ const min_area = 1e-200
 
 // A polygon whose area is under this fraction of its size squared is a line, apart from rounding.
 const min_thickness = 1e-12
-
-// Points that are closer than this fraction of the outline's reach from the origin differ only by
-// the rounding of the program that wrote them, or of reading its decimals.
-const same_point = 1e-13
 
 // A side of an outline. Only this module makes one.
 pub type Edge {
@@ -44,11 +41,6 @@ pub fn Edge.passes_right_of(self, point: Vec2) -> Bool {
     and @start.toward(@end, (point.y - @start.y) / (@end.y - @start.y)).x > point.x
 }
 
-// Returns about twice the most that rounding can move a point that's worked out on this edge.
-pub fn Edge.blur(self) -> F64 {
-  2e-15 * (@start.x.abs() + @start.y.abs() + @end.x.abs() + @end.y.abs())
-}
-
 // A polygon that has an area, and doesn't touch or cross itself.
 pub type Outline {
   pub readonly edges: List<Edge>,
@@ -79,12 +71,6 @@ proof fn area_ignores_normals(a: [Edge], b: [Edge]) {
 
   if a.size > 0 { area_ignores_normals(a[..a.size - 1], b[..b.size - 1]) }
 }
-
-// Returns a length that's too small to matter on this part, but more than its points round by.
-pub fn Outline.hair(self) -> F64 { 1e-9 * @radius + 1e-14 * @centre.length() }
-
-// Returns a few times the most that rounding can move any point that's worked out on this part.
-pub fn Outline.blur(self) -> F64 { 2e-14 * (@radius + @centre.length()) }
 
 pub type Defect =
   | not_a_corner(line: Int)
@@ -120,21 +106,21 @@ pub fn parse(text: Str) -> Outline {
 
   if loop_count > 1 { fail Defect.several_loops }
   reach = corners.map(corner => corner.length()).max() else fail Defect.too_few_corners
-  rounding = same_point * reach
-  merge_repeats(edit corners, rounding)
-  from_corners(corners, rounding)
+  same_point_gap = rounding.same_point_gap(reach)
+  merge_repeats(edit corners, same_point_gap)
+  from_corners(corners, same_point_gap)
 }
 
 // Makes a corner that repeats its neighbour to within rounding repeat it exactly. An edge between
 // the two would have a normal that's only noise, and a grip could be accepted on it.
-fn merge_repeats(edit corners: [Vec2], rounding: F64) {
+fn merge_repeats(edit corners: [Vec2], same_point_gap: F64) {
   for index in 1..corners.size {
     before = corners[index - 1]
-    if (corners[index] - before).length() <= rounding { corners[index] = before }
+    if (corners[index] - before).length() <= same_point_gap { corners[index] = before }
   }
 
   for index in reverse 1..corners.size {
-    if (corners[index] - corners[0]).length() > rounding { break }
+    if (corners[index] - corners[0]).length() > same_point_gap { break }
     corners[index] = corners[0]
   }
 }
@@ -152,7 +138,7 @@ fn parse_corner(content: Str, line: Int) -> Vec2 {
 }
 
 // The corners may go round in either direction.
-fn from_corners(corners: [Vec2], rounding: F64) -> Outline {
+fn from_corners(corners: [Vec2], same_point_gap: F64) -> Outline {
   // Edge n runs from the nth corner to the next.
   claim if succeeds {
     every edge in result.edges { joins(corners, edge) }
@@ -178,7 +164,7 @@ fn from_corners(corners: [Vec2], rounding: F64) -> Outline {
   }
 
   if edges.size < 3 { fail Defect.too_few_corners }
-  near_miss = check_no_edges_meet(edges, rounding)
+  near_miss = check_no_edges_meet(edges, same_point_gap)
 
   // Measuring from a corner keeps the precision of a part that's drawn far from the origin.
   origin = edges[0].start
@@ -190,7 +176,10 @@ fn from_corners(corners: [Vec2], rounding: F64) -> Outline {
   }
 
   size = farthest_corner(edges, origin)
-  if area.abs() < max(min_area, max(min_thickness * size, rounding) * size) { fail Defect.no_area }
+  if area.abs() < max(min_area, max(min_thickness * size, same_point_gap) * size) {
+    fail Defect.no_area
+  }
+
   if near_miss is some((first, second)) { fail Defect.edges_meet(first, second) }
 
   spec unturned = edges
@@ -225,18 +214,18 @@ fn farthest_corner(edges: [Edge], from: Vec2) -> F64 {
 // An outline that crosses itself has no one inside, so some of its normals would point outward.
 // This sweeps from left to right, and compares only edges that overlap from side to side.
 // It returns the numbers of two that miss each other only by rounding, which is a lesser fault.
-fn check_no_edges_meet(edges: [Edge], rounding: F64) -> (Int, Int)? {
+fn check_no_edges_meet(edges: [Edge], same_point_gap: F64) -> (Int, Int)? {
   var near_miss: (Int, Int)? = none
   order = List.filled_by(edges.size, index => index).sorted_by(index => edges[index].low().x)
   for position, one in order {
     for other in order[position + 1..] {
-      if edges[other].low().x > edges[one].high().x + rounding { break }
+      if edges[other].low().x > edges[one].high().x + same_point_gap { break }
       are_neighbours = (one - other).abs() == 1 or (one - other).abs() == edges.size - 1
-      if are_neighbours or not edges[one].meets(edges[other], rounding) { continue }
+      if are_neighbours or not edges[one].meets(edges[other], same_point_gap) { continue }
       (first, second) = (edges[min(one, other)], edges[max(one, other)])
       if first.meets(second, 0.0) { fail Defect.edges_meet(first.number, second.number) }
       if near_miss is none
-          and min(first.gap_to_ends_of(second), second.gap_to_ends_of(first)) <= rounding {
+          and min(first.gap_to_ends_of(second), second.gap_to_ends_of(first)) <= same_point_gap {
         near_miss = (first.number, second.number)
       }
     }
@@ -249,25 +238,25 @@ fn check_no_edges_meet(edges: [Edge], rounding: F64) -> (Int, Int)? {
 pub fn Edge.low(self) -> Vec2 { Vec2 { x: min(@start.x, @end.x), y: min(@start.y, @end.y) } }
 pub fn Edge.high(self) -> Vec2 { Vec2 { x: max(@start.x, @end.x), y: max(@start.y, @end.y) } }
 
-// Returns true if the edges come within `slack` of each other. It may if they're a few times that
+// Returns true if the edges come within `gap` of each other. It may if they're a few times that
 // apart.
-fn Edge.meets(self, other: Edge, slack: F64) -> Bool {
-  @starts_before_end_of(other, slack)
-    and other.starts_before_end_of(self, slack)
-    and @line_meets(other, slack)
-    and other.line_meets(self, slack)
+fn Edge.meets(self, other: Edge, gap: F64) -> Bool {
+  @starts_before_end_of(other, gap)
+    and other.starts_before_end_of(self, gap)
+    and @line_meets(other, gap)
+    and other.line_meets(self, gap)
 }
 
-fn Edge.starts_before_end_of(self, other: Edge, slack: F64) -> Bool {
-  @low().x <= other.high().x + slack and @low().y <= other.high().y + slack
+fn Edge.starts_before_end_of(self, other: Edge, gap: F64) -> Bool {
+  @low().x <= other.high().x + gap and @low().y <= other.high().y + gap
 }
 
-// Returns true if the endless line through this edge comes within about `slack` of `other`.
-fn Edge.line_meets(self, other: Edge, slack: F64) -> Bool {
+// Returns true if the endless line through this edge comes within about `gap` of `other`.
+fn Edge.line_meets(self, other: Edge, gap: F64) -> Bool {
   along = @end - @start
   (start_side, end_side) = (along.cross(other.start - @start), along.cross(other.end - @start))
-  margin = slack * (along.x.abs() + along.y.abs())
-  min(start_side, end_side) <= margin and max(start_side, end_side) >= -margin
+  scaled_gap = gap * (along.x.abs() + along.y.abs())
+  min(start_side, end_side) <= scaled_gap and max(start_side, end_side) >= -scaled_gap
 }
 
 fn Edge.gap_to_ends_of(self, other: Edge) -> F64 {

@@ -15,14 +15,14 @@ pub spec fn has_room(
   travel: F64,
 ) -> Bool {
   radius = diameter / 2.0
-  doubt = 2e-14 * (shape.radius + norm(shape.centre.x, shape.centre.y)) + 2e-14 * radius
+  touch_depth = 2e-14 * (shape.radius + norm(shape.centre.x, shape.centre.y)) + 2e-14 * radius
   (one, other) = (closed_at(first, radius), closed_at(second, radius))
   (diameter == 0.0 and travel == 0.0)
-    or ((other.x - one.x).hypot(other.y - one.y) >= radius + radius - doubt
-      and is_path_clear(shape.edges, one, away_from(second, first), travel, radius, doubt)
-      and is_path_clear(shape.edges, other, away_from(first, second), travel, radius, doubt)
-      and is_path_outside(shape.edges, one, away_from(second, first), travel, doubt)
-      and is_path_outside(shape.edges, other, away_from(first, second), travel, doubt))
+    or ((other.x - one.x).hypot(other.y - one.y) >= radius + radius - touch_depth
+      and is_path_clear(shape.edges, one, away_from(second, first), travel, radius, touch_depth)
+      and is_path_clear(shape.edges, other, away_from(first, second), travel, radius, touch_depth)
+      and is_path_outside(shape.edges, one, away_from(second, first), travel, touch_depth)
+      and is_path_outside(shape.edges, other, away_from(first, second), travel, touch_depth))
 }
 
 // Where the centre of the finger on `touch` comes down.
@@ -31,18 +31,24 @@ pub spec fn down_at(touch: Contact, opposite: Contact, diameter: F64, travel: F6
 }
 
 // The finger's centre isn't inside the part where it comes down, or at any probe on its way.
-pub spec fn is_path_outside(edges: [Edge], from: Vec2, way: Vec2, travel: F64, doubt: F64) -> Bool {
-  not is_buried(edges, moved(from, way, travel), doubt)
-    and every point in finger.probes(edges, from, way, travel, doubt) {
-      not is_buried(edges, point, doubt)
+pub spec fn is_path_outside(
+  edges: [Edge],
+  from: Vec2,
+  way: Vec2,
+  travel: F64,
+  touch_depth: F64,
+) -> Bool {
+  not is_buried(edges, moved(from, way, travel), touch_depth)
+    and every point in finger.probes(edges, from, way, travel, touch_depth) {
+      not is_buried(edges, point, touch_depth)
     }
 }
 
-// True if the point is inside the part, and further than `doubt` from its outline. A ray from
+// True if the point is inside the part, and further than `touch_depth` from its outline. A ray from
 // inside crosses the outline an odd number of times.
-pub spec fn is_buried(edges: [Edge], point: Vec2, doubt: F64) -> Bool {
+pub spec fn is_buried(edges: [Edge], point: Vec2, touch_depth: F64) -> Bool {
   edges.count(edge => is_right_of(edge, point)) % 2 == 1
-    and every edge in edges { gap_to_edge(point, edge) > doubt }
+    and every edge in edges { gap_to_edge(point, edge) > touch_depth }
 }
 
 spec fn is_right_of(edge: Edge, point: Vec2) -> Bool {
@@ -63,15 +69,16 @@ pub spec fn is_path_clear(
   way: Vec2,
   travel: F64,
   radius: F64,
-  doubt: F64,
+  touch_depth: F64,
 ) -> Bool {
   to = moved(from, way, travel)
   every index, edge in edges {
     before = edges[if index == 0 { edges.size - 1 } else { index - 1 }]
-    is_beside_box(edge, from, to, radius + doubt)
-      or not (comes_within(edge, from, way, travel, radius - doubt)
-        or crosses(edge, from, way, to, doubt)
-        or (gap(edge.start, from, way, travel) <= doubt and is_in_corner(before, edge, to, doubt)))
+    is_beside_box(edge, from, to, radius + touch_depth)
+      or not (comes_within(edge, from, way, travel, radius - touch_depth)
+        or crosses(edge, from, way, to, touch_depth)
+        or (gap(edge.start, from, way, travel) <= touch_depth
+          and is_in_corner(before, edge, to, touch_depth)))
   }
 }
 
@@ -92,21 +99,21 @@ pub spec fn comes_within(edge: Edge, from: Vec2, way: Vec2, travel: F64, reach: 
 }
 
 // The edge has an end on each side of the path, which starts in front of it and ends behind it.
-spec fn crosses(edge: Edge, from: Vec2, way: Vec2, to: Vec2, doubt: F64) -> Bool {
+spec fn crosses(edge: Edge, from: Vec2, way: Vec2, to: Vec2, touch_depth: F64) -> Bool {
   sides = (side(edge.start, from, way), side(edge.end, from, way))
-  min(sides.0, sides.1) < -doubt
-    and max(sides.0, sides.1) > doubt
-    and depth(from, edge.start, edge.normal) <= doubt
-    and depth(to, edge.start, edge.normal) > doubt
+  min(sides.0, sides.1) < -touch_depth
+    and max(sides.0, sides.1) > touch_depth
+    and depth(from, edge.start, edge.normal) <= touch_depth
+    and depth(to, edge.start, edge.normal) > touch_depth
 }
 
 // Seen from the corner between two edges, the point lies in a direction that leads into the part.
-spec fn is_in_corner(before: Edge, after: Edge, point: Vec2, doubt: F64) -> Bool {
+spec fn is_in_corner(before: Edge, after: Edge, point: Vec2, touch_depth: F64) -> Bool {
   depths = (depth(point, after.start, before.normal), depth(point, after.start, after.normal))
   if depth(after.end, after.start, before.normal) > 0.0 {
-    depths.0 > doubt and depths.1 > doubt
+    depths.0 > touch_depth and depths.1 > touch_depth
   } else {
-    depths.0 > doubt or depths.1 > doubt
+    depths.0 > touch_depth or depths.1 > touch_depth
   }
 }
 

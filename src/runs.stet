@@ -1,6 +1,7 @@
 // Groups an outline's edges into runs, so that a search for the edges near something can pass over
 // most of a finely drawn curve.
 import ./outline { Edge, Outline }
+import ./rounding
 import ./vector { Vec2 }
 
 // An outline is cut into this many runs, and a run into halves.
@@ -22,10 +23,10 @@ pub data Run {
 // Returns runs that go once round the outline, in order. One that would bulge too far is left in
 // pieces.
 pub fn runs_of(shape: Outline, max_bulge: F64) -> List<Run> {
-  split(shape.edges, run_count, max_bulge, shape.blur())
+  split(shape.edges, run_count, max_bulge, rounding.part_blur(shape))
 }
 
-fn split(edges: [Edge], count: Int, max_bulge: F64, blur: F64) -> List<Run> {
+fn split(edges: [Edge], count: Int, max_bulge: F64, part_blur: F64) -> List<Run> {
   if edges.size < count * min_edges {
     return edges.map(edge => Run { start: edge.start, end: edge.end, normal: edge.normal })
   }
@@ -33,14 +34,14 @@ fn split(edges: [Edge], count: Int, max_bulge: F64, blur: F64) -> List<Run> {
   var found = List<Run>()
   for index in 0..count {
     some_edges = edges[index * edges.size / count..(index + 1) * edges.size / count]
-    run = Run.of(some_edges, max_bulge, blur)
+    run = Run.of(some_edges, max_bulge, part_blur)
     if run.bulge <= max_bulge { found.push(run) } else { found.append(run.pieces) }
   }
 
   found
 }
 
-fn Run.of(edges: [Edge], max_bulge: F64, blur: F64) -> Run {
+fn Run.of(edges: [Edge], max_bulge: F64, part_blur: F64) -> Run {
   (start, end) = (edges[0].start, edges[edges.size - 1].end)
   (along, length) = ((end - start).unit(), (end - start).length())
   var farthest = 0.0
@@ -52,7 +53,7 @@ fn Run.of(edges: [Edge], max_bulge: F64, blur: F64) -> Run {
     start,
     end,
     normal: along.left(),
-    bulge: farthest + blur,
-    pieces: split(edges, 2, max_bulge, blur),
+    bulge: farthest + part_blur,
+    pieces: split(edges, 2, max_bulge, part_blur),
   }
 }

@@ -6,6 +6,7 @@
 import ./contact { Contact }
 import ./grasp { Grasp, Gripper }
 import ./outline { Edge, Outline }
+import ./rounding
 import ./vector { Vec2 }
 
 // A span of turns gets this many samples, and one more for each `sample_spacing` radians.
@@ -14,12 +15,6 @@ const sample_spacing = 0.01
 
 // Each two of these halve the range of turns that holds a peak.
 const climbing_steps = 60
-
-// At a sharp tip, the contacts are this many times further apart than rounding could move them.
-const blurs_apart = 8.0
-
-// This is far more than rounding can change an angle by, in radians.
-pub const angle_slack = 1e-9
 
 // The distances to try moving a contact by, as fractions of its edge's blur.
 const nudges = [0.0, -0.25, 0.25, -0.5, 0.5]
@@ -87,15 +82,17 @@ pub fn Pair.max_turn(self) -> F64 { @gripper.half_angle() - least_tilt(@first, @
 // other is in both friction cones. Short edges leave only a sliver of those cones.
 pub fn Pair.possible_turns(self) -> (F64, F64)? {
   var least = F64.infinity(), most = -F64.infinity()
-  max_turn = max(@max_turn(), 0.0) + angle_slack
-  play = @shape.hair() + @first.blur() + @second.blur()
+  max_turn = max(@max_turn(), 0.0) + rounding.angle_margin
+
+  // A grip's line is within this distance of one that's exactly on the edges.
+  error = rounding.search_margin(@shape) + rounding.edge_blur(@first) + rounding.edge_blur(@second)
   for first in [@first.start, @first.end] {
     for second in [@second.start, @second.end] {
       line = (second - first).seen_from(@axis)
-      if not (line.x > play) { return (-max_turn, max_turn) }
-      for length in [line.x - play, line.x + play] {
-        least = min(least, (line.y - play) / length)
-        most = max(most, (line.y + play) / length)
+      if not (line.x > error) { return (-max_turn, max_turn) }
+      for length in [line.x - error, line.x + error] {
+        least = min(least, (line.y - error) / length)
+        most = max(most, (line.y + error) / length)
       }
     }
   }
@@ -144,7 +141,7 @@ fn Pair.corner_chords(self, max_turn: F64) -> List<Chord> {
     }
   }
 
-  chords.retain(chord => @turn_of(chord).abs() <= max_turn + angle_slack)
+  chords.retain(chord => @turn_of(chord).abs() <= max_turn + rounding.angle_margin)
   chords
 }
 
@@ -168,7 +165,7 @@ fn Pair.lines_at_opening_limits(self, corner: Vec2, edge: Edge) -> List<Vec2> {
   gap = (edge.start - corner).dot(edge.normal)
   var lines = List<Vec2>()
   for width in [@gripper.min_width, @gripper.max_width] {
-    if width + @shape.hair() < gap.abs() { continue }
+    if width + rounding.search_margin(@shape) < gap.abs() { continue }
     sideways = edge.normal.left() * max(width * width - gap * gap, 0.0).sqrt()
     lines.extend([edge.normal * gap + sideways, edge.normal * gap - sideways])
   }
@@ -245,11 +242,11 @@ fn Pair.best_at(self, turn: F64, is_critical: Bool = false) -> Grasp? {
   @accept_at(at_low.toward(at_high, fraction), direction, is_critical)
 }
 
-// This stays a hair inside the opening range, so that rounding can't put the contacts outside it.
-// It also keeps them far enough apart for `grasp.accept` to tell a sharp tip from a notch.
+// This stays a margin inside the opening range, so that rounding can't put the contacts outside it.
 fn widths_to_aim_for(gripper: Gripper, shape: Outline, first: Edge, second: Edge) -> (F64, F64) {
-  margin = min(shape.hair(), (gripper.max_width - gripper.min_width) / 2.0)
-  narrowest = max(gripper.min_width + margin, blurs_apart * (first.blur() + second.blur()))
+  margin = min(rounding.search_margin(shape), (gripper.max_width - gripper.min_width) / 2.0)
+  narrowest =
+    max(gripper.min_width + margin, rounding.blurs_apart * rounding.pair_blur(first, second))
   (narrowest, gripper.max_width - margin)
 }
 
@@ -274,7 +271,7 @@ pub fn Pair.accept_at(self, chord: Chord, direction: Vec2, is_critical: Bool) ->
   if not is_critical { return none }
   width = chord.width(direction)
   allowed = width.clamp(@gripper.min_width, @gripper.max_width)
-  if not ((width - allowed).abs() <= @first.blur() + @second.blur()) { return none }
+  if not ((width - allowed).abs() <= rounding.pair_blur(@first, @second)) { return none }
 
   // No friction, or a fixed opening, needs this very line. Going there and back rounds both ends
   // alike.
@@ -284,7 +281,8 @@ pub fn Pair.accept_at(self, chord: Chord, direction: Vec2, is_critical: Bool) ->
   for along in nudges {
     for across in nudges {
       nudge = direction * along + direction.left() * across
-      (first, second) = (start - nudge * @first.blur(), end + nudge * @second.blur())
+      first = start - nudge * rounding.edge_blur(@first)
+      second = end + nudge * rounding.edge_blur(@second)
       if @accept(Chord { first, second }) is some(found) { return found }
     }
   }

@@ -3,8 +3,9 @@
 import ./finger_search
 import ./grasp { Grasp, Gripper }
 import ./outline { Edge, Outline }
+import ./rounding
 import ./score { Score }
-import ./search { angle_slack }
+import ./search
 import ./seats { Seats }
 
 // Returns the best grip on the pairs that an edge with an index in `from..to` makes with a later
@@ -192,25 +193,25 @@ fn would_replace(score: Score, best: Grasp?) -> Bool {
 // Returns a score that no grip on these edges can beat, or none if they can't have a grip.
 fn ceiling(gripper: Gripper, shape: Outline, first: Edge, second: Edge) -> Score? {
   // Each contact is within half its edge's length of that edge's middle. So the vector from one
-  // contact to the other is within `play` of `line`.
+  // contact to the other is within `spread` of `line`.
   (from, to) = (first.middle(), second.middle())
   line = to - from
-  play = (first.length() + second.length()) / 2.0 + shape.hair()
+  spread = (first.length() + second.length()) / 2.0 + rounding.search_margin(shape)
   distance = line.length()
-  if gripper.opening(distance - play) > gripper.max_width { return none }
-  if distance + play < gripper.min_width { return none }
-  if gripper.opening_step > 0.0 and is_past_last_step(gripper, distance - play) { return none }
+  if gripper.opening(distance - spread) > gripper.max_width { return none }
+  if distance + spread < gripper.min_width { return none }
+  if gripper.opening_step > 0.0 and is_past_last_step(gripper, distance - spread) { return none }
 
   var tilt = search.least_tilt(first, second)
-  if tilt - angle_slack > gripper.half_angle() { return none }
-  if play < distance {
+  if tilt - rounding.angle_margin > gripper.half_angle() { return none }
+  if spread < distance {
     line_tilt = max(first.normal.angle_to(line), second.normal.angle_to(-line))
-    tilt = max(tilt, line_tilt - (play / distance).asin())
+    tilt = max(tilt, line_tilt - (spread / distance).asin())
   }
 
-  tilt = max(tilt - angle_slack, 0.0)
+  tilt = max(tilt - rounding.angle_margin, 0.0)
   if tilt > gripper.half_angle() { return none }
-  offset = max((from.toward(to, 0.5) - shape.centre).length() - play / 2.0, 0.0)
+  offset = max((from.toward(to, 0.5) - shape.centre).length() - spread / 2.0, 0.0)
   Score.of(grasp.quality_of(gripper, shape, tilt, offset), first.number, second.number)
 }
 

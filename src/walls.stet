@@ -1,8 +1,8 @@
 // Works out which places on an edge leave a finger no way past the part's other edges, its *walls*.
 // This only guides the search, and `grasp.accept` decides.
-import ./finger
 import ./grasp { Gripper }
 import ./outline { Edge, Outline }
+import ./rounding
 import ./runs { Run }
 import ./span { Span, hull, nowhere }
 import ./vector { Vec2 }
@@ -18,7 +18,10 @@ pub type Surroundings {
   radius: F64,
   travel: F64,  // This is the clearance, which is the least that a finger travels.
   reach: F64,   // No part of a finger gets further than this from its closed centre.
-  slack: F64,   // An overlap this shallow is only touching.
+
+  // An overlap this shallow is only touching here. `finger` allows twice as much, so that a place
+  // that's left free still passes its test, which rounds differently.
+  half_touch_depth: F64,
 }
 
 // An edge, or a run of them. A finger's centre has to stay `radius` from it to be sure of missing
@@ -53,7 +56,7 @@ pub fn Surroundings.of(
     radius,
     travel: gripper.clearance,
     reach: radius + gripper.clearance + gripper.opening_step / 2.0,
-    slack: finger.rounding(shape, radius) / 2.0,
+    half_touch_depth: rounding.touch_depth(shape, radius) / 2.0,
   }
 
   Surroundings { ..around, walls: around.walls_among(all_runs) }
@@ -68,7 +71,10 @@ inline fn Surroundings.walls_among(self, some_runs: [Run]) -> List<Wall> {
     (from, to) = (@seen(run.start - @start), @seen(run.end - @start))
     (start, end) = (Vec2 { ..from, y: from.y - @radius }, Vec2 { ..to, y: to.y - @radius })
     (radius, reach) = (@radius + run.bulge, @reach + run.bulge)
-    if max(start.y, end.y) <= @slack - radius or min(start.y, end.y) >= reach { continue }
+    if max(start.y, end.y) <= @half_touch_depth - radius or min(start.y, end.y) >= reach {
+      continue
+    }
+
     if max(start.x, end.x) <= -reach or min(start.x, end.x) >= @length + reach { continue }
     walls.push(Wall { start, end, side: @seen(run.normal) * radius, radius, pieces: run.pieces })
   }
@@ -165,11 +171,16 @@ inline fn straddling(corner: Vec2, one: Route, other: Route) -> Span {
   if corner.y <= reach { places } else { nowhere }
 }
 
-// The finger touches the wall at each end of `blocked`, so those are kept. A round finger may just
-// fit in a single place. But for a point, that would be the corner where two walls join.
+// Takes `blocked` out of these spans. The finger only touches the wall at its ends, so those stay.
 fn Surroundings.take_out(self, edit spans: List<Span>, blocked: Span) {
-  if blocked.length() <= 2.0 * @slack { return }
-  shortest = if @radius > @slack { -@slack } else { 4.0 * @slack }
+  // A block that's no longer than the touch depth is only a touch, and mustn't split a span.
+  touch_depth = 2.0 * @half_touch_depth
+  if blocked.length() <= touch_depth { return }
+
+  // A round finger may just fit in a single place, so a piece may be a little shorter than nothing.
+  // But for a point, that place would be the corner where two walls join. `finger` takes a path to
+  // meet a corner from one touch depth on either side, so a way past has to be as wide as two.
+  shortest = if @radius > @half_touch_depth { -@half_touch_depth } else { 2.0 * touch_depth }
   for index in reverse 0..spans.size {
     span = spans[index]
     if blocked.low >= span.high or blocked.high <= span.low { continue }
@@ -191,14 +202,14 @@ inline fn Surroundings.blocked_by(self, wall: Wall, route: Route, wanted: Span) 
   way = route.way
   path = way * route.travels(wanted).high
   var blocked = nowhere
-  if min(wall.start.y, wall.end.y) - path.y >= wall.radius - @slack { return blocked }
+  if min(wall.start.y, wall.end.y) - path.y >= wall.radius - @half_touch_depth { return blocked }
 
   // Most walls are far to one side of the path, over the heights at which it could touch them.
   below = max(min(wall.start.y, wall.end.y) - wall.radius, 0.0)
   above = min(max(wall.start.y, wall.end.y) + wall.radius, path.y)
   lean = way.x / way.y
   leans = (below * lean, above * lean)
-  reach = wall.radius + @slack
+  reach = wall.radius + @half_touch_depth
   if min(wall.start.x, wall.end.x) - reach > wanted.high + max(leans.0, leans.1)
       or max(wall.start.x, wall.end.x) + reach < wanted.low + min(leans.0, leans.1) {
     return blocked
@@ -228,7 +239,7 @@ fn Surroundings.blocked_on_slant(self, wall: Wall, route: Route) -> Span {
   (down, slant) = (route.way * route.travel, along + route.way * route.growth)
   var blocked = nowhere
   beyond = min(slant.cross(wall.start - down), slant.cross(wall.end - down)) / slant.length()
-  if beyond >= wall.radius - @slack { return blocked }
+  if beyond >= wall.radius - @half_touch_depth { return blocked }
 
   // Past the place where it has no length, there's no path.
   last = -route.travel / route.growth
@@ -247,7 +258,7 @@ fn Surroundings.blocked_on_slant(self, wall: Wall, route: Route) -> Span {
   for centre in [wall.start + aside, wall.start - aside, wall.end + aside, wall.end - aside] {
     distance = centre.y / route.way.y
     place = centre.x - distance * route.way.x
-    if 0.0 <= distance <= route.travel_at(place) + @slack { blocked.include(place) }
+    if 0.0 <= distance <= route.travel_at(place) + @half_touch_depth { blocked.include(place) }
   }
 
   blocked
