@@ -1,13 +1,9 @@
-// A part's outline: how it's read from a file, and what the search needs to know of its shape.
+// A part's outline, and what the search needs to know of its shape. `parse`, in outline_file.stet,
+// is the only way to get one, and outline_checks.stet has the reasons that it may refuse a file.
+part outline_file, outline_checks
+
 import ./rounding
 import ./vector { Vec2 }
-
-// The geometry multiplies lengths together, and beyond these the products don't fit in a float.
-const max_coordinate = 1e100
-const min_area = 1e-200
-
-// A polygon whose area is under this fraction of its size squared is a line, apart from rounding.
-const min_thickness = 1e-12
 
 // A side of an outline. Only this module makes one.
 pub type Edge {
@@ -20,7 +16,7 @@ pub type Edge {
   claim identical(@normal, left_normal(@start, @end))
     or identical(-@normal, left_normal(@start, @end))
 
-// This is written out in coordinates so that it shares no code with `from_corners`.
+// This is written out in coordinates so that it shares no code with `edges_between`.
 spec fn left_normal(start: Vec2, end: Vec2) -> Vec2 {
   (x, y) = (end.x - start.x, end.y - start.y)
   length = (y * y + x * x).sqrt()
@@ -29,6 +25,10 @@ spec fn left_normal(start: Vec2, end: Vec2) -> Vec2 {
 
 pub fn Edge.middle(self) -> Vec2 { @start.toward(@end, 0.5) }
 pub fn Edge.length(self) -> F64 { (@end - @start).length() }
+
+// These are the corners of the edge's bounding box.
+pub fn Edge.low(self) -> Vec2 { Vec2 { x: min(@start.x, @end.x), y: min(@start.y, @end.y) } }
+pub fn Edge.high(self) -> Vec2 { Vec2 { x: max(@start.x, @end.x), y: max(@start.y, @end.y) } }
 
 pub fn Edge.distance_to(self, point: Vec2) -> F64 {
   (point - @start).distance_to_segment((@end - @start).unit(), @length())
@@ -72,71 +72,6 @@ proof fn area_ignores_normals(a: [Edge], b: [Edge]) {
   if a.size > 0 { area_ignores_normals(a[..a.size - 1], b[..b.size - 1]) }
 }
 
-pub type Defect =
-  | not_a_corner(line: Int)
-  | out_of_range(line: Int)
-  | several_loops
-  | too_few_corners
-  | no_area
-  | edges_meet(first: Int, second: Int)
-
-pub fn Defect.message(self) -> Text {
-  match self {
-    :not_a_corner(line) => "line {line}: expected two numbers, x and y"
-    :out_of_range(line) => "line {line}: a coordinate must be from -1e100 to 1e100"
-    :several_loops => "more than one loop of corners"
-    :too_few_corners => "an outline needs at least three corners"
-    :no_area => "the outline encloses no area"
-    :edges_meet(first, second) => "edges {first} and {second} touch or cross"
-  }
-}
-
-// Reads a corner from each line, as "x y" or "x,y". A # starts a comment. Blank lines split the
-// corners into groups, and a group of three could be a loop of its own, such as a hole.
-pub fn parse(text: Str) -> Outline {
-  var corners = List<Vec2>(), group_size = 0, loop_count = 0
-  for index, line in text.trim_prefix("\u{feff}").lines() {
-    if line.is_blank() { group_size = 0 }
-    (content, _) = line.cut('#')
-    if content.is_blank() { continue }
-    corners.push(parse_corner(content, index + 1))
-    group_size += 1
-    if group_size == 3 { loop_count += 1 }
-  }
-
-  if loop_count > 1 { fail Defect.several_loops }
-  reach = corners.map(corner => corner.length()).max() else fail Defect.too_few_corners
-  same_point_gap = rounding.same_point_gap(reach)
-  merge_repeats(edit corners, same_point_gap)
-  from_corners(corners, same_point_gap)
-}
-
-// Makes a corner that repeats its neighbour to within rounding repeat it exactly. An edge between
-// the two would have a normal that's only noise, and a grip could be accepted on it.
-fn merge_repeats(edit corners: [Vec2], same_point_gap: F64) {
-  for index in 1..corners.size {
-    before = corners[index - 1]
-    if (corners[index] - before).length() <= same_point_gap { corners[index] = before }
-  }
-
-  for index in reverse 1..corners.size {
-    if (corners[index] - corners[0]).length() > same_point_gap { break }
-    corners[index] = corners[0]
-  }
-}
-
-fn parse_corner(content: Str, line: Int) -> Vec2 {
-  fields = if content.has(',') { content.split(',').list() } else { content.words().list() }
-  [first, second] = fields else fail Defect.not_a_corner(line)
-  x = first.trim().to_float() else fail Defect.not_a_corner(line)
-  y = second.trim().to_float() else fail Defect.not_a_corner(line)
-  if not (x.abs() <= max_coordinate and y.abs() <= max_coordinate) {
-    fail Defect.out_of_range(line)
-  }
-
-  Vec2 { x, y }
-}
-
 // The corners may go round in either direction.
 fn from_corners(corners: [Vec2], same_point_gap: F64) -> Outline {
   // Edge n runs from the nth corner to the next.
@@ -153,6 +88,17 @@ fn from_corners(corners: [Vec2], same_point_gap: F64) -> Outline {
     }
   }
 
+  var edges = edges_between(corners)
+  area = area_of(edges)
+  check_shape(edges, area, same_point_gap)
+  centre = centre_of(edges, area)
+  if area < 0.0 { reverse_normals(edit edges) }
+  Outline { centre, radius: farthest_corner(edges, centre), edges }
+}
+
+fn edges_between(corners: [Vec2]) -> List<Edge> {
+  claim every edge in result { identical(edge.normal, left_normal(edge.start, edge.end)) }
+
   var edges = List<Edge>()
   for index, start in corners {
     end = corners[(index + 1) % corners.size]
@@ -163,37 +109,42 @@ fn from_corners(corners: [Vec2], same_point_gap: F64) -> Outline {
     }
   }
 
-  if edges.size < 3 { fail Defect.too_few_corners }
-  near_miss = check_no_edges_meet(edges, same_point_gap)
+  edges
+}
 
-  // Measuring from a corner keeps the precision of a part that's drawn far from the origin.
-  origin = edges[0].start
+fn reverse_normals(edit edges: [Edge]) {
+  claim identical(signed_area(edges), signed_area(old edges))
+  claim edges.size == old edges.size and every index, edge in old edges {
+    identical(edges[index], Edge { ..edge, normal: -edge.normal })
+  }
+
+  for edit edge in edges { edge.normal = -edge.normal }
+  proof area_ignores_normals(old edges, edges)
+}
+
+// The area is negative if the edges go clockwise. Here and in `centre_of`, measuring from a corner
+// keeps the precision of a part that's drawn far from the origin.
+fn area_of(edges: [Edge]) -> F64 {
+  claim identical(result, signed_area(edges))
+
   var area = 0.0
   for index, edge in edges {
     invariant identical(area, signed_area(edges[..index]))
 
-    area += edge.swept_area(origin)
+    area += edge.swept_area(edges[0].start)
   }
 
-  size = farthest_corner(edges, origin)
-  if area.abs() < max(min_area, max(min_thickness * size, same_point_gap) * size) {
-    fail Defect.no_area
-  }
+  area
+}
 
-  if near_miss is some((first, second)) { fail Defect.edges_meet(first, second) }
-
-  spec unturned = edges
-  prove every edge in unturned { identical(edge.normal, left_normal(edge.start, edge.end)) }
+fn centre_of(edges: [Edge], area: F64) -> Vec2 {
+  origin = edges[0].start
   var moment = Vec2 { x: 0.0, y: 0.0 }
-  for edit edge in edges {
+  for edge in edges {
     moment += ((edge.start - origin) + (edge.end - origin)) * edge.swept_area(origin)
-    if area < 0.0 { edge.normal = -edge.normal }
   }
 
-  // Turning the normals round leaves the area as it was.
-  proof area_ignores_normals(unturned, edges)
-  centre = origin + moment / (3.0 * area)
-  Outline { centre, radius: farthest_corner(edges, centre), edges }
+  origin + moment / (3.0 * area)
 }
 
 spec fn joins(corners: [Vec2], edge: Edge) -> Bool {
@@ -209,56 +160,4 @@ fn farthest_corner(edges: [Edge], from: Vec2) -> F64 {
   var farthest = 0.0
   for edge in edges { farthest = max(farthest, (edge.start - from).length()) }
   farthest
-}
-
-// An outline that crosses itself has no one inside, so some of its normals would point outward.
-// This sweeps from left to right, and compares only edges that overlap from side to side.
-// It returns the numbers of two that miss each other only by rounding, which is a lesser fault.
-fn check_no_edges_meet(edges: [Edge], same_point_gap: F64) -> (Int, Int)? {
-  var near_miss: (Int, Int)? = none
-  order = List.filled_by(edges.size, index => index).sorted_by(index => edges[index].low().x)
-  for position, one in order {
-    for other in order[position + 1..] {
-      if edges[other].low().x > edges[one].high().x + same_point_gap { break }
-      are_neighbours = (one - other).abs() == 1 or (one - other).abs() == edges.size - 1
-      if are_neighbours or not edges[one].meets(edges[other], same_point_gap) { continue }
-      (first, second) = (edges[min(one, other)], edges[max(one, other)])
-      if first.meets(second, 0.0) { fail Defect.edges_meet(first.number, second.number) }
-      if near_miss is none
-          and min(first.gap_to_ends_of(second), second.gap_to_ends_of(first)) <= same_point_gap {
-        near_miss = (first.number, second.number)
-      }
-    }
-  }
-
-  near_miss
-}
-
-// These are the corners of the edge's bounding box.
-pub fn Edge.low(self) -> Vec2 { Vec2 { x: min(@start.x, @end.x), y: min(@start.y, @end.y) } }
-pub fn Edge.high(self) -> Vec2 { Vec2 { x: max(@start.x, @end.x), y: max(@start.y, @end.y) } }
-
-// Returns true if the edges come within `gap` of each other. It may if they're a few times that
-// apart.
-fn Edge.meets(self, other: Edge, gap: F64) -> Bool {
-  @starts_before_end_of(other, gap)
-    and other.starts_before_end_of(self, gap)
-    and @line_meets(other, gap)
-    and other.line_meets(self, gap)
-}
-
-fn Edge.starts_before_end_of(self, other: Edge, gap: F64) -> Bool {
-  @low().x <= other.high().x + gap and @low().y <= other.high().y + gap
-}
-
-// Returns true if the endless line through this edge comes within about `gap` of `other`.
-fn Edge.line_meets(self, other: Edge, gap: F64) -> Bool {
-  along = @end - @start
-  (start_side, end_side) = (along.cross(other.start - @start), along.cross(other.end - @start))
-  scaled_gap = gap * (along.x.abs() + along.y.abs())
-  min(start_side, end_side) <= scaled_gap and max(start_side, end_side) >= -scaled_gap
-}
-
-fn Edge.gap_to_ends_of(self, other: Edge) -> F64 {
-  min(@distance_to(other.start), @distance_to(other.end))
 }
