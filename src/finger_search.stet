@@ -7,11 +7,12 @@
 // A step can only lengthen the fingers' paths, so places are first found as if there were none, and
 // are then split by their opening.
 // All of this only proposes contacts, and `grasp.accept` decides.
+import ./chords { Chord, Patch }
 import ./grasp { Grasp, Gripper }
 import ./outline { Edge, Outline }
 import ./rounding
 import ./score { Score }
-import ./search { Chord, Pair }
+import ./search { Pair }
 import ./seats { Seats }
 import ./span { Span }
 import ./vector { Vec2 }
@@ -139,9 +140,6 @@ data Range { low: F64, high: F64, hope: F64 }
 fn Range.middle(self) -> F64 { (@low + @high) / 2.0 }
 fn Range.most_turn(self) -> F64 { max(@low.abs(), @high.abs()) }
 
-// The grips that have a contact in each of two spans, and one of these widths.
-data Patch { one: Span, other: Span, widths: Span }
-
 fn Fitting.best(self) -> Grasp? {
   claim @is_own(result)
 
@@ -241,12 +239,8 @@ fn Fitting.best_in(self, pair: Pair, patch: Patch, direction: Vec2, floor: F64) 
 
   // Rounding may put a contact that's exactly at a limit just over it, so then this backs off.
   for inset in [0.0, rounding.part_blur(@shape)] {
-    chord = try @centred_chord(
-      direction,
-      patch.one.widened(-inset),
-      patch.other.widened(-inset),
-      patch.widths,
-    )
+    inner = Patch { ..patch, one: patch.one.widened(-inset), other: patch.other.widened(-inset) }
+    chord = try inner.centred_chord(@shape, @pair.first, @pair.second, direction)
     rough = pair.accept_at(chord, direction, is_critical: true) else continue
     if not (rough.quality > floor) { return none }
     if grasp.accept(@gripper, @shape, rough.first, rough.second) is some(found) { return found }
@@ -349,12 +343,13 @@ inline fn Fitting.swing(self, low: F64, high: F64) -> Swing {
 // Returns the most centred chord that a grip in the patch could be swung to.
 fn Fitting.loosest_chord(self, patch: Patch, swing: Swing) -> Chord? {
   widths = Span { ..patch.widths, low: patch.widths.low * swing.cosine }
-  @centred_chord(
-    swing.direction,
-    patch.one.widened(swing.shift),
-    patch.other.widened(swing.shift),
-    widths.widened(2.0 * swing.drift),
-  )
+  loose = Patch {
+    one: patch.one.widened(swing.shift),
+    other: patch.other.widened(swing.shift),
+    widths: widths.widened(2.0 * swing.drift),
+  }
+
+  loose.centred_chord(@shape, @pair.first, @pair.second, swing.direction)
 }
 
 // Returns a quality that no grip can beat, if it can be swung to this chord.
@@ -386,54 +381,4 @@ fn Fitting.narrowest_at(self, turn: F64) -> F64 {
   spread = (@pair.first.normal - @pair.second.normal).length() / 2.0
   touching = diameter * ((1.0 - (spread * turn.sin()).powi(2)).sqrt() - spread * turn.cos())
   max(max(@gripper.min_width, touching), rounding.blurs_apart * rounding.part_blur(@shape))
-}
-
-// Returns the most centred chord in this direction that has an end in each span and one of these
-// widths, to within rounding. A *level* is a distance across that direction.
-fn Fitting.centred_chord(self, direction: Vec2, one: Span, other: Span, widths: Span) -> Chord? {
-  first = Track.of(@pair.first, one, @pair.first.start, direction.left())
-  second = Track.of(@pair.second, other, @pair.first.start, direction.left())
-  levels = first.levels().overlap(second.levels())
-  if one.low > one.high or other.low > other.high { return none }
-  if not (levels.low <= levels.high + rounding.part_blur(@shape)) { return none }
-
-  // As the level changes, the chord's middle and its width change evenly.
-  at_low = Chord { first: first.point_at(levels.low), second: second.point_at(levels.low) }
-  rate = Chord { first: first.along / first.rate, second: second.along / second.rate }
-  to_centre =
-    (@shape.centre - at_low.middle()).dot(rate.middle()) / rate.middle().dot(rate.middle())
-  var level = levels.nearest(levels.low + to_centre)
-
-  // That may be too wide or too narrow, so slide to the nearest place that isn't.
-  for _ in 0..2 {
-    chord = Chord { first: first.point_at(level), second: second.point_at(level) }
-    excess = chord.width(direction) - widths.nearest(chord.width(direction))
-    if excess.abs() <= rounding.pair_blur(@pair.first, @pair.second) { return chord }
-    level = levels.nearest(level - excess / rate.width(direction))
-  }
-
-  none
-}
-
-// A span of an edge as it's seen along a jaw line.
-type Track {
-  start: Vec2,
-  along: Vec2,
-  span: Span,
-  start_level: F64,
-  rate: F64,  // How fast the level changes along the edge.
-}
-
-fn Track.of(edge: Edge, span: Span, origin: Vec2, across: Vec2) -> Track {
-  along = (edge.end - edge.start).unit()
-  start_level = (edge.start - origin).dot(across)
-  Track { start: edge.start, along, span, start_level, rate: along.dot(across) }
-}
-
-fn Track.levels(self) -> Span {
-  Span.between(@start_level + @rate * @span.low, @start_level + @rate * @span.high)
-}
-
-fn Track.point_at(self, level: F64) -> Vec2 {
-  @start + @along * @span.nearest((level - @start_level) / @rate)
 }

@@ -3,6 +3,7 @@
 // Once the jaw line's direction is chosen, the best place for it has a closed form. So the search
 // is over one angle: the line's *turn* away from the direction that's squarest to both edges.
 // All of this only proposes contacts, and `grasp.accept` decides.
+import ./chords { Chord, EdgeShadow }
 import ./contact { Contact }
 import ./grasp { Grasp, Gripper }
 import ./outline { Edge, Outline }
@@ -217,16 +218,15 @@ fn Pair.best_at(self, turn: F64, is_critical: Bool = false) -> Grasp? {
 
   direction = @direction_at(turn)
   across = direction.left()
-  on_first = Shadow.of(@first, @shape.centre, across)
-  on_second = Shadow.of(@second, @shape.centre, across)
+  on_first = EdgeShadow.of(@first, @shape.centre, across)
+  on_second = EdgeShadow.of(@second, @shape.centre, across)
 
-  // A line in this direction meets both edges if its level is from `low` to `high`. As it slides
-  // from one to the other, its middle and its width change evenly.
-  low = max(on_first.low(), on_second.low())
-  high = min(on_first.high(), on_second.high())
-  if not (low <= high) { return none }
-  at_low = Chord { first: on_first.point_at(low), second: on_second.point_at(low) }
-  at_high = Chord { first: on_first.point_at(high), second: on_second.point_at(high) }
+  // A line in this direction meets both edges if it has one of these levels. As it slides from the
+  // lowest to the highest, its middle and its width change evenly.
+  levels = on_first.levels().overlap(on_second.levels())
+  if not (levels.low <= levels.high) { return none }
+  at_low = Chord { first: on_first.point_at(levels.low), second: on_second.point_at(levels.low) }
+  at_high = Chord { first: on_first.point_at(levels.high), second: on_second.point_at(levels.high) }
 
   centred = nearest_fraction(at_low.middle(), at_high.middle(), @shape.centre)
   if @accept_at(at_low.toward(at_high, centred), direction, is_critical) is some(found) {
@@ -294,32 +294,4 @@ pub fn Pair.accept_at(self, chord: Chord, direction: Vec2, is_critical: Bool) ->
 fn nearest_fraction(start: Vec2, end: Vec2, target: Vec2) -> F64 {
   way = end - start
   if way.dot(way) == 0.0 { 0.0 } else { ((target - start).dot(way) / way.dot(way)).clamp(0.0, 1.0) }
-}
-
-// An edge as it's seen along a jaw line. A *level* is a distance across that line.
-type Shadow { edge: Edge, start: F64, end: F64 }
-
-fn Shadow.of(edge: Edge, origin: Vec2, across: Vec2) -> Shadow {
-  Shadow { edge, start: (edge.start - origin).dot(across), end: (edge.end - origin).dot(across) }
-}
-
-fn Shadow.low(self) -> F64 { min(@start, @end) }
-fn Shadow.high(self) -> F64 { max(@start, @end) }
-
-fn Shadow.point_at(self, level: F64) -> Vec2 {
-  @edge.start.toward(@edge.end, (level - @start) / (@end - @start))
-}
-
-// A point on each of the two edges.
-pub data Chord { first: Vec2, second: Vec2 }
-
-pub fn Chord.middle(self) -> Vec2 { @first.toward(@second, 0.5) }
-fn Chord.line(self) -> Vec2 { @second - @first }
-pub fn Chord.width(self, direction: Vec2) -> F64 { @line().dot(direction) }
-
-fn Chord.toward(self, other: Chord, fraction: F64) -> Chord {
-  Chord {
-    first: @first.toward(other.first, fraction),
-    second: @second.toward(other.second, fraction),
-  }
 }
