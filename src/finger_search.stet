@@ -84,13 +84,13 @@ pub fn may_beat(
   if all_seats.on(i).is_empty() or all_seats.on(j).is_empty() { return false }
   narrowed = gripper.bare_and_narrowed() else return false
   pair = Pair.new(narrowed, shape, shape.edges[i], shape.edges[j])
-  (low, high) = pair.possible_turns() else return false
+  turns = pair.possible_turns() else return false
   fitting = Fitting.new(gripper, pair, shape, all_seats, i, j)
   floor = rival?.quality_to_beat(shape.edges[i].number, shape.edges[j].number) else -F64.infinity()
   max_turn = max(pair.max_turn(), 0.0)
-  var estimate = Estimate { floor, turns: Span { low, high } }
-  fitting.may_exceed(edit estimate, -max_turn, 0.0, estimate_halvings)
-    or fitting.may_exceed(edit estimate, 0.0, max_turn, estimate_halvings)
+  var estimate = Estimate { floor, turns }
+  fitting.may_exceed(edit estimate, Span { low: -max_turn, high: 0.0 }, estimate_halvings)
+    or fitting.may_exceed(edit estimate, Span { low: 0.0, high: max_turn }, estimate_halvings)
 }
 
 fn farthest_apart(first: Edge, second: Edge) -> F64 {
@@ -135,10 +135,11 @@ spec fn Fitting.is_own(self, grip: Grasp?) -> Bool {
 }
 
 // Some turns, all to one side of the axis, and a quality that no grip with one of them can beat.
-data Range { low: F64, high: F64, hope: F64 }
+data Range { turns: Span, hope: F64 }
 
-fn Range.middle(self) -> F64 { (@low + @high) / 2.0 }
-fn Range.most_turn(self) -> F64 { max(@low.abs(), @high.abs()) }
+fn Fitting.range(self, turns: Span, floor: F64) -> Range {
+  Range { turns, hope: @hope(turns, floor) }
+}
 
 fn Fitting.best(self) -> Grasp? {
   claim @is_own(result)
@@ -149,8 +150,10 @@ fn Fitting.best(self) -> Grasp? {
     if @best_at(turn, to_beat(best)) is some(found) { (best, peak) = (found, turn) }
   }
 
-  var ranges =
-    List.filled_by(turns.size - 1, index => @range(turns[index], turns[index + 1], to_beat(best)))
+  var ranges = List.filled_by(turns.size - 1, index => {
+    @range(Span { low: turns[index], high: turns[index + 1] }, to_beat(best))
+  })
+
   for _ in 0..max_halvings {
     ranges.sort_by(range => -range.hope)
     var halves = List<Range>(), narrow_count = 0
@@ -158,19 +161,17 @@ fn Fitting.best(self) -> Grasp? {
       if not (range.hope > to_beat(best)) { break }
 
       // The ranges beside the best grip are always kept, so that its own peak is climbed.
-      if @is_narrow(range) and range.low != peak and range.high != peak {
+      if @is_narrow(range.turns) and range.turns.low != peak and range.turns.high != peak {
         narrow_count += 1
         if narrow_count > narrow_ranges_kept { continue }
       }
 
       // Two critical turns can be so close that there's no float between them.
-      turn = range.middle()
-      if not (range.low < turn < range.high) { continue }
+      turn = range.turns.middle()
+      if not (range.turns.low < turn < range.turns.high) { continue }
       if @best_at(turn, to_beat(best)) is some(found) { (best, peak) = (found, turn) }
-      halves.extend([
-        @range(range.low, turn, to_beat(best)),
-        @range(turn, range.high, to_beat(best)),
-      ])
+      (lower, upper) = range.turns.halves()
+      halves.extend([@range(lower, to_beat(best)), @range(upper, to_beat(best))])
     }
 
     ranges = halves
@@ -182,29 +183,28 @@ fn Fitting.best(self) -> Grasp? {
 // Asks whether a grip's quality may be above `floor`. Every grip has one of `turns`.
 data Estimate { floor: F64, turns: Span, budget: Int = estimate_budget }
 
-fn Fitting.may_exceed(self, edit estimate: Estimate, low: F64, high: F64, halvings: Int) -> Bool {
-  turns = estimate.turns
-  if high < turns.low or low > turns.high { return false }
+fn Fitting.may_exceed(self, edit estimate: Estimate, turns: Span, halvings: Int) -> Bool {
+  if turns.high < estimate.turns.low or turns.low > estimate.turns.high { return false }
 
   // A range that's far wider than the pair needs is slow to try, and seldom ruled out.
-  if high - low <= 4.0 * (turns.high - turns.low) {
-    if not (@range(low, high, estimate.floor).hope > estimate.floor) { return false }
+  if turns.length() <= 4.0 * estimate.turns.length() {
+    if not (@hope(turns, estimate.floor) > estimate.floor) { return false }
     estimate.budget -= 1
   }
 
-  middle = (low + high) / 2.0
+  (lower, upper) = turns.halves()
   halvings == 0
     or estimate.budget <= 0
-    or @may_exceed(edit estimate, low, middle, halvings - 1)
-    or @may_exceed(edit estimate, middle, high, halvings - 1)
+    or @may_exceed(edit estimate, lower, halvings - 1)
+    or @may_exceed(edit estimate, upper, halvings - 1)
 }
 
 fn to_beat(best: Grasp?) -> F64 { (best?.quality else -F64.infinity()) + negligible }
 
 // Returns true if sliding either contact by the resolution turns the jaw line out of this range.
-fn Fitting.is_narrow(self, range: Range) -> Bool {
-  (range.high - range.low) * @longest
-    <= resolution * @shape.radius * @tilt_at(range.most_turn()).cos()
+fn Fitting.is_narrow(self, turns: Span) -> Bool {
+  most_turn = max(turns.low.abs(), turns.high.abs())
+  turns.length() * @longest <= resolution * @shape.radius * @tilt_at(most_turn).cos()
 }
 
 fn Fitting.tilt_at(self, turn: F64) -> F64 { @least_tilt + turn.abs() }
@@ -254,7 +254,7 @@ fn Fitting.best_in_steps(self, patch: Patch, turn: F64, floor: F64) -> Grasp? {
   claim @is_own(result)
 
   if @gripper.opening_step == 0.0 { return none }
-  swing = @swing(turn, turn)
+  swing = @swing(Span { low: turn, high: turn })
   direction = swing.direction
   chord = try @loosest_chord(patch, swing)
   if not (@hope_for(chord, swing) > floor) { return none }
@@ -293,15 +293,17 @@ fn Fitting.split(self, patch: Patch, width: F64, one: Vec2, other: Vec2) -> List
   pieces
 }
 
-// The range has no hope at all if it can't beat `floor` even with no walls, which is quick to tell.
-fn Fitting.range(self, low: F64, high: F64, floor: F64) -> Range {
-  var range = Range { low, high, hope: -F64.infinity() }
-  swing = @swing(low, high)
+// Returns a quality that no grip with one of these turns can beat. They're all to one side of the
+// axis. There's no hope at all if they can't beat `floor` even with no walls, which is quick to
+// tell.
+fn Fitting.hope(self, turns: Span, floor: F64) -> F64 {
+  var highest = -F64.infinity()
+  swing = @swing(turns)
   widths = Span { low: @narrowest_at(swing.least_turn), high: @longest }
   whole = Patch { one: span.hull(@seats.0), other: span.hull(@seats.1), widths }
-  if not (@hope_in(whole, swing) > floor) { return range }
+  if not (@hope_in(whole, swing) > floor) { return highest }
 
-  (from, to) = (@pair.direction_at(low), @pair.direction_at(high))
+  (from, to) = (@pair.direction_at(turns.low), @pair.direction_at(turns.high))
   (on_first, on_second) = @free_spans(from, to)
   for one in on_first {
     for other in on_second {
@@ -309,16 +311,16 @@ fn Fitting.range(self, low: F64, high: F64, floor: F64) -> Range {
       chord = @loosest_chord(patch, swing) else continue
       hope = @hope_for(chord, swing)
       if @gripper.opening_step == 0.0 {
-        range.hope = max(range.hope, hope)
-      } else if hope > range.hope {
+        highest = max(highest, hope)
+      } else if hope > highest {
         for piece in @split(patch, chord.width(swing.direction), from, to) {
-          range.hope = max(range.hope, @hope_in(piece, swing))
+          highest = max(highest, @hope_in(piece, swing))
         }
       }
     }
   }
 
-  range
+  highest
 }
 
 // Take any grip in a range of turns, and swing its jaw line about its middle until it has the
@@ -327,8 +329,8 @@ fn Fitting.range(self, low: F64, high: F64, floor: F64) -> Range {
 // more room.
 data Swing { direction: Vec2, cosine: F64, shift: F64, drift: F64, least_turn: F64 }
 
-inline fn Fitting.swing(self, low: F64, high: F64) -> Swing {
-  (middle, angle) = ((low + high) / 2.0, (high - low) / 2.0)
+inline fn Fitting.swing(self, turns: Span) -> Swing {
+  (middle, angle) = (turns.middle(), turns.length() / 2.0)
   tilt = @tilt_at(middle)
   shift = @longest / 2.0 * angle / tilt.cos()
   Swing {
@@ -336,7 +338,7 @@ inline fn Fitting.swing(self, low: F64, high: F64) -> Swing {
     cosine: angle.cos(),
     shift,
     drift: shift * tilt.sin(),
-    least_turn: min(low.abs(), high.abs()),
+    least_turn: min(turns.low.abs(), turns.high.abs()),
   }
 }
 

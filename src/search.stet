@@ -8,6 +8,7 @@ import ./contact { Contact }
 import ./grasp { Grasp, Gripper }
 import ./outline { Edge, Outline }
 import ./rounding
+import ./span { Span }
 import ./vector { Vec2 }
 
 // A span of turns gets this many samples, and one more for each `sample_spacing` radians.
@@ -25,8 +26,8 @@ pub type Pair {
   shape: read Outline,
   pub readonly first: Edge,
   pub readonly second: Edge,
-  axis: Vec2,       // The direction that's squarest to both edges.
-  aim: (F64, F64),  // The narrowest and the widest grip to aim for.
+  axis: Vec2,  // The direction that's squarest to both edges.
+  aim: Span,   // The widths to aim for.
 }
 
 pub fn Pair.new(gripper: Gripper, shape: Outline, first: Edge, second: Edge) -> Pair {
@@ -55,7 +56,7 @@ pub fn best_on_edges(gripper: Gripper, shape: Outline, first: Edge, second: Edge
   chords = pair.corner_chords(max_turn)
   turns = pair.critical_turns(chords, max(max_turn, 0.0))
   for index in 1..turns.size {
-    found = pair.best_between(turns[index - 1], turns[index])
+    found = pair.best_in(Span { low: turns[index - 1], high: turns[index] })
     if is_better(found, best) { best = found }
   }
 
@@ -79,27 +80,28 @@ pub fn least_tilt(first: Edge, second: Edge) -> F64 { first.normal.angle_to(-sec
 // This is negative if no jaw line is in both friction cones.
 pub fn Pair.max_turn(self) -> F64 { @gripper.half_angle() - least_tilt(@first, @second) }
 
-// Returns the least and the most turn that a grip can have, or none if no line from one edge to the
-// other is in both friction cones. Short edges leave only a sliver of those cones.
-pub fn Pair.possible_turns(self) -> (F64, F64)? {
-  var least = F64.infinity(), most = -F64.infinity()
+// Returns the turns that a grip can have, or none if no line from one edge to the other is in both
+// friction cones. Short edges leave only a sliver of those cones.
+pub fn Pair.possible_turns(self) -> Span? {
+  var slopes = span.nowhere
   max_turn = max(@max_turn(), 0.0) + rounding.angle_margin
+  in_cones = Span { low: -max_turn, high: max_turn }
 
   // A grip's line is within this distance of one that's exactly on the edges.
   error = rounding.search_margin(@shape) + rounding.edge_blur(@first) + rounding.edge_blur(@second)
   for first in [@first.start, @first.end] {
     for second in [@second.start, @second.end] {
       line = (second - first).seen_from(@axis)
-      if not (line.x > error) { return (-max_turn, max_turn) }
+      if not (line.x > error) { return in_cones }
       for length in [line.x - error, line.x + error] {
-        least = min(least, (line.y - error) / length)
-        most = max(most, (line.y + error) / length)
+        slopes =
+          slopes.joined(Span { low: (line.y - error) / length, high: (line.y + error) / length })
       }
     }
   }
 
-  (low, high) = (max(least.atan(), -max_turn), min(most.atan(), max_turn))
-  if low <= high { (low, high) } else { none }
+  turns = Span { low: slopes.low.atan(), high: slopes.high.atan() }.overlap(in_cones)
+  if turns.low <= turns.high { turns } else { none }
 }
 
 pub inline fn Pair.direction_at(self, turn: F64) -> Vec2 {
@@ -174,33 +176,34 @@ fn Pair.lines_at_opening_limits(self, corner: Vec2, edge: Edge) -> List<Vec2> {
   lines
 }
 
-// Samples the turns from `low` to `high`, and climbs each peak that the samples show.
-fn Pair.best_between(self, low: F64, high: F64) -> Grasp? {
+// Samples a range of turns, and climbs each peak that the samples show.
+fn Pair.best_in(self, range: Span) -> Grasp? {
   claim @is_own(result)
 
   // At the very ends, rounding decides whether there's a grip, so the samples start just inside.
-  count = min_samples + (((high - low) / sample_spacing).to_int() else panic("turns are finite"))
-  spacing = (high - low) * (1.0 - 2e-6) / F64(count - 1)
-  turns = List.filled_by(count, index => low + (high - low) * 1e-6 + spacing * F64(index))
+  count = min_samples + ((range.length() / sample_spacing).to_int() else panic("turns are finite"))
+  spacing = range.length() * (1.0 - 2e-6) / F64(count - 1)
+  turns = List.filled_by(count, index => range.low + range.length() * 1e-6 + spacing * F64(index))
   grips = turns.map(turn => @best_at(turn))
 
   var best: Grasp? = none
   for index, turn in turns {
     if not is_better(grips[index], if index == 0 { none } else { grips[index - 1] }) { continue }
     if index + 1 < count and is_better(grips[index + 1], grips[index]) { continue }
-    found = @climb(turn, grips[index], max(low, turn - spacing), min(high, turn + spacing))
+    found =
+      @climb(turn, grips[index], range.overlap(Span { low: turn - spacing, high: turn + spacing }))
     if is_better(found, best) { best = found }
   }
 
   best
 }
 
-// Closes in on a peak that's between the turns `low` and `high`, starting from one between them.
-fn Pair.climb(self, start: F64, at_start: Grasp?, low: F64, high: F64) -> Grasp? {
+// Closes in on a peak in a range of turns, starting from one of them.
+fn Pair.climb(self, start: F64, at_start: Grasp?, range: Span) -> Grasp? {
   proved require @is_own(at_start)
   claim @is_own(result)
 
-  var best = copy at_start, peak = start, near = low, far = high
+  var best = copy at_start, peak = start, near = range.low, far = range.high
   for _ in 0..climbing_steps {
     if (near - peak).abs() > (far - peak).abs() { swap(edit near, edit far) }
     turn = (peak + far) / 2.0
@@ -236,18 +239,23 @@ fn Pair.best_at(self, turn: F64, is_critical: Bool = false) -> Grasp? {
   // That may be too wide or too narrow, so slide to the nearest place that isn't.
   (low_width, high_width) = (at_low.width(direction), at_high.width(direction))
   if low_width == high_width { return none }
-  (narrowest, widest) = if is_critical { (@gripper.min_width, @gripper.max_width) } else { @aim }
-  width = min(max(low_width + (high_width - low_width) * centred, narrowest), widest)
+  widths = if is_critical {
+    Span { low: @gripper.min_width, high: @gripper.max_width }
+  } else {
+    @aim
+  }
+
+  width = widths.nearest(low_width + (high_width - low_width) * centred)
   fraction = ((width - low_width) / (high_width - low_width)).clamp(0.0, 1.0)
   @accept_at(at_low.toward(at_high, fraction), direction, is_critical)
 }
 
 // This stays a margin inside the opening range, so that rounding can't put the contacts outside it.
-fn widths_to_aim_for(gripper: Gripper, shape: Outline, first: Edge, second: Edge) -> (F64, F64) {
+fn widths_to_aim_for(gripper: Gripper, shape: Outline, first: Edge, second: Edge) -> Span {
   margin = min(rounding.search_margin(shape), (gripper.max_width - gripper.min_width) / 2.0)
   narrowest =
     max(gripper.min_width + margin, rounding.blurs_apart * rounding.pair_blur(first, second))
-  (narrowest, gripper.max_width - margin)
+  Span { low: narrowest, high: gripper.max_width - margin }
 }
 
 fn Pair.accept(self, chord: Chord) -> Grasp? {

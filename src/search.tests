@@ -237,7 +237,7 @@ test "every grip has one of its pair's possible turns, even at the gripper's lim
       known = samples.tight_grip(edit rng, shape, first, second, 1e-9) else continue
       pair = Pair.new(known.gripper, shape, first, second)
       turn = pair.turn_of(Chord { first: known.first.point, second: known.second.point })
-      expect pair.possible_turns() is some((low, high)) and low <= turn <= high
+      expect pair.possible_turns() is some(turns) and turns.low <= turn <= turns.high
     }
   }
 }
