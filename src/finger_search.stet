@@ -14,6 +14,7 @@ import ./rounding
 import ./score { Score }
 import ./search { Pair }
 import ./seats { Seats }
+import ./setup { Setup }
 import ./span { Span }
 import ./vector { Vec2 }
 import ./walls { Surroundings }
@@ -40,53 +41,39 @@ const negligible = 1e-9
 
 // Returns the best grip with one jaw on each of the edges with these indexes, or none if there
 // isn't one.
-pub fn best_on_edges(
-  gripper: Gripper,
-  shape: Outline,
-  all_seats: Seats,
-  i: Size,
-  j: Size,
-) -> Grasp? {
-  require i < shape.edges.size, j < shape.edges.size
-  claim if result is some(found) {
-    grasp.is_accepted_on(found, gripper, shape, shape.edges[i], shape.edges[j])
+pub fn best_on_edges(setup: Setup, i: Size, j: Size) -> Grasp? {
+  require i < setup.shape.edges.size, j < setup.shape.edges.size
+  claim if result is some(found) { setup.accepts_on(found, i, j) }
+  claim if setup.gripper.is_bare() {
+    edges = setup.shape.edges
+    identical(result, search.best_on_edges(setup.gripper, setup.shape, edges[i], edges[j]))
   }
 
-  claim if gripper.is_bare() {
-    identical(result, search.best_on_edges(gripper, shape, shape.edges[i], shape.edges[j]))
-  }
-
+  Setup { gripper, shape, seats } = setup
   (first, second) = (shape.edges[i], shape.edges[j])
-  if gripper.is_bare() { return search.best_on_edges(gripper, shape, first, second) }
-  if all_seats.on(i).is_empty() or all_seats.on(j).is_empty() { return none }
+  all_seats = seats else return search.best_on_edges(gripper, shape, first, second)
+  pair_seats = try all_seats.on_pair(i, j)
 
   narrowed = try gripper.bare_and_narrowed()
   rough = try search.best_on_edges(narrowed, shape, first, second)
   if grasp.accept(gripper, shape, rough.first, rough.second) is some(found) { return found }
 
-  Fitting.new(gripper, Pair.new(narrowed, shape, first, second), shape, all_seats, i, j).best()
+  Fitting.new(gripper, Pair.new(narrowed, shape, first, second), all_seats, pair_seats).best()
 }
 
 // Returns false if a short search shows that no grip on these edges beats `rival`. Where fingers
 // need room, most of the best-looking pairs are far worse than they look.
-pub fn may_beat(
-  gripper: Gripper,
-  shape: Outline,
-  all_seats: Seats,
-  i: Size,
-  j: Size,
-  rival: Score?,
-) -> Bool {
-  require i < shape.edges.size, j < shape.edges.size
-  claim if gripper.is_bare() { result }
+pub fn may_beat(setup: Setup, i: Size, j: Size, rival: Score?) -> Bool {
+  require i < setup.shape.edges.size, j < setup.shape.edges.size
+  claim if setup.gripper.is_bare() { result }
 
-  if gripper.is_bare() { return true }
-  if all_seats.on(i).is_empty() or all_seats.on(j).is_empty() { return false }
-  narrowed = gripper.bare_and_narrowed() else return false
-  pair = Pair.new(narrowed, shape, shape.edges[i], shape.edges[j])
+  all_seats = setup.seats else return true
+  pair_seats = all_seats.on_pair(i, j) else return false
+  narrowed = setup.gripper.bare_and_narrowed() else return false
+  pair = Pair.new(narrowed, setup.shape, setup.shape.edges[i], setup.shape.edges[j])
   turns = pair.possible_turns() else return false
-  fitting = Fitting.new(gripper, pair, shape, all_seats, i, j)
-  floor = rival?.quality_to_beat(shape.edges[i].number, shape.edges[j].number) else -F64.infinity()
+  fitting = Fitting.new(setup.gripper, pair, all_seats, pair_seats)
+  floor = rival?.quality_to_beat(pair.first.number, pair.second.number) else -F64.infinity()
   max_turn = max(pair.max_turn(), 0.0)
   var estimate = Estimate { floor, turns }
   fitting.may_exceed(edit estimate, Span { low: -max_turn, high: 0.0 }, estimate_halvings)
@@ -108,21 +95,13 @@ type Fitting {
   least_tilt: F64,
 }
 
-// `pair` has the edges with these indexes, and the bare and narrowed gripper.
-fn Fitting.new(
-  gripper: Gripper,
-  pair: Pair,
-  shape: Outline,
-  all_seats: Seats,
-  i: Size,
-  j: Size,
-) -> Fitting {
-  (first, second) = (shape.edges[i], shape.edges[j])
+fn Fitting.new(gripper: Gripper, pair: Pair, all_seats: Seats, seats: ([Span], [Span])) -> Fitting {
+  Pair { shape, first, second, .. } = pair
   Fitting {
     gripper,
     shape,
     pair,
-    seats: (all_seats.on(i), all_seats.on(j)),
+    seats,
     around: (all_seats.around(gripper, shape, first), all_seats.around(gripper, shape, second)),
     longest: min(pair.gripper.max_width, farthest_apart(first, second)),
     least_tilt: search.least_tilt(first, second),

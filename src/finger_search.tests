@@ -7,7 +7,7 @@ import ./samples { plus, turned, wedge }
 
 fn best_of(text: Str, first: Int, second: Int, gripper: Gripper) -> Grasp? {
   shape = outline.parse(text)
-  best_on_edges(gripper, shape, Seats.of(gripper, shape), first - 1, second - 1)
+  best_on_edges(Setup { gripper, shape, seats: Seats.of(gripper, shape) }, first - 1, second - 1)
 }
 
 fn points_of(grip: Grasp?) -> [F64; 4] {
@@ -28,11 +28,11 @@ test "a grip slides along its edges until it's clear of a wall or a corner" {
 
 test "the estimate rules out a pair that can only tie with lower-numbered edges" {
   (shape, gripper) = (outline.parse(plus), Gripper { ..roomy, finger_diameter: 8.0 })
-  all_seats = Seats.of(gripper, shape)
-  left = best_on_edges(gripper, shape, all_seats, 0, 10) else panic("no grip")
-  right = best_on_edges(gripper, shape, all_seats, 4, 6) else panic("no grip")
-  expect not may_beat(gripper, shape, all_seats, 4, 6, left.score)
-  expect may_beat(gripper, shape, all_seats, 0, 10, right.score)
+  setup = Setup { gripper, shape, seats: Seats.of(gripper, shape) }
+  left = best_on_edges(setup, 0, 10) else panic("no grip")
+  right = best_on_edges(setup, 4, 6) else panic("no grip")
+  expect not may_beat(setup, 4, 6, left.score)
+  expect may_beat(setup, 0, 10, right.score)
 }
 
 test "a wedge is gripped as near its centre as leaves the jaws their clearance" {
@@ -79,12 +79,13 @@ test "a step that's as fine as rounding, or finer, hardly changes a score" (seed
   shape = samples.random_outline(edit rng, 14)
   smooth = samples.with_fingers(edit rng, samples.random_gripper(edit rng))
   stepped = Gripper { ..smooth, opening_step: F64(10.0).pow(-9.0 - 6.0 * rng.float()) }
-  (smooth_seats, stepped_seats) = (Seats.of(smooth, shape), Seats.of(stepped, shape))
+  without_step = Setup { gripper: smooth, shape, seats: Seats.of(smooth, shape) }
+  with_step = Setup { gripper: stepped, shape, seats: Seats.of(stepped, shape) }
   for i in 0..shape.edges.size {
     for j in i + 1..shape.edges.size {
-      known = best_on_edges(smooth, shape, smooth_seats, i, j) else continue
+      known = best_on_edges(without_step, i, j) else continue
       if not has_room_to_move(smooth, shape, known) { continue }
-      found = best_on_edges(stepped, shape, stepped_seats, i, j) else panic("no grip")
+      found = best_on_edges(with_step, i, j) else panic("no grip")
       expect found.quality > known.quality - 1e-6
     }
   }
@@ -149,9 +150,10 @@ test "the search ends, though a slanted comb's critical turns differ only by rou
     """)
 
   gripper = Gripper { min_width: 5.0, max_width: 30.0, friction: 0.4, clearance: 6.0 }
+  setup = Setup { gripper, shape: comb, seats: Seats.of(gripper, comb) }
   for i in 0..comb.edges.size {
     for j in i + 1..comb.edges.size {
-      found = best_on_edges(gripper, comb, Seats.of(gripper, comb), i, j) else continue
+      found = best_on_edges(setup, i, j) else continue
       expect model_allows(gripper, comb, found)
     }
   }
@@ -189,7 +191,7 @@ fn model_best(gripper: Gripper, shape: Outline, first: Edge, second: Edge) -> F6
 }
 
 // Tries the estimate against no rival, and the best ones that this grip beats.
-fn is_never_ruled_out(shape: Outline, all_seats: Seats, grip: Grasp) -> Bool {
+fn is_never_ruled_out(setup: Setup, grip: Grasp) -> Bool {
   (first, second) = grip.edges()
   rivals: [Score?; 3] = [
     none,
@@ -197,7 +199,7 @@ fn is_never_ruled_out(shape: Outline, all_seats: Seats, grip: Grasp) -> Bool {
     Score { ..grip.score, second_edge: second + 1 },
   ]
 
-  rivals.all(rival => may_beat(grip.gripper, shape, all_seats, first - 1, second - 1, rival))
+  rivals.all(rival => may_beat(setup, first - 1, second - 1, rival))
 }
 
 fn check_against_model(seed: Int, has_step: Bool = false) {
@@ -205,17 +207,17 @@ fn check_against_model(seed: Int, has_step: Bool = false) {
   shape = samples.random_outline(edit rng, 14)
   var gripper = samples.with_fingers(edit rng, samples.random_gripper(edit rng))
   if has_step { gripper = samples.with_step(edit rng, gripper) }
-  all_seats = Seats.of(gripper, shape)
+  setup = Setup { gripper, shape, seats: Seats.of(gripper, shape) }
   for i, first in shape.edges {
     for j in i + 1..shape.edges.size {
       expected = model_best(gripper, shape, first, shape.edges[j])
-      found = best_on_edges(gripper, shape, all_seats, i, j) else {
+      found = best_on_edges(setup, i, j) else {
         expect expected is none
         continue
       }
 
       expect model_allows(gripper, shape, found)
-      expect is_never_ruled_out(shape, all_seats, found)
+      expect is_never_ruled_out(setup, found)
       if expected is some(value) { expect found.quality > value - 1e-6 }
     }
   }
@@ -236,10 +238,10 @@ test "with only a step, no grip on any pair of edges puts a finger in the part" 
   for _ in 0..10 {
     shape = samples.random_outline(edit rng, 9)
     gripper = samples.with_step(edit rng, samples.random_gripper(edit rng))
-    all_seats = Seats.of(gripper, shape)
+    setup = Setup { gripper, shape, seats: Seats.of(gripper, shape) }
     for i in 0..shape.edges.size {
       for j in i + 1..shape.edges.size {
-        found = best_on_edges(gripper, shape, all_seats, i, j) else continue
+        found = best_on_edges(setup, i, j) else continue
         (one, other) = found.fingers()
         expect models.deepest_overlap(shape, found.first.point, one, 0.0) < 1e-9
         expect models.deepest_overlap(shape, found.second.point, other, 0.0) < 1e-9
@@ -291,9 +293,9 @@ fn check_tight_fits(seed: Int, has_step: Bool) {
       }
 
       if not has_room_to_move(gripper, shape, known) { continue }
-      all_seats = Seats.of(gripper, shape)
-      found = best_on_edges(gripper, shape, all_seats, i, j) else panic("no grip")
-      expect found.quality > known.quality - 1e-6 and is_never_ruled_out(shape, all_seats, found)
+      setup = Setup { gripper, shape, seats: Seats.of(gripper, shape) }
+      found = best_on_edges(setup, i, j) else panic("no grip")
+      expect found.quality > known.quality - 1e-6 and is_never_ruled_out(setup, found)
     }
   }
 }
@@ -344,10 +346,9 @@ test "a pair is soon settled, by however little it misses the gripper's limits" 
         opening_step: 1.0,
       }
 
-      all_seats = Seats.of(gripper, shape)
+      setup = Setup { gripper, shape, seats: Seats.of(gripper, shape) }
       expect tasks.isolated(limits: tasks.Limits { cpu: :total(3s) }, () => {
-        may_beat(gripper, shape, all_seats, i, j, none)
-          or best_on_edges(gripper, shape, all_seats, i, j) is none
+        may_beat(setup, i, j, none) or best_on_edges(setup, i, j) is none
       })
     }
   }
@@ -365,15 +366,15 @@ test "extreme fingers and sizes give an answer" {
   shape = outline.parse(
     "0 0\n{size} 0\n{size} {size / 4.0}\n{size / 4.0} {size / 4.0}\n{size / 4.0} {size}\n0 {size}"
   )
-  all_seats = Seats.of(gripper, shape)
+  setup = Setup { gripper, shape, seats: Seats.of(gripper, shape) }
   for i in 0..6 {
     for j in i + 1..6 {
-      found = best_on_edges(gripper, shape, all_seats, i, j) else continue
+      found = best_on_edges(setup, i, j) else continue
       (one, other) = found.fingers()
       expect [one.x, one.y, other.x, other.y].all(coordinate => coordinate.is_finite())
-      expect is_never_ruled_out(shape, all_seats, found)
+      expect is_never_ruled_out(setup, found)
     }
   }
 
-  expect best_on_edges(gripper, shape, all_seats, 0, 4) is not none
+  expect best_on_edges(setup, 0, 4) is not none
 }

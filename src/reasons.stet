@@ -4,6 +4,7 @@ import ./grasp { Grasp, Gripper }
 import ./outline { Outline }
 import ./parts { Part }
 import ./seats { Seats }
+import ./setup { Setup }
 import ./shortlist
 
 pub table Reason | message: Str {
@@ -81,12 +82,13 @@ fn first_rule_to_fail(gripper: Gripper, shape: Outline) -> Reason {
 // Any grip will do, so this stops at the first edge that has one.
 fn has_grip(gripper: Gripper, shape: Outline) -> Bool {
   claim result == any index in 0..shape.edges.size {
-    shortlist.best_from(gripper, shape, Seats.of(gripper, shape), index, index + 1) is not none
+    setup = Setup { gripper, shape, seats: Seats.of(gripper, shape) }
+    shortlist.best_from(setup, index, index + 1) is not none
   }
 
-  all_seats = Seats.of(gripper, shape)
+  setup = Setup { gripper, shape, seats: Seats.of(gripper, shape) }
   for index in 0..shape.edges.size {
-    if shortlist.best_from(gripper, shape, all_seats, index, index + 1) is not none { return true }
+    if shortlist.best_from(setup, index, index + 1) is not none { return true }
   }
 
   false

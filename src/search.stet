@@ -23,7 +23,7 @@ const nudges = [0.0, -0.25, 0.25, -0.5, 0.5]
 
 pub type Pair {
   pub readonly gripper: Gripper,
-  shape: read Outline,
+  pub readonly shape: read Outline,
   pub readonly first: Edge,
   pub readonly second: Edge,
   axis: Vec2,  // The direction that's squarest to both edges.

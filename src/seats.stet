@@ -16,17 +16,19 @@ const max_bulge = 0.02
 // runs are kept with them, to find each edge's surroundings.
 pub type Seats { by_edge: List<List<Span>>, all_runs: List<Run> }
 
-pub fn Seats.of(gripper: Gripper, shape: Outline) -> Seats {
-  if gripper.is_bare() { return Seats.unlisted() }
+// Returns none for a bare gripper, which can go anywhere.
+pub fn Seats.of(gripper: Gripper, shape: Outline) -> Seats? {
+  if gripper.is_bare() { return none }
   all_runs = runs.runs_of(shape, max_bulge * min(shape.radius, gripper.max_width))
   by_edge = List.filled_by(shape.edges.size, index => seats_on(gripper, shape, all_runs, index))
   Seats { by_edge, all_runs }
 }
 
-// A bare gripper can go anywhere, so its search never asks for seats.
-pub fn Seats.unlisted() -> Seats { Seats { by_edge: [], all_runs: [] } }
-
-pub fn Seats.on(self, index: Size) -> [Span] { @by_edge[index] }
+// Returns the seats on the edges with these indexes, or none if either edge has none.
+pub fn Seats.on_pair(self, i: Size, j: Size) -> ([Span], [Span])? {
+  if @by_edge[i].is_empty() or @by_edge[j].is_empty() { return none }
+  (@by_edge[i], @by_edge[j])
+}
 
 pub fn Seats.around(self, gripper: Gripper, shape: Outline, edge: Edge) -> Surroundings {
   Surroundings.of(gripper, shape, @all_runs, edge)

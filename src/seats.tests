@@ -8,7 +8,8 @@ import ./walls { has }
 const plain = Gripper { min_width: 0.0, max_width: 100.0, friction: 0.4 }
 
 fn seats_of(text: Str, number: Int, gripper: Gripper) -> List<(F64, F64)> {
-  Seats.of(gripper, outline.parse(text)).on(number - 1).map(span => (span.low, span.high))
+  all_seats = Seats.of(gripper, outline.parse(text)) else panic("the gripper is bare")
+  all_seats.by_edge[number - 1].map(span => (span.low, span.high))
 }
 
 test "the margin takes the ends off an edge, and may leave one point or none" {
@@ -40,8 +41,8 @@ test "a place is free for a direction if the finger has room, and then it's in a
   var rng = random.new(seed)
   shape = samples.random_outline(edit rng, 20)
   gripper = samples.with_fingers(edit rng, samples.random_gripper(edit rng))
-  if gripper.is_bare() { return }
-  (seats, radius) = (Seats.of(gripper, shape), gripper.finger_diameter / 2.0)
+  seats = Seats.of(gripper, shape) else return
+  radius = gripper.finger_diameter / 2.0
   for index, edge in shape.edges {
     at = rng.float() * edge.length()
     point = edge.start + (edge.end - edge.start).unit() * at
@@ -66,9 +67,9 @@ test "a place is free for a direction if the finger has room, and then it's in a
 
     touch = Contact.at(edge, point) else panic("not on the edge")
     if corners.is_clear(shape, touch, gripper.corner_margin) {
-      expect has(seats.on(index), at) or not has_room
+      expect has(seats.by_edge[index], at) or not has_room
     } else {
-      expect not has(seats.on(index), at)
+      expect not has(seats.by_edge[index], at)
     }
   }
 }

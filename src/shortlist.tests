@@ -1,6 +1,11 @@
 import random
 import ./contact { Contact }
 import ./samples
+import ./seats { Seats }
+
+fn best_up_to(gripper: Gripper, shape: Outline, to: Size) -> Grasp? {
+  best_from(Setup { gripper, shape, seats: Seats.of(gripper, shape) }, 0, to)
+}
 
 test "no grip beats its pair's ceiling" (seed: Int) {
   var rng = random.new(seed)
@@ -31,7 +36,7 @@ test "no contacts that are accepted beat their pair's ceiling, even at the gripp
 test "a grip that's exactly at the gripper's limits isn't ruled out" {
   plate = outline.parse("0 0\n80 0\n80 20\n0 20")
   gripper = Gripper { min_width: 20.0, max_width: 20.0, friction: 0.0 }
-  expect best_from(gripper, plate, Seats.of(gripper, plate), 0, 4)?.edges() == (1, 3)
+  expect best_up_to(gripper, plate, 4)?.edges() == (1, 3)
 }
 
 test "a wedge that's exactly as steep as the friction allows isn't ruled out" {
@@ -57,5 +62,5 @@ test "a pair is ruled out if it's past the jaws' last step, and not if it's on i
 
   gripper = Gripper { min_width: 0.0, max_width, friction: 0.4, opening_step }
   expect (ceiling(gripper, strip, strip.edges[0], strip.edges[2]) is not none) == has_hope
-  expect (best_from(gripper, strip, Seats.of(gripper, strip), 0, 1) is not none) == has_hope
+  expect (best_up_to(gripper, strip, 1) is not none) == has_hope
 }

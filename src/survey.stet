@@ -7,6 +7,7 @@ import ./best_table { BestTable }
 import ./grasp { Grasp, Gripper }
 import ./parts { Part }
 import ./seats { Seats }
+import ./setup { Setup }
 import ./shortlist
 
 // A large outline is split into jobs, so that it doesn't keep one core busy while others are idle.
@@ -62,17 +63,20 @@ pub fn best_grasps(gripper: Gripper, all_parts: [Part]) -> List<Grasp?> {
 }
 
 // Works out each part's seats once, for all of its jobs.
-fn seat_parts(gripper: Gripper, all_parts: [Part]) -> List<Seats> {
+fn seat_parts(gripper: Gripper, all_parts: [Part]) -> List<Seats?> {
   claim result.size == all_parts.size
   claim every index, part in all_parts {
     if part.content is :usable(shape) { identical(result[index], Seats.of(gripper, shape)) }
   }
 
-  if gripper.is_bare() { return List.filled(all_parts.size, Seats.unlisted()) }
-  cores.map(all_parts, part => match part.content {
-    :usable(shape) => Seats.of(gripper, shape)
-    :unusable(_) => Seats.unlisted()
-  })
+  // With nothing to work out, it's quicker to stay on this core.
+  if gripper.is_bare() { return all_parts.map(part => seats_of(gripper, part)) }
+  cores.map(all_parts, part => seats_of(gripper, part))
+}
+
+fn seats_of(gripper: Gripper, part: Part) -> Seats? {
+  :usable(shape) = part.content else return none
+  Seats.of(gripper, shape)
 }
 
 fn plan_jobs(all_parts: [Part]) -> List<Job> {
@@ -171,7 +175,7 @@ fn is_grasp_of(found: Grasp, gripper: Gripper, part: Part) -> Bool {
     and gripper.fits(shape, found.first, found.second)
 }
 
-fn evaluate(gripper: Gripper, all_parts: [Part], seating: [Seats], job: Job) {
+fn evaluate(gripper: Gripper, all_parts: [Part], seating: [Seats?], job: Job) {
   // A job reports its own best grip, under its own part, once. It's only silent if it has none.
   claim before mailbox.call<Report, ()>(_, report, _) {
     report.part == job.part and identical(best_of(gripper, all_parts, seating, job), report.found)
@@ -186,15 +190,18 @@ fn evaluate(gripper: Gripper, all_parts: [Part], seating: [Seats], job: Job) {
   if best is some(found) { mailbox.call(Reports, Report { part: job.part, found }) }
 }
 
-fn best_of(gripper: Gripper, all_parts: [Part], seating: [Seats], job: Job) -> Grasp? {
+fn best_of(gripper: Gripper, all_parts: [Part], seating: [Seats?], job: Job) -> Grasp? {
   claim all_parts.get(job.part)?.content is some(:usable(shape))
-    and (result is not some(found) or shortlist.is_from(found, gripper, shape, job.from, job.to))
-    and every i in job.from..job.to {
-      shortlist.is_settled_row(gripper, shape, seating[job.part], i, result)
-    }
+    and is_best_of(result, Setup { gripper, shape, seats: seating[job.part] }, job)
 
   :usable(shape) = all_parts[job.part].content else panic("only a usable part has jobs")
-  shortlist.best_from(gripper, shape, seating[job.part], job.from, job.to)
+  shortlist.best_from(Setup { gripper, shape, seats: seating[job.part] }, job.from, job.to)
+}
+
+// True if `best` is on one of the job's pairs, and none of them is left unsettled.
+spec fn is_best_of(best: Grasp?, setup: Setup, job: Job) -> Bool {
+  (best is not some(found) or shortlist.is_from(found, setup, job.from, job.to))
+    and every i in job.from..job.to { shortlist.is_settled_row(setup, i, best) }
 }
 
 // Whichever of two jobs reports first, the table is the same. The jobs of one part don't overlap,
@@ -203,7 +210,7 @@ pub fn jobs_may_finish_in_either_order(
   table: BestTable,
   gripper: Gripper,
   all_parts: [Part],
-  seating: [Seats],
+  seating: [Seats?],
   earlier: Size,
   later: Size,
 ) -> ProofOnly<Bool> {

@@ -10,10 +10,10 @@ import ./samples
 fn plain_best(gripper: Gripper, part: Part) -> Grasp? {
   :usable(shape) = part.content else return none
   var grips = List<Grasp>()
-  all_seats = Seats.of(gripper, shape)
+  setup = Setup { gripper, shape, seats: Seats.of(gripper, shape) }
   for i in 0..shape.edges.size {
     for j in i + 1..shape.edges.size {
-      grips.push(finger_search.best_on_edges(gripper, shape, all_seats, i, j) else continue)
+      grips.push(finger_search.best_on_edges(setup, i, j) else continue)
     }
   }
 
@@ -66,7 +66,8 @@ test "the last job's grip replaces the worse ones from earlier jobs" {
   count = 2 * edges_per_job + 5
   part = fan(count, count - 3)
   :usable(shape) = part.content else panic("a fan is usable")
-  expect shortlist.best_from(gripper, shape, Seats.of(gripper, shape), 0, edges_per_job) is not none
+  setup = Setup { gripper, shape, seats: Seats.of(gripper, shape) }
+  expect shortlist.best_from(setup, 0, edges_per_job) is not none
   expect best_grasps(gripper, [part])[0]?.edges() == (count - 3, count - 1)
 }
 

@@ -5,13 +5,17 @@ import ./seats { Seats }
 
 const plain = Gripper { min_width: 0.0, max_width: 100.0, friction: 0.4 }
 
+fn seats_of(gripper: Gripper, shape: Outline) -> Seats {
+  Seats.of(gripper, shape) else panic("the gripper is bare")
+}
+
 pub fn has(spans: [Span], at: F64) -> Bool { spans.any(span => span.low <= at <= span.high) }
 
 test "a point has no way through the corner between two walls" {
   // The slot's far wall bends at (13, 50).
   shape = outline.parse("0 0\n30 0\n30 99\n14 99\n13 50\n14 5\n10 5\n10 90\n0 90")
   gripper = Gripper { ..plain, clearance: 6.0 }
-  around = Seats.of(gripper, shape).around(gripper, shape, shape.edges[6])
+  around = seats_of(gripper, shape).around(gripper, shape, shape.edges[6])
   (down, square, up) = (Vec2 { x: 0.8, y: -0.6 }, Vec2 { x: 1.0, y: 0.0 }, Vec2 { x: 0.8, y: 0.6 })
   (one, other) = each((square, square), (down, up), (square, up))
   expect around.free([Span { low: 10.0, high: 80.0 }], one, other) == []
@@ -21,7 +25,7 @@ test "from a fixed opening, a finger needs less room where its grip is wider" {
   // The prong widens from 10 at its tip to 20 at its root, beside a slot that's 6 wide.
   shape = outline.parse("0 0\n36 0\n26 50\n16 50\n16 0.5\n10 0.5\n10 50\n0 50")
   gripper = Gripper { ..plain, finger_diameter: 2.0, opening_step: 22.0 }
-  around = Seats.of(gripper, shape).around(gripper, shape, shape.edges[3])
+  around = seats_of(gripper, shape).around(gripper, shape, shape.edges[3])
   out = Vec2 { x: -1.0, y: 0.0 }
   free = around.free_from(22.0, shape.edges[1], [Span { low: 0.0, high: 40.0 }], out, out)
   expect free.size == 1 and free[0].low.is_near(20.0, 1e-12) and free[0].high == 40.0
@@ -32,7 +36,7 @@ test "a place is free from an opening if the finger has room to close from it" (
   shape = samples.random_outline(edit rng, 16)
   radius = if rng.below(3) == 0 { 0.0 } else { rng.float() * 5.0 }
   gripper = Gripper { ..plain, finger_diameter: 2.0 * radius, opening_step: 60.0 }
-  all_seats = Seats.of(gripper, shape)
+  all_seats = seats_of(gripper, shape)
   for edge in shape.edges {
     around = all_seats.around(gripper, shape, edge)
     for opposite in shape.edges {
