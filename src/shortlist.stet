@@ -1,5 +1,6 @@
 // Picks the pairs of edges that are worth searching. A finely drawn curve has millions of pairs,
 // and a quick estimate shows that nearly all of them can't beat a grip that's already been found.
+import ./estimate
 import ./finger_search
 import ./grasp { Grasp, Gripper }
 import ./outline { Edge, Outline }
@@ -52,7 +53,7 @@ fn try_pair(setup: Setup, i: Size, j: Size, hope: Score, edit best: Grasp?) {
   claim identical(best, old best) or (best is some(found) and setup.accepts_on(found, i, j))
 
   if not would_replace(hope, best) { return }
-  if not finger_search.may_beat(setup, i, j, best?.score) { return }
+  if not estimate.may_beat(setup, i, j, best?.score) { return }
   found = finger_search.best_on_edges(setup, i, j) else return
   if would_replace(found.score, best) { best = found }
 }
@@ -106,10 +107,10 @@ spec fn is_settled(setup: Setup, i: Int, j: Int, best: Grasp?) -> Bool {
   second = setup.shape.edges.get(j) else return true
   hope = ceiling(setup.gripper, setup.shape, first, second) else return true
   found = finger_search.best_on_edges(setup, i, j) else return true
-  not finger_search.may_beat(setup, i, j, none)
+  not estimate.may_beat(setup, i, j, none)
     or (best is some(held)
       and (not (hope.beats(held.score) and found.score.beats(held.score)) or any rival: Score {
-        not rival.beats(held.score) and not finger_search.may_beat(setup, i, j, rival)
+        not rival.beats(held.score) and not estimate.may_beat(setup, i, j, rival)
       }))
 }
 
