@@ -67,8 +67,8 @@ fn SpanShadow.point_at(self, level: F64) -> Vec2 {
 pub data Patch { one: Span, other: Span, widths: Span }
 
 // Returns the patch's most centred chord in this direction, to within rounding. `one` is a span of
-// `first`, and `other` of `second`.
-pub fn Patch.centred_chord(
+// `first`, and `other` of `second`. It's inlined to save copying the patch.
+pub inline fn Patch.centred_chord(
   self,
   shape: Outline,
   first: Edge,

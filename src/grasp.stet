@@ -25,7 +25,7 @@ pub data Gripper {
 // A *bare* gripper has only an opening range and friction. Its fingers are points that can go
 // anywhere, and its jaws open to any width in the range.
 pub fn Gripper.is_bare(self) -> Bool {
-  @finger_diameter == 0.0 and @clearance == 0.0 and @corner_margin == 0.0 and @opening_step == 0.0
+  not (@finger_diameter > 0.0 or @clearance > 0.0 or @corner_margin > 0.0 or @opening_step > 0.0)
 }
 
 pub fn Gripper.bare(self) -> Gripper {

@@ -53,8 +53,9 @@ fn worst_meeting(edges: [Edge], same_point_gap: F64) -> Meeting? {
   var near_miss: Meeting? = none
   order = List.filled_by(edges.size, index => index).sorted_by(index => edges[index].low().x)
   for position, one in order {
+    last_x = edges[one].high().x + same_point_gap
     for other in order[position + 1..] {
-      if edges[other].low().x > edges[one].high().x + same_point_gap { break }
+      if edges[other].low().x > last_x { break }
       are_neighbours = (one - other).abs() == 1 or (one - other).abs() == edges.size - 1
       if are_neighbours or not edges[one].meets(edges[other], same_point_gap) { continue }
       (first, second) = (edges[min(one, other)], edges[max(one, other)])

@@ -239,12 +239,8 @@ fn Pair.best_at(self, turn: F64, is_critical: Bool = false) -> Grasp? {
   // That may be too wide or too narrow, so slide to the nearest place that isn't.
   (low_width, high_width) = (at_low.width(direction), at_high.width(direction))
   if low_width == high_width { return none }
-  widths = if is_critical {
-    Span { low: @gripper.min_width, high: @gripper.max_width }
-  } else {
-    @aim
-  }
-
+  opening_range = Span { low: @gripper.min_width, high: @gripper.max_width }
+  widths = if is_critical { opening_range } else { @aim }
   width = widths.nearest(low_width + (high_width - low_width) * centred)
   fraction = ((width - low_width) / (high_width - low_width)).clamp(0.0, 1.0)
   @accept_at(at_low.toward(at_high, fraction), direction, is_critical)

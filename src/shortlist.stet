@@ -136,7 +136,7 @@ fn would_replace(score: Score, best: Grasp?) -> Bool {
 }
 
 // Returns the ceiling of the edges with these indexes.
-fn ceiling_of(setup: Setup, i: Size, j: Size) -> Score? {
+inline fn ceiling_of(setup: Setup, i: Size, j: Size) -> Score? {
   ceiling(setup.gripper, setup.shape, setup.shape.edges[i], setup.shape.edges[j])
 }
 
