@@ -65,7 +65,7 @@ None.
 ### Files and options
 - A part's name is its whole file name, and the table is sorted by name. A byte of a name that isn't
   UTF-8 is written as a private-use character.
-- Subfolders aren't searched. An empty folder gives an empty table.
+- Subfolders aren't searched.
 - An unusable file whose name starts with a dot is taken for clutter such as .gitkeep, and is left
   out with no message.
 - A file that's forbidden, a pipe, or a link that's broken, loops or leads out of the folder is

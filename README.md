@@ -16,6 +16,9 @@ prints
 
 Add `--out table.json` to save the table instead. That replaces the file in one step.
 
+**An empty folder replaces a saved table** with one that has no parts, with no message and exit code
+0. So if the folder is on a share, check first that it's mounted.
+
 ## Outlines
 Each file is one part. It has a corner on each line, as `x y` or `x,y`, going round in either
 direction, and `#` starts a comment. Use the same unit as for the opening range. The polygon may be
@@ -29,6 +32,9 @@ so a gap of 1e-11 on a part that reaches 100 from there.
 comment isn't blank. If two or more groups have at least three corners each, the file is unusable,
 with the reason "more than one loop of corners". Loops with no blank line between them can't be told
 from one, so a finger could come down on the real part. Leave holes out of the file.
+
+**A file that's cut short can be read as another part,** since nothing marks an outline's end. A
+rectangle that has lost its last line is gripped as a triangle, with no warning.
 
 ## Grips and scores
 A contact can be anywhere on an edge. A pair is accepted if both edges' inward normals are within

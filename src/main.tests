@@ -2,7 +2,7 @@
 import server/scenarios {
   CommandResult, check_all_or_nothing, check_concurrent, read_file, run_command, start_command,
 }
-import ./end_to_end/tool { run_on, table_of, two_parts, two_rows, usual, with_parts }
+import ./end_to_end/tool { run_on, table_of, two_parts, two_rows, usual, usual_heading, with_parts }
 import ./samples { plate }
 
 with scenarios
@@ -12,6 +12,13 @@ test "the table is printed or saved" {
     expect run_command("parts {usual}") == CommandResult { stdout: table_of(two_rows) }
     expect run_command("parts {usual} --out table.json") == CommandResult {}
     expect read_file("table.json") == table_of(two_rows)
+  })
+}
+
+test "an empty folder's table replaces a saved one, with no message" {
+  with_parts([], () => {
+    expect run_command("parts {usual} --out table.json") == CommandResult {}
+    expect read_file("table.json") == table_of([usual_heading])
   })
 }
 

@@ -56,6 +56,17 @@ test "a triangle that's closed with a rounding error is still ungraspable" {
   check_table(usual, [two_parts[0], ("triangle.txt", triangle)], two_rows)
 }
 
+test "a file that's cut short is read as the polygon that's left" {
+  outcome = run_on(usual, [("plate.txt", "0 0\n64 0\n64 16\n")])
+  expect outcome.exit_code == 0 and outcome.stderr == ""
+  expect outcome.stdout.contains(`{"status":"grasp","part":"plate.txt",`)
+}
+
+test "a corner that's a millionth from the last makes an edge, which can be gripped" {
+  outcome = run_on(usual, [("tip.txt", "0 0\n50 0\n25 28\n24.999999 28")])
+  expect outcome.stdout.contains(`"score":0.912561,"edges":[1,3],`)
+}
+
 test "a slit that's a thousandth wide is usable" {
   check_table(
     "{usual} {sized_fingers}",

@@ -97,6 +97,12 @@ test "an opening is written as the decimal that its steps stand for" {
   expect printed.contains(`"opening":` + opening + ",")
 }
 
+test "a plate that's drawn on a step takes another, if its width rounds up" {
+  printed =
+    run_on("{usual} --opening-step 1", [("plate", "0 23.7\n64 23.7\n64 39.7\n0 39.7")]).stdout
+  expect printed.contains(`"width":16.000000000000004,`) and printed.contains(`"opening":17,`)
+}
+
 test "the last whole step may be short of the widest opening" {
   check_table(
     "--min-opening 0.2 --max-opening 0.39 --friction 0.1 --opening-step 0.1",
