@@ -5,9 +5,9 @@ None.
 
 ## Rules that must always hold
 1. No grip in the table slips: both edge normals lie within the friction cone of the jaw line.
-2. Every grip in the table fits the gripper. Its width is within the opening range. Its opening is at
-   least the width plus twice the clearance, is a whole number of steps if there's a step, and is at
-   most `--max-opening`.
+2. Every grip in the table fits the gripper. Its width is within the opening range. Its opening is
+   at least the width plus twice the clearance, is a whole number of steps if there's a step, and is
+   at most `--max-opening`.
 3. Both contacts are on the part's own edges, and each is on the inner side of the other's. The jaws
    never close on nothing, as they would at the bottom of a notch.
 4. No contact is nearer a corner than the margin, measured along the outline. A corner is wherever
@@ -35,16 +35,18 @@ None.
 ### Rounding
 - A limit includes its end, so a part that's drawn exactly as wide as the jaws open is gripped. But
   the opening range, the friction cone, the corner margin and the step have no tolerance: the
-  printed numbers must meet them to the last digit. So rounding decides where a limit leaves no room.
+  printed numbers must meet them to the last digit. So rounding decides where a limit leaves no
+  room.
   - A part may get a worse grip or none if `--min-opening` equals `--max-opening`, if it's slanted
     and the friction is 0, or if it's a wedge that's exactly as steep as the friction allows.
   - Steps are counted exactly, in the decimals that the table prints. With a step of 0.1, a width of
-    0.1 and a clearance of 0.1 open to 0.3. With a step of 1, a part that's drawn 16 wide, slanted or
-    not, opens to 17 if its width comes out as 16.000000000000004.
+    0.1 and a clearance of 0.1 open to 0.3. With a step of 1, a part that's drawn 16 wide, slanted
+    or not, opens to 17 if its width comes out as 16.000000000000004.
 - Three rules for a grip do allow for rounding.
   - A finger's overlap counts as touching if it's within 2e-14 times the sum of the part's radius,
     its centre's distance from the origin and the finger's radius.
-  - A bend within 1e-9 radians of 25 degrees isn't a corner, since none can be drawn at exactly that.
+  - A bend within 1e-9 radians of 25 degrees isn't a corner, since none can be drawn at exactly
+    that.
   - Each contact must be on the inner side of the other's edge by more than 2e-15 times the sum of
     the absolute values of both edges' coordinates. With `--min-opening 0`, they may be that close
     together at a sharp tip.
