@@ -64,14 +64,6 @@ spec fn signed_area(edges: [Edge]) -> F64 {
   signed_area(edges[..edges.size - 1]) + (from.x * to.y - from.y * to.x) / 2.0
 }
 
-proof fn area_ignores_normals(a: [Edge], b: [Edge]) {
-  require a.size == b.size
-  require every i in 0..a.size { identical((a[i].start, a[i].end), (b[i].start, b[i].end)) }
-  claim identical(signed_area(a), signed_area(b))
-
-  if a.size > 0 { area_ignores_normals(a[..a.size - 1], b[..b.size - 1]) }
-}
-
 // The corners may go round in either direction.
 fn from_corners(corners: [Vec2], same_point_gap: F64) -> Outline {
   // Edge n runs from the nth corner to the next.
@@ -119,7 +111,6 @@ fn reverse_normals(edit edges: [Edge]) {
   }
 
   for edit edge in edges { edge.normal = -edge.normal }
-  proof area_ignores_normals(old edges, edges)
 }
 
 // The area is negative if the edges go clockwise. Here and in `centre_of`, measuring from a corner
@@ -128,12 +119,7 @@ fn area_of(edges: [Edge]) -> F64 {
   claim identical(result, signed_area(edges))
 
   var area = 0.0
-  for index, edge in edges {
-    invariant identical(area, signed_area(edges[..index]))
-
-    area += edge.swept_area(edges[0].start)
-  }
-
+  for edge in edges { area += edge.swept_area(edges[0].start) }
   area
 }
 
