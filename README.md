@@ -148,7 +148,7 @@ These are proved:
   makes no difference.
 - Every part that's read gets one row, with the numbers of its accepted grip if it has one. If a
   usable part has none, its reason is the first rule under which the search finds no grip.
-- The program writes at most one file, and only after the search has finished.
+- Files are only read, apart from saving the table once, after the search has finished.
 
 One rule is checked on every run. As each grip goes into the table, the program checks that it's for
 the right part and gripper, keeps the corner margin and passes the check for room, and stops if not.
